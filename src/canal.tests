@@ -1,0 +1,65 @@
+fn Canal.wait(edit self, minutes: Size) {
+  for minute in 1..=minutes { @pass_minute(minute) }
+}
+
+test "a full canal passes all that its springs give to the river" {
+  var canal = Canal.new()
+  canal.wait(60)
+  expect canal.sprung == Spring.all.sum(spring => 60 / spring.minutes_per_unit)
+  expect canal.spilled == canal.sprung and canal.held() == canal.at_dawn
+}
+
+test "a lockful leaves the summit, and is lost if the stretch below is full" {
+  var canal = Canal.new()
+  forecast = canal.after_filling(:fell, canal.lock(:fell).chamber.level())
+  canal.work(:fell, :top, :sluice)
+  canal.wait(4)
+  expect canal.stretch(:summit).water == Stretch.summit.capacity() - 6
+  expect canal.stretch(:summit) == forecast
+
+  canal.work(:fell, :top, :sluice)
+  canal.work(:fell, :bottom, :sluice)
+  canal.wait(4)
+  expect canal.lock(:fell).chamber.level() == canal.stretch(:woolpack).level()
+
+  // The other two units don't show on the gauge, and stay in the lock.
+  expect canal.spilled == 4 and canal.lock(:fell).water() == Canal.new().lock(:fell).water() + 2
+}
+
+test "a spring refills a drained stretch" {
+  var canal = Canal.new()
+  for end in End.all { canal.work(:mill, end, :sluice) }
+  canal.wait(19)
+  expect canal.stretch(:alder).depth() == 1
+
+  for end in End.all { canal.work(:mill, end, :sluice) }
+  canal.wait(600)
+  expect canal.stretch(:alder).depth() == atlas.full_depth
+}
+
+data Turn { site: Site, end: End, gear: Gear, minutes: Int } where 0 <= minutes <= 9
+
+test "whatever has been done, no stretch overfills and a sluice brings its gate level" (
+  turns: List<Turn>,
+  site: Site,
+  end: End,
+) {
+  var canal = Canal.new()
+  for turn in turns {
+    canal.work(turn.site, turn.end, turn.gear) catch _ {}
+    canal.wait(turn.minutes)
+    expect Stretch.all.all(stretch => canal.stretch(stretch).water <= stretch.capacity())
+  }
+
+  // Other gates may stay open, but a lock that's running straight through never settles.
+  for other in Site.all {
+    for side in End.all {
+      if canal.lock(other).setting(side) is :sluice_up { canal.work(other, side, :sluice) }
+      if other == site and canal.lock(site).is_open(side) { canal.work(site, side, :gate) }
+    }
+  }
+
+  canal.work(site, end, :sluice)
+  canal.wait(11)
+  expect canal.work(site, end, :gate) succeeds
+}
