@@ -1,0 +1,48 @@
+// Plays as a person would, for the tests of other modules.
+import ./atlas { Direction, Site, Spot }
+import ./game { Game }
+import ./lock { End, Gear }
+
+// Walks to `goal` without working any gear.
+pub fn go(edit game: Game, goal: Spot) {
+  while game.walker != goal {
+    next = game.walker.toward(goal)
+    direction = Direction.all.first_where(way => game.walker.step(way) == next)
+    game.play(:walk(direction else panic("the towpath has a gap")))
+  }
+}
+
+pub fn work(edit game: Game, site: Site, end: End, gear: Gear) {
+  go(edit game, site.spot(end, gear))
+  game.play(:work)
+}
+
+// Shuts the other end of a lock, brings the chamber level with this one, and opens its gate.
+pub fn open(edit game: Game, site: Site, end: End) {
+  while not game.canal.lock(site).is_open(end) {
+    chamber = game.canal.lock(site)
+    is_level = chamber.chamber.level() == game.canal.stretch(site.outside(end)).level()
+    match chamber.setting(end.other()) {
+      :gate_open => work(edit game, site, end.other(), :gate)
+      :sluice_up => work(edit game, site, end.other(), :sluice)
+      :shut if not is_level and chamber.setting(end) is :shut => work(edit game, site, end, :sluice)
+      :shut if game.walker != site.spot(end, :gate) => go(edit game, site.spot(end, :gate))
+      :shut => game.play(if is_level { :work } else { :wait })
+    }
+  }
+}
+
+// Tows the barge to `goal`, and works each lock on the way.
+pub fn tow(edit game: Game, goal: Spot) {
+  while game.walker != goal {
+    go(edit game, goal) catch game.Refusal(refusal) {
+      if refusal is not :held_back(:gate_shut) { fail refusal }
+      gate = game.barge.spot.toward(goal).post() else panic("no gate is in the way")
+      moored_at = game.walker
+      game.play(:rope)
+      open(edit game, gate.site, gate.end)
+      go(edit game, moored_at)
+      game.play(:rope)
+    }
+  }
+}
