@@ -1,0 +1,80 @@
+// What the game says to the player.
+import ./atlas { Post }
+import ./boat { Obstacle }
+import ./game { Game, Refusal }
+import ./lock { Jam }
+
+const dawn = 4 * 60
+
+pub fn clock(minute: Int) -> Text {
+  "{((dawn + minute) / 60).zero_pad(2)}:{(minute % 60).zero_pad(2)}"
+}
+
+pub fn refusal(reason: Refusal) -> Text {
+  match reason {
+    :day_over => "It's too dark to go on."
+    :no_path => "The towpath doesn't go that way."
+    :held_back(obstacle) => "{held_back(obstacle)} Tie up (r) to walk on alone."
+    :no_gear => "There's no gate or sluice here."
+    :jammed(jam) => jammed(jam)
+    :rope_out_of_reach => "You can't reach the rope from here. Walk back to the barge."
+  }
+}
+
+fn held_back(obstacle: Obstacle) -> Text {
+  match obstacle {
+    :aground => "The barge is aground."
+    :gate_shut => "The barge is up against a shut gate."
+    :chamber_full => "Two boats fill the chamber already."
+    :too_shallow(:stretch(stretch)) => "{stretch.title} is too shallow for the barge."
+    :too_shallow(:chamber(_)) => "The chamber is too shallow for the barge."
+  }
+}
+
+table jammed(jam: Jam) -> Str {
+  :levels_differ => "The water holds the gate shut. The sluice beside it will bring it level."
+  :gate_open     => "This gate is open, so its sluice has nothing to do."
+  :far_gate_open => "Shut the gate at the other end first."
+  :far_sluice_up => "Drop the sluice at the other end first."
+}
+
+// Returns a few lines on where she stands, and what she can do there.
+pub fn surroundings(day: Game) -> List<Text> {
+  if day.walker.site() is some(site) {
+    action = if day.walker.post() is some(post) { gear_action(day, post) } else { "" }
+    return [lock_levels(day, site), action]
+  }
+
+  if day.walker.arm() is some(arm) { return ["A junction. ↑ or ↓ turns onto the {arm.title}."] }
+  if day.walker.aqueduct() is some(span) { return ["{span.title}, high above the valley."] }
+  []
+}
+
+fn lock_levels(day: Game, site: atlas.Site) -> Text {
+  above = "{site.upper.title} {day.canal.stretch(site.upper).level()}"
+  below = "{site.lower.title} {day.canal.stretch(site.lower).level()}"
+  (left, right) = if site.downhill > 0 { (above, below) } else { (below, above) }
+  "{site.title}. Levels: {left} │ chamber {day.canal.lock(site).chamber.level()} │ {right}"
+}
+
+fn gear_action(day: Game, post: Post) -> Text {
+  here = day.canal.lock(post.site)
+  outside = day.canal.stretch(post.site.outside(post.end))
+  is_level = here.chamber.level() == outside.level()
+  name = "{post.end.name} {post.gear.name}"
+  match (post.gear, here.setting(post.end)) {
+    (:gate, :gate_open) => "Space shuts the {name}."
+    (:gate, _) if is_level => "Space opens the {name}."
+    (:gate, :sluice_up) => "The {name} will open once the water is level."
+    (:gate, :shut) => "The {name} won't open until its sluice has leveled the water."
+    (:sluice, :gate_open) => "The {post.end.name} gate is open."
+    (:sluice, :sluice_up) => "The {name} is up. Space drops it."
+    (:sluice, :shut) if is_level => "The water is level already, so there's no need for the {name}."
+    (:sluice, :shut) if post.end is :bottom => "Space raises the {name}, to empty the chamber."
+    (:sluice, :shut) => {
+      left = day.canal.after_filling(post.site, here.chamber.level())
+      spent = (outside.water - left.water).with_noun("unit", "units")
+      "Space raises the {name}. That spends {spent}, and leaves {post.site.upper.title} {left.depth()} deep."
+    }
+  }
+}
