@@ -37,7 +37,7 @@ pub fn Stretch.spills_to(self) -> Stretch? {
 pub table Line | title: Str     | length: Int | first: Stretch | junction: Int? {
   main         | "Main Line"    | 64          | :millbrook     | none
   woolpack     | "Woolpack Arm" | 18          | :summit        | 25
-  colliery     | "Colliery Arm" | 16          | :nether        | 50
+  colliery     | "Colliery Arm" | 15          | :nether        | 50
 }
 
 pub data Spot { line: Line, at: Int }

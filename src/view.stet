@@ -2,6 +2,7 @@
 import extra/term_ui as ui
 import extra/tui { Key, Style }
 import ./app { App }
+import ./chart
 import ./game { Command, Game }
 import ./words
 
@@ -27,6 +28,7 @@ pub fn show(edit app: App) {
 
   header(app.game)
   ui.spacer()
+  ui.canvas(height: :fixed(chart.rows), (edit frame) => chart.draw(edit frame, app.game))
   ui.label(" {app.notice}", style: Style { color: if app.is_refusal { :red } else { :green } })
   ui.column(height: :fixed(info_rows), () => {
     for line in words.surroundings(app.game) { ui.label(" {line}") }

@@ -1,0 +1,25 @@
+import ./lock
+import ./walking
+
+fn chart_of(day: Game) -> List<Text> {
+  var frame = Frame.new((80, rows))
+  draw(edit frame, day)
+  frame.text().lines().map(line => "{line.trim_end()}")
+}
+
+test "the chart at dawn" {
+  expect chart_of(Game.new()) == [
+    "                           ╭──═════───>────■── Woolpack 5",
+    "Millbrook 5  Alder 5 Quarry│ Summit 5   Short 5  Nether 5   Saltby 5",
+    "  ──■─────<───────<────B@──┴──══════────>──────>────┬────>─────■──",
+    " Water 470 = 470 + springs 0 - spilled 0            ╰─════───<────■─ Colliery 5",
+  ]
+}
+
+test "the depths follow the water" {
+  var day = Game.new()
+  day.play(:rope)
+  for end in [lock.End.top, :bottom] { walking.work(edit day, :mill, end, :sluice) }
+  for _ in 0..30 { day.play(:wait) }
+  expect chart_of(day)[1].contains("Alder 1")
+}
