@@ -4,6 +4,7 @@ import extra/tui { Key, Style }
 import ./app { App }
 import ./chart
 import ./game { Command, Game }
+import ./scenery
 import ./words
 
 const info_rows = 3
@@ -27,7 +28,11 @@ pub fn show(edit app: App) {
   })
 
   header(app.game)
-  ui.spacer()
+  ui.canvas((edit frame) => {
+    day = app.game
+    scenery.around(day.walker, day.canal, day.minute, (frame.columns, frame.rows)).show(edit frame)
+  })
+
   ui.canvas(height: :fixed(chart.rows), (edit frame) => chart.draw(edit frame, app.game))
   ui.label(" {app.notice}", style: Style { color: if app.is_refusal { :red } else { :green } })
   ui.column(height: :fixed(info_rows), () => {
