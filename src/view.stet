@@ -4,7 +4,7 @@ import extra/tui { Key, Style }
 import ./app { App }
 import ./chart
 import ./game { Command, Game }
-import ./scenery
+import ./scene
 import ./words
 
 const info_rows = 3
@@ -28,10 +28,7 @@ pub fn show(edit app: App) {
   })
 
   header(app.game)
-  ui.canvas((edit frame) => {
-    day = app.game
-    scenery.around(day.walker, day.canal, day.minute, (frame.columns, frame.rows)).show(edit frame)
-  })
+  ui.canvas((edit frame) => scene.draw(edit frame, app.game))
 
   ui.canvas(height: :fixed(chart.rows), (edit frame) => chart.draw(edit frame, app.game))
   ui.label(" {app.notice}", style: Style { color: if app.is_refusal { :red } else { :green } })

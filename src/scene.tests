@@ -1,0 +1,32 @@
+import ./atlas { Site }
+import ./walking
+
+fn scene_of(day: Game, size: (Int, Int) = (80, 14)) -> Text {
+  var frame = Frame.new(size)
+  draw(edit frame, day)
+  frame.text()
+}
+
+test "the rope shows only while she's towing" {
+  var day = Game.new()
+  day.play(:walk(:right))
+  expect scene_of(day).contains("@") and scene_of(day).contains("·")
+
+  day.play(:rope)
+  expect not scene_of(day).contains("·")
+}
+
+test "the barge stays in sight around a junction" {
+  var day = Game.new()
+  walking.go(edit day, Spot { line: :woolpack, at: 0 })
+  expect day.barge.spot.line is :main and scene_of(day).contains("·")
+
+  walking.go(edit day, Site.fell.chamber())
+  walking.go(edit day, Spot { line: :main, at: 26 })
+  expect day.barge.spot.line is :woolpack
+  expect seen_from(:main, day.barge.spot) == Spot { line: :main, at: 25 }
+}
+
+test "a scene of any size can be drawn" (columns: u8, rows: u8) {
+  _ = scene_of(Game.new(), (Int(columns), Int(rows) % 64))
+}
