@@ -51,7 +51,7 @@ pub table Site | title: Str | line: Line | at: Int | downhill: Int | upper: Stre
   middle | "Middle Lock" | :main     | 45 | 1  | :short    | :nether
   bottom | "Bottom Lock" | :main     | 55 | 1  | :nether   | :saltby
   fell   | "Fell Lock"   | :woolpack | 10 | 1  | :summit   | :woolpack
-  pit    | "Pit Lock"    | :colliery | 8  | -1 | :colliery | :nether
+  pit    | "Pit Lock"    | :colliery | 7  | -1 | :colliery | :nether
 }
 
 pub table Wharf | title: Str  | line: Line | at: Int {

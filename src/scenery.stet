@@ -46,7 +46,7 @@ table spillway_spot(stretch: Stretch) -> Spot {
   :nether    => Spot { line: :main, at: 52 }
   :saltby    => Spot { line: :main, at: 58 }
   :woolpack  => Spot { line: :woolpack, at: 13 }
-  :colliery  => Spot { line: :colliery, at: 11 }
+  :colliery  => Spot { line: :colliery, at: 10 }
 }
 
 // Returns the x of a spot's middle.
@@ -86,6 +86,7 @@ pub fn around(focus: Spot, canal: Canal, minute: Int, size: (Size, Size)) -> Pic
   }
 
   for site in Site.all.filter(each => each.line == line) { draw_lock(edit view, site, canal) }
+  for span in Aqueduct.all.filter(each => each.line == line) { draw_arches(edit view, span, hills) }
   draw_landmarks(edit view, line, canal)
   view
 }
@@ -93,7 +94,7 @@ pub fn around(focus: Spot, canal: Canal, minute: Int, size: (Size, Size)) -> Pic
 fn draw_sky(edit view: Picture, minute: Int, hills: Color) {
   sun_x = view.left + view.columns * minute / day_length
   sun_y = view.top() - 2 - (2 * minute - day_length).pow(2) * 14 / day_length.pow(2)
-  view.fill((sun_x - 1, sun_x + 2), (sun_y, sun_y + 2), solid(:rgb(255, 222, 130)))
+  view.fill((sun_x - 1, sun_x + 2), (sun_y, sun_y + 2), solid(:rgb(232, 150, 48)))
 
   // The hills are far off, so they slide past at a third of the speed.
   for x in view.left..view.left + view.columns {
@@ -142,7 +143,7 @@ fn draw_gear(edit view: Picture, site: Site, end: End, canal: Canal) {
   view.fill((x, x + 1), (here.chamber.bed, outside.bed), stone)
   if here.is_open(end) {
     view.fill((x, x + 1), (outside.level(), ground - 1), open_gate)
-    view.write(x, ground, "\u{2571}", timber.color)
+    view.write(x, ground, "/", timber.color)
   } else {
     view.fill((x, x + 1), (outside.bed, ground), timber)
     view.write(x, ground, "━┳━", timber.color)
@@ -163,7 +164,6 @@ fn draw_gear(edit view: Picture, site: Site, end: End, canal: Canal) {
 }
 
 fn draw_landmarks(edit view: Picture, line: Line, canal: Canal) {
-  for span in Aqueduct.all.filter(each => each.line == line) { draw_arches(edit view, span) }
   for wharf in Wharf.all.filter(each => each.line == line) { draw_wharf(edit view, wharf) }
   for spring in Spring.all.filter(each => each.line == line) {
     spot = Spot { line, at: spring.at }
@@ -192,11 +192,11 @@ fn draw_landmarks(edit view: Picture, line: Line, canal: Canal) {
   }
 }
 
-fn draw_arches(edit view: Picture, span: Aqueduct) {
+fn draw_arches(edit view: Picture, span: Aqueduct, hills: Color) {
   from = Spot { line: span.line, at: span.from }
   (first, last) = (x_of(from), x_of(Spot { ..from, at: span.to }))
   bed = ground_at(from) - bank_height
-  valley = Paint { color: :rgb(58, 104, 112) }
+  valley = Paint { color: hills }
   for x in first + 2..last by 2 * spot_width {
     view.fill((x - 3, x + 3), (view.bottom, bed - 3), valley)
     view.fill((x - 2, x + 2), (bed - 3, bed - 2), valley)
