@@ -9,7 +9,7 @@ pub data App {
   is_refusal: Bool = false,
 }
 
-pub fn App.new() -> App { App { game: Game.new() } }
+pub fn App.new(seed: u32) -> App { App { game: Game.new(seed) } }
 
 pub fn App.play(edit self, command: Command) {
   @game.play(command) catch refusal {
@@ -17,5 +17,5 @@ pub fn App.play(edit self, command: Command) {
     return
   }
 
-  (@notice, @is_refusal) = ("", false)
+  (@notice, @is_refusal) = (@game.news.map(event => words.event(event)).join(" "), false)
 }

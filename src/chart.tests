@@ -8,7 +8,7 @@ fn chart_of(day: Game) -> List<Text> {
 }
 
 test "the chart at dawn" {
-  expect chart_of(Game.new()) == [
+  expect chart_of(Game.new(1)) == [
     "                           ╭──═════───>────■── Woolpack 5",
     "Millbrook 5  Alder 5 Quarry│ Summit 5   Short 5  Nether 5   Saltby 5",
     "  ──■─────<───────<────B@──┴──══════────>──────>────┬────>─────■──",
@@ -17,7 +17,7 @@ test "the chart at dawn" {
 }
 
 test "the depths follow the water" {
-  var day = Game.new()
+  var day = Game.new(1)
   day.play(:rope)
   for end in [lock.End.top, :bottom] { walking.work(edit day, :mill, end, :sluice) }
   for _ in 0..30 { day.play(:wait) }

@@ -1,7 +1,9 @@
 // One day on the canal: the boatwoman, her barge, and what she can do with each minute.
+import random
 import ./atlas { Direction, Site, Spot, Wharf }
 import ./boat { Boat, Obstacle }
 import ./canal { Canal }
+import ./cargo { Job, Market, Weight }
 import ./lock { End, Jam }
 
 // Long enough to reach all of a lock's gear while the barge is in the chamber.
@@ -12,7 +14,7 @@ pub const day_length = 18 * 60
 const empty_draught = 1
 
 // `work` opens or shuts the gear that she's standing at, and `rope` ties up or casts off.
-pub type Command = walk(Direction) | work | rope | wait
+pub type Command = walk(Direction) | work | rope | load(Weight) | jettison | wait
 
 // A command that's refused changes nothing, and takes no time.
 pub type Refusal =
@@ -21,30 +23,49 @@ pub type Refusal =
   | held_back(Obstacle)
   | no_gear
   | jammed(Jam)
-  | rope_out_of_reach
+  | barge_out_of_reach
+  | no_wharf
+  | already_laden
+  | no_cargo
+
+// Something that happened, which the player should hear of.
+pub type Event = loaded(Job) | delivered(Job) | jettisoned(Job) | grounded | refloated
 
 pub type Game {
   pub readonly canal: Canal,
   pub readonly walker: Spot,
   pub readonly barge: Boat,
   pub readonly is_towing: Bool = true,
+  pub readonly market: Market,
+  pub readonly cargo: Job? = none,
+  // In shillings.
+  pub readonly purse: Size = 0,
+  // What happened in the last minute.
+  pub readonly news: List<Event> = [],
   // How long it is since dawn.
   pub readonly minute: Size = 0,
 }
   claim @minute <= day_length
+  claim @barge.draught == if @cargo is some(job) { job.weight.draught } else { empty_draught }
 
-pub fn Game.new() -> Game {
+pub fn Game.new(seed: u32) -> Game {
   start = Wharf.quarry.spot()
   Game {
     canal: Canal.new(),
     walker: start,
     barge: Boat.new(Spot { ..start, at: start.at - 1 }, empty_draught),
+    market: Market.new(random.stream(seed, 0)),
   }
 }
 
 pub fn Game.is_over(self) -> Bool { @minute == day_length }
 
 pub fn Game.can_reach_barge(self) -> Bool { @walker.distance(@barge.spot) <= rope_length }
+
+// Returns the wharf that she's at, if the barge is there with her.
+pub fn Game.mooring(self) -> Wharf? {
+  if @can_reach_barge() { @walker.wharf() } else { none }
+}
 
 // Carries out a command, and lets a minute pass.
 pub fn Game.play(edit self, command: Command) {
@@ -60,16 +81,50 @@ pub fn Game.play(edit self, command: Command) {
     }
   }
 
+  // **Paid once.** She's paid in full as a cargo is unloaded at its own wharf, and at no other
+  // time.
+  claim if succeeds {
+    if old @cargo is some(job) and command is not :jettison and @is_moored_at(job.to) {
+      @purse == old @purse + job.pay and @cargo is none
+    } else {
+      @purse == old @purse
+    }
+  }
+
+  // A cargo leaves the barge only when it's delivered or thrown overboard.
+  claim if old @cargo is some(job) and @cargo != job {
+    command is :jettison or @is_moored_at(job.to)
+  }
+
   if @is_over() { fail Refusal.day_over }
+  var news = List<Event>()
+  was_aground = @barge.is_aground(@canal)
   match command {
     :walk(direction) => @walk(direction)
     :work => @work_gear()
     :rope => @handle_rope()
+    :load(weight) => news.push(:loaded(@load(weight)))
+    :jettison => news.push(:jettisoned(@jettison()))
     :wait => {}
+  }
+
+  if command is not :load(_) and @cargo is some(job) and @mooring() == job.to {
+    news.push(:delivered(job))
+    @purse += job.pay
+    @stow(none)
   }
 
   @minute += 1
   @canal.pass_minute(@minute)
+  if @barge.is_aground(@canal) != was_aground {
+    news.push(if was_aground { :refloated } else { :grounded })
+  }
+
+  @news = news
+}
+
+spec fn Game.is_moored_at(self, wharf: Wharf) -> Bool {
+  @walker == wharf.spot() and @barge.spot.distance(wharf.spot()) <= rope_length
 }
 
 // A taut rope draws the barge after her, or holds her back if the barge can't follow.
@@ -88,6 +143,27 @@ fn Game.work_gear(edit self) {
 }
 
 fn Game.handle_rope(edit self) {
-  if not @can_reach_barge() { fail Refusal.rope_out_of_reach }
+  if not @can_reach_barge() { fail Refusal.barge_out_of_reach }
   @is_towing = not @is_towing
+}
+
+fn Game.load(edit self, weight: Weight) -> Job {
+  wharf = @walker.wharf() else fail Refusal.no_wharf
+  if not @can_reach_barge() { fail Refusal.barge_out_of_reach }
+  if @cargo is not none { fail Refusal.already_laden }
+  job = @market.accept(wharf, weight)
+  @stow(job)
+  job
+}
+
+fn Game.jettison(edit self) -> Job {
+  job = @cargo else fail Refusal.no_cargo
+  if not @can_reach_barge() { fail Refusal.barge_out_of_reach }
+  @stow(none)
+  job
+}
+
+fn Game.stow(edit self, job: Job?) {
+  @barge.draught = job?.weight.draught else empty_draught
+  @cargo = job
 }

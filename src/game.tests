@@ -3,7 +3,7 @@ import ./walking
 const woolpack = Wharf.woolpack.spot()
 
 test "the barge follows on a taut rope, and stays put on a slack one" {
-  var game = Game.new()
+  var game = Game.new(1)
   start = game.barge.spot
   game.play(:walk(:right))
   expect game.barge.spot == start
@@ -13,24 +13,24 @@ test "the barge follows on a taut rope, and stays put on a slack one" {
 }
 
 test "the rope holds her at a shut gate until she ties up" {
-  var game = Game.new()
+  var game = Game.new(1)
   expect walking.go(edit game, woolpack) fails :held_back(:gate_shut)
   expect game.walker == Site.fell.chamber() and game.barge.spot == Site.fell.spot(:top, :sluice)
 
   game.play(:rope)
   walking.go(edit game, woolpack)
-  expect game.play(:rope) fails :rope_out_of_reach
+  expect game.play(:rope) fails :barge_out_of_reach
   expect game.play(:work) fails :no_gear
 }
 
 test "she can't open a gate against the water" {
-  var game = Game.new()
+  var game = Game.new(1)
   walking.go(edit game, Site.fell.spot(:top, :gate))
   expect game.play(:work) fails :jammed(:levels_differ)
 }
 
 test "she works the barge down a lock and back up, and the summit pays for it" {
-  var game = Game.new()
+  var game = Game.new(1)
   walking.tow(edit game, woolpack)
   expect game.barge.spot.water() == :stretch(:woolpack)
 
@@ -39,16 +39,68 @@ test "she works the barge down a lock and back up, and the summit pays for it" {
 }
 
 test "nothing more can be done at dusk" {
-  var game = Game.new()
+  var game = Game.new(1)
   for _ in 0..day_length { game.play(:wait) }
   expect game.is_over() and game.play(:wait) fails :day_over
 }
 
 test "the rope never stretches" (commands: List<Command>) {
-  var game = Game.new()
+  var game = Game.new(1)
   walking.go(edit game, Site.fell.spot(:top, :sluice))
   for command in commands {
     game.play(command) catch _ {}
     expect not game.is_towing or game.walker.distance(game.barge.spot) <= 2
   }
+}
+
+test "a cargo is paid for once, when the barge reaches its wharf" (seed: u32) {
+  var game = Game.new(seed)
+  job = game.market.offer(:quarry, :light)
+  game.play(:load(:light))
+  expect game.cargo == job and game.barge.draught == 2
+  expect game.play(:load(:heavy)) fails :already_laden
+
+  walking.tow(edit game, job.to.spot())
+  expect game.news == [:delivered(job)] and game.purse == job.pay and game.barge.draught == 1
+
+  game.play(:wait)
+  expect game.purse == job.pay
+}
+
+test "walking to the wharf without the barge delivers nothing" {
+  var game = Game.new(1)
+  job = game.market.offer(:quarry, :light)
+  game.play(:load(:light))
+  game.play(:rope)
+  walking.go(edit game, job.to.spot())
+  expect game.purse == 0 and game.cargo == job
+  expect game.play(:jettison) fails :barge_out_of_reach
+}
+
+// Returns a game in which she has loaded heavy cargo, and then let the summit run away.
+fn after_draining_the_summit() -> Game {
+  var game = Game.new(1)
+  game.play(:load(:heavy))
+  game.play(:rope)
+  for end in End.all { walking.work(edit game, :crag, end, :sluice) }
+  while not game.news.has(:grounded) { game.play(:wait) }
+  walking.work(edit game, :crag, :top, :sluice)
+  walking.go(edit game, Wharf.quarry.spot())
+  game.play(:rope)
+  game
+}
+
+test "heavy cargo grounds in a drained stretch, until the spring lifts it" {
+  var game = after_draining_the_summit()
+  expect walking.go(edit game, woolpack) fails :held_back(:aground)
+
+  while not game.news.has(:refloated) { game.play(:wait) }
+  expect game.canal.stretch(:summit).depth() == 4 and game.play(:walk(:right)) succeeds
+}
+
+test "throwing the cargo overboard frees the barge, and pays nothing" {
+  var game = after_draining_the_summit()
+  game.play(:jettison)
+  expect game.news.has(:refloated) and game.cargo is none and game.purse == 0
+  expect game.play(:jettison) fails :no_cargo
 }

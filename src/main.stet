@@ -10,7 +10,9 @@ import ./app { App }
 import ./view
 
 // Lead a barge on foot through a hilltop canal, where every lock spends water.
-data Options is cli.Cli {}
+data Options is cli.Cli {
+  seed: u32?,  // play the day with this number, which always has the same jobs
+}
 
 // How long the program has to finish after a signal such as SIGTERM.
 const time_to_stop = 5s
@@ -31,8 +33,8 @@ fn run_on_screen(edit app: App) -> ui.Ending {
 }
 
 fn main() -> u8 {
-  _ = cli.read<Options>("towpath") catch e { return cli.report(e) }
-  var app = App.new()
+  options = cli.read<Options>("towpath") catch e { return cli.report(e) }
+  var app = App.new(options.seed else u32(Random.below(1_000_000)))
   ending = run_on_screen(edit app) catch e {
     return io.report(1, "towpath: can't use the terminal: {e}")
   }

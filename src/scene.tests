@@ -8,7 +8,7 @@ fn scene_of(day: Game, size: (Int, Int) = (80, 14)) -> Text {
 }
 
 test "the rope shows only while she's towing" {
-  var day = Game.new()
+  var day = Game.new(1)
   day.play(:walk(:right))
   expect scene_of(day).contains("@") and scene_of(day).contains("·")
 
@@ -17,7 +17,7 @@ test "the rope shows only while she's towing" {
 }
 
 test "the barge stays in sight around a junction" {
-  var day = Game.new()
+  var day = Game.new(1)
   walking.go(edit day, Spot { line: :woolpack, at: 0 })
   expect day.barge.spot.line is :main and scene_of(day).contains("·")
 
@@ -28,5 +28,5 @@ test "the barge stays in sight around a junction" {
 }
 
 test "a scene of any size can be drawn" (columns: u8, rows: u8) {
-  _ = scene_of(Game.new(), (Int(columns), Int(rows) % 64))
+  _ = scene_of(Game.new(1), (Int(columns), Int(rows) % 64))
 }

@@ -1,7 +1,8 @@
 // What the game says to the player.
 import ./atlas { Post }
 import ./boat { Obstacle }
-import ./game { Game, Refusal }
+import ./cargo { Job }
+import ./game { Event, Game, Refusal }
 import ./lock { Jam }
 
 const dawn = 4 * 60
@@ -17,9 +18,26 @@ pub fn refusal(reason: Refusal) -> Text {
     :held_back(obstacle) => "{held_back(obstacle)} Tie up (r) to walk on alone."
     :no_gear => "There's no gate or sluice here."
     :jammed(jam) => jammed(jam)
-    :rope_out_of_reach => "You can't reach the rope from here. Walk back to the barge."
+    :barge_out_of_reach => "You're too far from the barge for that."
+    :no_wharf => "Cargo is loaded at a wharf, which is a ■ on the chart."
+    :already_laden => "The barge is laden already."
+    :no_cargo => "The barge is empty."
   }
 }
+
+pub fn event(news: Event) -> Text {
+  match news {
+    :loaded(job) => "You load {goods(job)} for {job.to.title}."
+    :delivered(job) => "You deliver the {goods(job)}, and earn {shillings(job.pay)}."
+    :jettisoned(job) => "You tip the {goods(job)} overboard."
+    :grounded => "The barge has grounded!"
+    :refloated => "The barge floats again."
+  }
+}
+
+pub fn goods(job: Job) -> Str { cargo.goods(job.from, job.weight) }
+
+pub fn shillings(amount: Int) -> Text { amount.with_noun("shilling", "shillings") }
 
 fn held_back(obstacle: Obstacle) -> Text {
   match obstacle {

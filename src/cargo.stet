@@ -1,0 +1,86 @@
+// What there is to carry, and what it pays.
+import random { Rng }
+import ./atlas { Wharf }
+
+// `draught` is the laden barge's, and `rate` is what it pays for a given journey.
+pub table Weight | draught: Size | rate: Size {
+  light          | 2             | 2
+  middling       | 3             | 3
+  heavy          | 4             | 6
+}
+
+// `pay` is in shillings.
+pub data Job { from: Wharf, to: Wharf, weight: Weight, pay: Size }
+
+pub table goods(from: Wharf, weight: Weight) -> Str {
+  :millbrook | :light    => "straw"
+  :millbrook | :middling => "flour"
+  :millbrook | :heavy    => "millstones"
+  :quarry    | :light    => "whetstones"
+  :quarry    | :middling => "slates"
+  :quarry    | :heavy    => "granite"
+  :saltby    | :light    => "tea"
+  :saltby    | :middling => "herring"
+  :saltby    | :heavy    => "rock salt"
+  :woolpack  | :light    => "fleeces"
+  :woolpack  | :middling => "cheeses"
+  :woolpack  | :heavy    => "oak beams"
+  :colliery  | :light    => "lamp oil"
+  :colliery  | :middling => "coke"
+  :colliery  | :heavy    => "coal"
+}
+
+// A lock is worth as much as this many steps, which is about how long it takes.
+const steps_per_lock = 15
+
+pub fn fare(from: Wharf, to: Wharf, weight: Weight) -> Size {
+  route = from.spot().route(to.spot())
+  effort = route.size + steps_per_lock * route.count(spot => spot.water() is :chamber(_))
+  effort * weight.rate / 20
+}
+
+// Every wharf always has one job of each weight on offer.
+pub type Market { offers: List<Job>, rng: Rng }
+
+pub fn Market.new(take rng: Rng) -> Market {
+  var offers = List<Job>()
+  for from in Wharf.all {
+    for weight in Weight.all { offers.push(draw_job(edit rng, from, weight)) }
+  }
+
+  Market { offers, rng }
+}
+
+pub fn Market.offer(self, from: Wharf, weight: Weight) -> Job { @offers[slot(from, weight)] }
+
+// Takes a job, and puts a new one in its place.
+pub fn Market.accept(edit self, from: Wharf, weight: Weight) -> Job {
+  claim result == (old self).offer(from, weight)
+
+  replace(edit @offers[slot(from, weight)], draw_job(edit @rng, from, weight))
+}
+
+fn slot(from: Wharf, weight: Weight) -> Int { Int(from) * Weight.all.size + Int(weight) }
+
+fn draw_job(edit rng: Rng, from: Wharf, weight: Weight) -> Job {
+  to = rng.choice(Wharf.all.filter(wharf => wharf != from)) else panic("there's only one wharf")
+  Job { from, to, weight, pay: fare(from, to, weight) }
+}
+
+test "heavier cargo always pays more" {
+  from = each(Wharf.all)
+  for to in Wharf.all.filter(wharf => wharf != from) {
+    expect 0 < fare(from, to, :light) < fare(from, to, :middling) < fare(from, to, :heavy)
+  }
+}
+
+test "a wharf always offers each weight, to somewhere else" (
+  seed: u32,
+  taken: List<(Wharf, Weight)>,
+) {
+  var market = Market.new(random.new(seed))
+  for (from, weight) in taken {
+    job = market.accept(from, weight)
+    expect job.from == from and job.weight == weight and job.to != from
+  }
+}
