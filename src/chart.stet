@@ -37,6 +37,10 @@ pub fn draw(edit frame: Frame, day: Game) {
 
   draw_junctions(edit frame)
   draw_labels(edit frame, day)
+  if day.cargo is some(job) {
+    mark(edit frame, job.to.spot(), "◆", Style { color: :green })
+  }
+
   mark(edit frame, day.barge.spot, "B", hers)
   mark(edit frame, day.walker, "@", hers)
 }

@@ -2,6 +2,7 @@
 import extra/tui { Color, Frame }
 import ./atlas { Line, Spot }
 import ./boat { Boat }
+import ./cargo { Weight }
 import ./game { Game }
 import ./picture { Picture, solid }
 import ./scenery { ground_at, x_of }
@@ -19,6 +20,7 @@ pub fn draw(edit frame: Frame, day: Game) {
   if seen_from(day.walker.line, day.barge.spot) is some(spot) {
     x = x_of(spot)
     deck = draw_boat(edit view, day, day.barge, x, her_paint)
+    if day.cargo is some(job) { draw_load(edit view, (x, deck), job.weight) }
     if day.is_towing { draw_rope(edit view, (x, deck + 1), day.walker) }
   }
 
@@ -56,6 +58,21 @@ fn draw_boat(edit view: Picture, day: Game, boat: Boat, x: Int, paint: Color) ->
 
   if boat.is_aground(day.canal) { view.write(x, basin.bed - 2, " aground! ", alarm) }
   deck
+}
+
+table load_look(weight: Weight) -> (Int, Color) {
+  :light    => (1, :rgb(236, 232, 214))
+  :middling => (1, :rgb(190, 120, 190))
+  :heavy    => (2, :rgb(168, 176, 190))
+}
+
+fn draw_load(edit view: Picture, deck: (Int, Int), weight: Weight) {
+  (x, y) = deck
+  (height, color) = load_look(weight)
+  for layer in 1..=height {
+    reach = hull_reach - layer
+    view.fill((x - reach, x + reach + 1), (y + layer, y + layer + 1), solid(color))
+  }
 }
 
 // `from` is the middle of the barge.

@@ -15,6 +15,10 @@ table command_for(key: Key) -> Command? {
   :up or :down or :char('k') or :char('j') => :walk(:turn)
   :char(' ') or :enter                     => :work
   :char('r')                               => :rope
+  :char('1')                               => :load(:light)
+  :char('2')                               => :load(:middling)
+  :char('3')                               => :load(:heavy)
+  :char('x')                               => :jettison
   :char('.')                               => :wait
   _                                        => none
 }
@@ -36,7 +40,9 @@ pub fn show(edit app: App) {
     for line in words.surroundings(app.game) { ui.label(" {line}") }
   })
 
-  ui.label(" ←→ walk  Space work  r rope  . wait  q quit", style: Style { dim: true })
+  ui.label(" ←→ walk  Space work  r rope  1-3 load  x jettison  . wait  q quit", style: Style {
+    dim: true,
+  })
 }
 
 fn press(edit app: App, key: Key) {
@@ -45,9 +51,17 @@ fn press(edit app: App, key: Key) {
 }
 
 fn header(day: Game) {
-  rope = if day.is_towing { "towing" } else { "tied up" }
-  ui.label(
-    " {words.clock(day.minute)}  {day.walker.line.title}, {rope}, draws {day.barge.draught}",
-    style: Style { bold: true },
-  )
+  load = if day.cargo is some(job) {
+    "{words.goods(job)} for {job.to.title}, {job.pay}s"
+  } else {
+    "empty"
+  }
+
+  rope = if day.is_towing { "Towing" } else { "Tied up" }
+  ui.row(gap: 2, () => {
+    ui.label(" {words.clock(day.minute)}", style: Style { bold: true })
+    ui.label("{rope}: {load}, draws {day.barge.draught}", style: Style { color: :yellow })
+    ui.spacer()
+    ui.label("Purse {day.purse}s ", style: Style { bold: true })
+  })
 }

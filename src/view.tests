@@ -23,7 +23,7 @@ test "each step takes a minute, and a refusal takes none" {
 
 test "a junction says where it leads" {
   expect screen_after(right.repeat(3)).contains("turns onto the Woolpack Arm")
-  expect screen_after(right.repeat(3) + up + left).contains("Main Line")
+  expect screen_after(right.repeat(3) + up + left).contains("A junction")
 }
 
 test "a lock shows its levels, and what filling it would cost" {
@@ -35,4 +35,18 @@ test "a lock shows its levels, and what filling it would cost" {
 test "a gate opens once the sluice has done its work" {
   expect screen_after(to_fell_lock + right + " ").contains("The water holds the gate shut")
   expect screen_after(to_fell_lock + " " + right + ".. ").contains("Space shuts the top gate")
+}
+
+test "a wharf lists its jobs, and a digit loads one" {
+  job = Game.new(1).market.offer(:quarry, :heavy)
+  expect screen_after("").contains("3  granite to {job.to.title}")
+  expect screen_after("3").contains("Towing: granite for {job.to.title}, {job.pay}s, draws 4")
+  expect not screen_after("3").contains("slates")
+}
+
+test "a job warns of a stretch that's too shallow for it" {
+  screen = screen_after(
+    "r" + left.repeat(8) + " " + right.repeat(4) + " " + ".".repeat(10) + " " + right.repeat(4)
+  )
+  expect screen.count("Summit is only 3 deep") == 1
 }

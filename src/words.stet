@@ -1,7 +1,7 @@
 // What the game says to the player.
-import ./atlas { Post }
+import ./atlas { Post, Site, Spot, Stretch }
 import ./boat { Obstacle }
-import ./cargo { Job }
+import ./cargo { Job, Weight }
 import ./game { Event, Game, Refusal }
 import ./lock { Jam }
 
@@ -63,12 +63,41 @@ pub fn surroundings(day: Game) -> List<Text> {
     return [lock_levels(day, site), action]
   }
 
+  if day.walker.wharf() is some(wharf) and day.cargo is none {
+    return Weight.all.map(weight => offer(day, day.market.offer(wharf, weight)))
+  }
+
   if day.walker.arm() is some(arm) { return ["A junction. ↑ or ↓ turns onto the {arm.title}."] }
   if day.walker.aqueduct() is some(span) { return ["{span.title}, high above the valley."] }
   []
 }
 
-fn lock_levels(day: Game, site: atlas.Site) -> Text {
+fn offer(day: Game, job: Job) -> Text {
+  route = job.from.spot().route(job.to.spot())
+  locks = route.count(spot => spot.water() is :chamber(_)).with_noun("lock", "locks")
+  what = "{Int(job.weight) + 1}  {goods(job)} to {job.to.title}".pad_end(28)
+  terms = "{job.pay}s".pad_start(3) + "  draws {job.weight.draught}  {locks.pad_end(8)}"
+  warning = if first_shoal(day, route, job.weight.draught) is some(stretch) {
+    "{stretch.title} is only {day.canal.stretch(stretch).depth()} deep"
+  } else {
+    ""
+  }
+
+  "{what}{terms} {warning}"
+}
+
+// Returns the first stretch on a route that's too shallow at the moment.
+fn first_shoal(day: Game, route: [Spot], draught: Size) -> Stretch? {
+  for spot in route {
+    if spot.water() is :stretch(stretch) and day.canal.stretch(stretch).depth() < draught {
+      return stretch
+    }
+  }
+
+  none
+}
+
+fn lock_levels(day: Game, site: Site) -> Text {
   above = "{site.upper.title} {day.canal.stretch(site.upper).level()}"
   below = "{site.lower.title} {day.canal.stretch(site.lower).level()}"
   (left, right) = if site.downhill > 0 { (above, below) } else { (below, above) }
