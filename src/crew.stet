@@ -1,0 +1,126 @@
+// Another boat, and how its crew get it through the locks.
+import ./atlas { Post, Site, Spot, Wharf }
+import ./boat { Boat }
+import ./canal { Canal }
+import ./lock { End, Gear }
+
+pub table Vessel | title: Str | draught: Size | home: Wharf {
+  dabchick       | "Dabchick" | 2             | :woolpack
+  kestrel        | "Kestrel"  | 3             | :quarry
+  otter          | "Otter"    | 3             | :saltby
+  goliath        | "Goliath"  | 4             | :colliery
+}
+
+// `pause` is how many minutes they'll be busy for, before they do anything more.
+pub data Crew { vessel: Vessel, boat: Boat, goal: Wharf, pause: Size = 0 }
+
+// Where the boatwoman and her barge are.
+pub data Boatwoman { walker: Spot, barge: Spot }
+
+// Crews leave a lock to her while she's at it, or her barge is in it.
+pub fn Boatwoman.has_lock(self, site: Site) -> Bool {
+  @walker.site() == site or @barge == site.chamber()
+}
+
+// How long it takes a crew to walk from one piece of gear to the next.
+const walking_time = 2
+
+// Returns the gate that the boat has come to, if any.
+pub fn Crew.gate_ahead(self) -> Post? {
+  post = try @boat.spot.toward(@goal.spot()).post()
+  if post.gear is :gate { post } else { none }
+}
+
+pub fn Crew.is_in(self, site: Site) -> Bool { @boat.spot == site.chamber() }
+
+// Returns whether the stretch beyond a lock would float the boat. Going up, the lockful that lifts
+// it comes out of that stretch, so they allow for that.
+pub fn Crew.has_water_beyond(self, gate: Post, canal: Canal) -> Bool {
+  below = canal.stretch(gate.site.lower)
+  beyond = if gate.end is :top { below } else { canal.after_filling(gate.site, below.level()) }
+  min(beyond.depth(), canal.stretch(gate.site.outside(gate.end.other())).depth()) >= @boat.draught
+}
+
+// Moves the boat or works a lock, for one minute.
+pub fn Crew.act(edit self, edit canal: Canal, others: [Crew], her: Boatwoman) {
+  // **Deep enough.** They neither set a lock nor enter it unless the stretch beyond would float
+  // them.
+  claim every site: Site {
+    every end: End {
+      if old @boat.spot == site.spot(end, :sluice)
+          and (@boat.spot == site.chamber() or is_worked(site, old canal, canal)) {
+        (old canal).stretch(site.outside(end.other())).depth() >= @boat.draught
+      }
+    }
+  }
+
+  // They work only the lock that they're at, and never one that's hers.
+  claim every site: Site {
+    if is_worked(site, old canal, canal) {
+      not her.has_lock(site)
+        and (old @boat.spot == site.chamber()
+          or any end: End { old @boat.spot == site.spot(end, :sluice) })
+    }
+  }
+
+  if @pause > 0 {
+    @pause -= 1
+    return
+  }
+
+  gate = @gate_ahead() else return @sail(canal, others, her)
+  if not @is_in(gate.site) and not @may_take(gate, canal, others) { return }
+  if canal.lock(gate.site).is_open(gate.end) { return @sail(canal, others, her) }
+
+  // Once someone else is in the chamber, it's theirs to work.
+  is_taken = not @is_in(gate.site) and others.any(other => other.is_in(gate.site))
+  if is_taken or her.has_lock(gate.site) { return }
+
+  (end, gear) = next_job(gate, canal) else return
+  canal.work(gate.site, end, gear) catch _ { panic("a crew chose gear that won't move") }
+  @pause = walking_time
+}
+
+pub spec fn is_worked(site: Site, before: Canal, after: Canal) -> Bool {
+  after.lock(site).top != before.lock(site).top
+    or after.lock(site).bottom != before.lock(site).bottom
+}
+
+// A boat that can't move waits where it is.
+fn Crew.sail(edit self, canal: Canal, others: [Crew], her: Boatwoman) {
+  @boat.move(@goal.spot(), canal, others.map(other => other.boat.spot) + [her.barge]) catch _ {}
+}
+
+fn Crew.is_ready_at(self, gate: Post, canal: Canal) -> Bool {
+  @gate_ahead() == gate and not @boat.is_aground(canal) and @has_water_beyond(gate, canal)
+}
+
+fn Crew.may_take(self, gate: Post, canal: Canal, others: [Crew]) -> Bool {
+  far_gate = Post { ..gate, end: gate.end.other() }
+  here = canal.lock(gate.site)
+
+  // Boats that are coming the other way go first, if the lock is already being set for them.
+  is_set_against = here.setting(gate.end) is :shut and here.setting(far_gate.end) is not :shut
+  must_give_way = others.any(other => {
+    if other.is_in(gate.site) {
+      other.gate_ahead() == gate
+    } else {
+      is_set_against and other.is_ready_at(far_gate, canal)
+    }
+  })
+
+  @is_ready_at(gate, canal) and not must_give_way
+}
+
+// Returns what to work next so that a shut gate will open, or none while its sluice is running.
+fn next_job(gate: Post, canal: Canal) -> (End, Gear)? {
+  here = canal.lock(gate.site)
+  is_level = here.chamber.level() == canal.stretch(gate.site.outside(gate.end)).level()
+  match here.setting(gate.end.other()) {
+    :gate_open => (gate.end.other(), :gate)
+    :sluice_up => (gate.end.other(), :sluice)
+    :shut if is_level => (gate.end, :gate)
+    :shut if here.setting(gate.end) is :shut => (gate.end, :sluice)
+    :shut => none
+  }
+}

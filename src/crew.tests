@@ -1,0 +1,61 @@
+const far_away = Boatwoman { walker: Wharf.saltby.spot(), barge: Wharf.saltby.spot() }
+
+fn waiting_at(site: Site, end: End, vessel: Vessel, goal: Wharf) -> Crew {
+  Crew { vessel, boat: Boat.new(site.spot(end, :sluice), vessel.draught), goal }
+}
+
+fn run(edit crews: List<Crew>, edit canal: Canal, her: Boatwoman, minutes: Size) {
+  for minute in 1..=minutes {
+    for i in 0..crews.size {
+      var crew = crews[i]
+      crew.act(edit canal, crews.filter(other => other.vessel != crew.vessel), her)
+      crews[i] = crew
+    }
+
+    canal.pass_minute(minute)
+  }
+}
+
+test "a crew work their boat through a lock" {
+  var canal = Canal.new(), crews: List<Crew> = [waiting_at(:fell, :top, :goliath, :woolpack)]
+  run(edit crews, edit canal, far_away, 30)
+  expect crews[0].boat.spot == Wharf.woolpack.spot()
+}
+
+test "boats that meet at a lock take turns" {
+  var canal = Canal.new()
+  var crews: List<Crew> = [
+    waiting_at(:fell, :top, :kestrel, :woolpack),
+    waiting_at(:fell, :bottom, :dabchick, :quarry),
+  ]
+  run(edit crews, edit canal, far_away, 60)
+  expect crews.all(crew => crew.boat.spot == crew.goal.spot())
+}
+
+test "a crew wait while the stretch beyond is too shallow, and go on once it isn't" {
+  var canal = Canal.new(), crews: List<Crew> = [waiting_at(:crag, :top, :kestrel, :millbrook)]
+  for end in End.all { canal.work(:mill, end, :sluice) }
+  for minute in 1..=10 { canal.pass_minute(minute) }
+  for end in End.all { canal.work(:mill, end, :sluice) }
+  expect canal.stretch(:alder).depth() == 2
+
+  run(edit crews, edit canal, far_away, 60)
+  expect canal.lock(:crag) == Canal.new().lock(:crag) and not crews[0].is_in(:crag)
+
+  run(edit crews, edit canal, far_away, 300)
+  expect crews[0].boat.spot == Wharf.millbrook.spot()
+}
+
+test "a crew won't go up into a stretch that their own lockful would leave too shallow" {
+  canal = Canal.new()
+  gate = Post { site: :middle, end: :bottom, gear: :gate }
+  expect canal.stretch(:short).depth() == 5
+  expect not waiting_at(:middle, :bottom, :goliath, :quarry).has_water_beyond(gate, canal)
+  expect waiting_at(:middle, :bottom, :otter, :quarry).has_water_beyond(gate, canal)
+}
+
+test "a crew leave the gear to her while she's at the lock" {
+  var canal = Canal.new(), crews: List<Crew> = [waiting_at(:fell, :top, :kestrel, :woolpack)]
+  run(edit crews, edit canal, Boatwoman { ..far_away, walker: Site.fell.chamber() }, 30)
+  expect canal.lock(:fell) == Canal.new().lock(:fell)
+}
