@@ -18,7 +18,10 @@ test "a boat enters a chamber only through an open gate, and only if there's roo
 test "a heavy boat is kept out of a drained stretch that a light one can use" {
   var canal = Canal.new()
   canal.work(:middle, :top, :sluice)
-  for minute in 1..=5 { canal.pass_minute(minute) }
+  canal.work(:middle, :bottom, :sluice)
+  for minute in 1..=3 { canal.pass_minute(minute) }
+  canal.work(:middle, :bottom, :sluice)
+  for minute in 4..=8 { canal.pass_minute(minute) }
   canal.work(:middle, :top, :gate)
   expect canal.stretch(:short).depth() == 3
 

@@ -61,5 +61,8 @@ test "whatever has been done, no stretch overfills and a sluice brings its gate 
 
   canal.work(site, end, :sluice)
   canal.wait(11)
+
+  // A stretch that has run dry can't fill a chamber until the springs have caught up.
+  if canal.stretch(site.outside(end)).water == 0 { canal.wait(1000) }
   expect canal.work(site, end, :gate) succeeds
 }

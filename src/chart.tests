@@ -12,7 +12,7 @@ test "the chart at dawn" {
     "                           ╭──═════───>────■── Woolpack 5",
     "Millbrook 5  Alder 5 Quarry│ Summit 5   Short 5  Nether 5   Saltby 5",
     "  ──■─────<───────<────B@──┴──══════────>──────>────┬────>─────■──",
-    " Water 470 = 470 + springs 0 - spilled 0            ╰─════──<─────■─ Colliery 5",
+    " Water 475 = 475 + springs 0 - spilled 0            ╰─════──<─────■─ Colliery 5",
   ]
 }
 

@@ -47,9 +47,11 @@ test "a crew wait while the stretch beyond is too shallow, and go on once it isn
 }
 
 test "a crew won't go up into a stretch that their own lockful would leave too shallow" {
-  canal = Canal.new()
+  var canal = Canal.new()
+  canal.work(:middle, :top, :sluice)
+  canal.pass_minute(1)
   gate = Post { site: :middle, end: :bottom, gear: :gate }
-  expect canal.stretch(:short).depth() == 5
+  expect canal.stretch(:short).depth() == 4
   expect not waiting_at(:middle, :bottom, :goliath, :quarry).has_water_beyond(gate, canal)
   expect waiting_at(:middle, :bottom, :otter, :quarry).has_water_beyond(gate, canal)
 }

@@ -4,7 +4,9 @@ import ./atlas { Direction, Site, Spot, Wharf }
 import ./boat { Boat, Obstacle }
 import ./canal { Canal }
 import ./cargo { Job, Market, Weight }
+import ./crew { Boatwoman }
 import ./lock { End, Jam }
+import ./traffic { Encounter, Traffic }
 
 // Long enough to reach all of a lock's gear while the barge is in the chamber.
 pub const rope_length = 2
@@ -12,6 +14,9 @@ pub const rope_length = 2
 pub const day_length = 18 * 60
 
 const empty_draught = 1
+
+// What a crew give her for working them through a lock beside the barge, in shillings.
+pub const tip = 3
 
 // `work` opens or shuts the gear that she's standing at, and `rope` ties up or casts off.
 pub type Command = walk(Direction) | work | rope | load(Weight) | jettison | wait
@@ -29,7 +34,13 @@ pub type Refusal =
   | no_cargo
 
 // Something that happened, which the player should hear of.
-pub type Event = loaded(Job) | delivered(Job) | jettisoned(Job) | grounded | refloated
+pub type Event =
+  | loaded(Job)
+  | delivered(Job)
+  | jettisoned(Job)
+  | grounded
+  | refloated
+  | met(Encounter)
 
 pub type Game {
   pub readonly canal: Canal,
@@ -38,8 +49,10 @@ pub type Game {
   pub readonly is_towing: Bool = true,
   pub readonly market: Market,
   pub readonly cargo: Job? = none,
-  // In shillings.
-  pub readonly purse: Size = 0,
+  pub readonly traffic: Traffic,
+  // What her deliveries have paid, in shillings.
+  pub readonly fares: Size = 0,
+  pub readonly locks_shared: Size = 0,
   // What happened in the last minute.
   pub readonly news: List<Event> = [],
   // How long it is since dawn.
@@ -55,10 +68,15 @@ pub fn Game.new(seed: u32) -> Game {
     walker: start,
     barge: Boat.new(Spot { ..start, at: start.at - 1 }, empty_draught),
     market: Market.new(random.stream(seed, 0)),
+    traffic: Traffic.new(random.stream(seed, 1)),
   }
 }
 
 pub fn Game.is_over(self) -> Bool { @minute == day_length }
+
+pub fn Game.purse(self) -> Int { @fares + tip * @locks_shared }
+
+pub fn Game.boatwoman(self) -> Boatwoman { Boatwoman { walker: @walker, barge: @barge.spot } }
 
 pub fn Game.can_reach_barge(self) -> Bool { @walker.distance(@barge.spot) <= rope_length }
 
@@ -71,23 +89,24 @@ pub fn Game.mooring(self) -> Wharf? {
 pub fn Game.play(edit self, command: Command) {
   claim if fails { self == old self } else { @minute == old @minute + 1 }
 
-  // **On foot.** Gear moves only where she's standing.
+  // **On foot.** At a lock that she or her barge is at, only the gear that she stands at moves.
   claim every site: Site {
     every end: End {
-      if @canal.lock(site).setting(end) != (old @canal).lock(site).setting(end) {
+      if (@walker.site() == site or @barge.spot == site.chamber())
+          and @canal.lock(site).setting(end) != (old @canal).lock(site).setting(end) {
         command is :work
           and (@walker == site.spot(end, :gate) or @walker == site.spot(end, :sluice))
       }
     }
   }
 
-  // **Paid once.** She's paid in full as a cargo is unloaded at its own wharf, and at no other
+  // **Paid once.** A fare is paid in full as a cargo is unloaded at its own wharf, and at no other
   // time.
   claim if succeeds {
     if old @cargo is some(job) and command is not :jettison and @is_moored_at(job.to) {
-      @purse == old @purse + job.pay and @cargo is none
+      @fares == old @fares + job.pay and @cargo is none
     } else {
-      @purse == old @purse
+      @fares == old @fares
     }
   }
 
@@ -110,8 +129,13 @@ pub fn Game.play(edit self, command: Command) {
 
   if command is not :load(_) and @cargo is some(job) and @mooring() == job.to {
     news.push(:delivered(job))
-    @purse += job.pay
+    @fares += job.pay
     @stow(none)
+  }
+
+  for encounter in @traffic.pass_minute(edit @canal, @boatwoman()) {
+    if encounter is :thanks(_) { @locks_shared += 1 }
+    news.push(:met(encounter))
   }
 
   @minute += 1
@@ -131,7 +155,7 @@ spec fn Game.is_moored_at(self, wharf: Wharf) -> Bool {
 fn Game.walk(edit self, direction: Direction) {
   next = @walker.step(direction) else fail Refusal.no_path
   if @is_towing and next.distance(@barge.spot) > rope_length {
-    @barge.move(next, @canal, []) catch obstacle { fail Refusal.held_back(obstacle) }
+    @barge.move(next, @canal, @traffic.spots()) catch obstacle { fail Refusal.held_back(obstacle) }
   }
 
   @walker = next

@@ -61,10 +61,11 @@ test "a cargo is paid for once, when the barge reaches its wharf" (seed: u32) {
   expect game.play(:load(:heavy)) fails :already_laden
 
   walking.tow(edit game, job.to.spot())
-  expect game.news == [:delivered(job)] and game.purse == job.pay and game.barge.draught == 1
+  expect game.news.count(event => event == :delivered(job)) == 1
+  expect game.fares == job.pay and game.barge.draught == 1
 
   game.play(:wait)
-  expect game.purse == job.pay
+  expect game.fares == job.pay
 }
 
 test "walking to the wharf without the barge delivers nothing" {
@@ -73,7 +74,7 @@ test "walking to the wharf without the barge delivers nothing" {
   game.play(:load(:light))
   game.play(:rope)
   walking.go(edit game, job.to.spot())
-  expect game.purse == 0 and game.cargo == job
+  expect game.fares == 0 and game.cargo == job
   expect game.play(:jettison) fails :barge_out_of_reach
 }
 
@@ -101,6 +102,26 @@ test "heavy cargo grounds in a drained stretch, until the spring lifts it" {
 test "throwing the cargo overboard frees the barge, and pays nothing" {
   var game = after_draining_the_summit()
   game.play(:jettison)
-  expect game.news.has(:refloated) and game.cargo is none and game.purse == 0
+  expect game.news.has(:refloated) and game.cargo is none and game.fares == 0
   expect game.play(:jettison) fails :no_cargo
+}
+
+test "she waits for another boat, works it through beside the barge, and is tipped" {
+  var game = Game.new(1)
+  walking.go(edit game, Site.top.spot(:top, :sluice))
+  walking.open(edit game, :top, :top)
+  walking.go(edit game, Site.top.spot(:bottom, :sluice))
+  while not game.news.any(event => event is :met(:joins(_))) { game.play(:wait) }
+  walking.open(edit game, :top, :bottom)
+  expect game.news.any(event => event is :met(:thanks(_))) and game.purse() == tip
+}
+
+test "a chamber never holds more than two boats" (seed: u32, site: Site) {
+  var game = Game.new(seed)
+  walking.tow(edit game, site.spot(:top, :sluice))
+  while not game.is_over() {
+    game.play(:wait)
+    spots = game.traffic.spots() + [game.barge.spot]
+    expect Site.all.all(each => spots.count(spot => spot == each.chamber()) <= 2)
+  }
 }

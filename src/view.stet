@@ -62,6 +62,6 @@ fn header(day: Game) {
     ui.label(" {words.clock(day.minute)}", style: Style { bold: true })
     ui.label("{rope}: {load}, draws {day.barge.draught}", style: Style { color: :yellow })
     ui.spacer()
-    ui.label("Purse {day.purse}s ", style: Style { bold: true })
+    ui.label("Purse {day.purse()}s ", style: Style { bold: true })
   })
 }

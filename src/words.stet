@@ -32,6 +32,9 @@ pub fn event(news: Event) -> Text {
     :jettisoned(job) => "You tip the {goods(job)} overboard."
     :grounded => "The barge has grounded!"
     :refloated => "The barge floats again."
+    :met(:holds_gate(vessel, site)) => "The {vessel.title} is holding {site.title} for you."
+    :met(:joins(vessel)) => "The {vessel.title} slides in beside you."
+    :met(:thanks(vessel)) => "The {vessel.title}'s crew toss you {shillings(game.tip)}."
   }
 }
 

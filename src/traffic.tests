@@ -1,0 +1,80 @@
+const at_saltby = Boatwoman { walker: Wharf.saltby.spot(), barge: Wharf.saltby.spot() }
+const above_fell = Site.fell.spot(:top, :sluice)
+
+// Returns traffic of one boat, which is about to go down Fell Lock.
+fn kestrel_going_down() -> Traffic {
+  kestrel = Crew { vessel: :kestrel, boat: Boat.new(above_fell, 3), goal: :woolpack }
+  Traffic { crews: [kestrel], rng: random.new(1) }
+}
+
+fn Traffic.run(edit self, edit canal: Canal, her: Boatwoman, minutes: Size) -> List<Encounter> {
+  var encounters = List<Encounter>()
+  for minute in 1..=minutes {
+    encounters.append(@pass_minute(edit canal, her))
+    canal.pass_minute(minute)
+  }
+
+  encounters
+}
+
+test "a crew hold the gate for a barge that's close behind, but not for ever" {
+  var canal = Canal.new(), traffic = kestrel_going_down()
+  near = Spot { line: :woolpack, at: 3 }
+  her = Boatwoman { walker: near, barge: near }
+  expect traffic.run(edit canal, her, 18) == [:holds_gate(:kestrel, :fell)]
+  expect canal.lock(:fell).is_open(:top)
+  expect traffic.run(edit canal, her, 20) == [] and not traffic.crews[0].is_in(:fell)
+}
+
+test "a crew don't hold the gate if she's leading the barge away" {
+  var canal = Canal.new(), traffic = kestrel_going_down()
+  her = Boatwoman {
+    walker: Spot { line: :woolpack, at: 1 },
+    barge: Spot { line: :woolpack, at: 3 },
+  }
+
+  expect traffic.run(edit canal, her, 18) == []
+}
+
+test "a boat that shares her chamber thanks her once, as it leaves" {
+  var canal = Canal.new(), traffic = kestrel_going_down()
+  her = Boatwoman { walker: above_fell, barge: Site.fell.chamber() }
+  canal.work(:fell, :top, :sluice)
+  expect traffic.run(edit canal, her, 5) == []
+
+  canal.work(:fell, :top, :gate)
+  expect traffic.run(edit canal, her, 5) == [:joins(:kestrel)]
+
+  canal.work(:fell, :top, :gate)
+  canal.work(:fell, :bottom, :sluice)
+  expect traffic.run(edit canal, her, 5) == []
+
+  canal.work(:fell, :bottom, :gate)
+  expect traffic.run(edit canal, her, 5) == [:thanks(:kestrel)]
+}
+
+test "there are no thanks if she backs out of the chamber" {
+  var canal = Canal.new(), traffic = kestrel_going_down()
+  _ = traffic.run(edit canal, at_saltby, 7)
+  expect traffic.crews[0].is_in(:fell) and canal.lock(:fell).is_open(:top)
+
+  _ = traffic.run(edit canal, Boatwoman { walker: above_fell, barge: Site.fell.chamber() }, 2)
+  expect traffic.run(edit canal, at_saltby, 30) == [] and not traffic.crews[0].is_in(:fell)
+}
+
+test "left to themselves, the boats never jam the canal" (seed: u32) {
+  var canal = Canal.new(), traffic = Traffic.new(random.new(seed))
+  for _ in 0..3 {
+    var moved = Set<Vessel>()
+    for minute in 1..=1000 {
+      before = traffic.spots()
+      _ = traffic.pass_minute(edit canal, at_saltby)
+      canal.pass_minute(minute)
+      for i, each in traffic.crews {
+        if each.boat.spot != before[i] { moved.add(each.vessel) }
+      }
+    }
+
+    expect moved.size == Vessel.all.size
+  }
+}
