@@ -37,6 +37,10 @@ pub fn draw(edit frame: Frame, day: Game) {
 
   draw_junctions(edit frame)
   draw_labels(edit frame, day)
+  for each in day.traffic.crews {
+    mark(edit frame, each.boat.spot, each.vessel.title.first_bytes(1), Style { color: :magenta })
+  }
+
   if day.cargo is some(job) {
     mark(edit frame, job.to.spot(), "◆", Style { color: :green })
   }

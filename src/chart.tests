@@ -9,10 +9,10 @@ fn chart_of(day: Game) -> List<Text> {
 
 test "the chart at dawn" {
   expect chart_of(Game.new(1)) == [
-    "                           ╭──═════───>────■── Woolpack 5",
+    "                           ╭──═════───>────D── Woolpack 5",
     "Millbrook 5  Alder 5 Quarry│ Summit 5   Short 5  Nether 5   Saltby 5",
-    "  ──■─────<───────<────B@──┴──══════────>──────>────┬────>─────■──",
-    " Water 475 = 475 + springs 0 - spilled 0            ╰─════──<─────■─ Colliery 5",
+    "  ──■─────<───────<────B@──┴──══════────>──────>────┬────>─────O──",
+    " Water 475 = 475 + springs 0 - spilled 0            ╰─════──<─────G─ Colliery 5",
   ]
 }
 

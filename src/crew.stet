@@ -31,6 +31,11 @@ pub fn Crew.gate_ahead(self) -> Post? {
   if post.gear is :gate { post } else { none }
 }
 
+// Returns 1 if it's heading right along its line, and -1 if it's heading left.
+pub fn Crew.heading(self) -> Int {
+  if @boat.spot.toward(@goal.spot()) == @boat.spot.step(:left) { -1 } else { 1 }
+}
+
 pub fn Crew.is_in(self, site: Site) -> Bool { @boat.spot == site.chamber() }
 
 // Returns whether the stretch beyond a lock would float the boat. Going up, the lockful that lifts

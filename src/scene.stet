@@ -1,24 +1,33 @@
-// The view along the canal: the boatwoman and her barge, in front of the scenery.
+// The view along the canal: the boats and the boatwoman, in front of the scenery.
 import extra/tui { Color, Frame }
 import ./atlas { Line, Spot }
 import ./boat { Boat }
 import ./cargo { Weight }
+import ./crew { Crew, Vessel }
 import ./game { Game }
 import ./picture { Picture, solid }
 import ./scenery { ground_at, x_of }
+import ./words
 
 // A hull reaches this far on each side of its middle.
 const hull_reach = 3
 
 const her_paint: Color = :rgb(250, 204, 64)
 const under_water: Color = :rgb(112, 78, 48)
+const lettering: Color = :rgb(244, 238, 220)
 const rope: Color = :rgb(240, 222, 180)
 const alarm: Color = :rgb(255, 110, 90)
 
 pub fn draw(edit frame: Frame, day: Game) {
   var view = scenery.around(day.walker, day.canal, day.minute, (frame.columns, frame.rows))
+  for each in day.traffic.crews.filter(other => other.boat.spot.line == day.walker.line) {
+    x = x_of(each.boat.spot) + crew_berth(day, each)
+    deck = draw_boat(edit view, day, each.boat, x, crew_paint(each.vessel))
+    view.write(x, deck + 1, words.badge(each), lettering)
+  }
+
   if seen_from(day.walker.line, day.barge.spot) is some(spot) {
-    x = x_of(spot)
+    x = x_of(spot) + barge_berth(day)
     deck = draw_boat(edit view, day, day.barge, x, her_paint)
     if day.cargo is some(job) { draw_load(edit view, (x, deck), job.weight) }
     if day.is_towing { draw_rope(edit view, (x, deck + 1), day.walker) }
@@ -26,6 +35,28 @@ pub fn draw(edit frame: Frame, day: Game) {
 
   draw_walker(edit view, day.walker)
   view.show(edit frame)
+}
+
+table crew_paint(vessel: Vessel) -> Color {
+  :dabchick => :rgb(110, 200, 170)
+  :kestrel  => :rgb(232, 130, 80)
+  :otter    => :rgb(150, 200, 90)
+  :goliath  => :rgb(190, 140, 220)
+}
+
+// Two boats in a chamber lie end to end. These return how far each is from its middle.
+fn crew_berth(day: Game, each: Crew) -> Int {
+  spot = each.boat.spot
+  together = day.traffic.crews.filter(other => other.boat.spot == spot)
+  is_alone = together.size == 1 and day.barge.spot != spot
+  if is_alone or spot.water() is not :chamber(_) { return 0 }
+  forward = (hull_reach + 1) * each.heading()
+  if together[0].vessel == each.vessel { forward } else { -forward }
+}
+
+fn barge_berth(day: Game) -> Int {
+  beside = day.traffic.crews.first_where(each => each.boat.spot == day.barge.spot) else return 0
+  0 - crew_berth(day, beside)
 }
 
 // Returns where to draw something while `line` is on show, so that a boat stays in sight as it

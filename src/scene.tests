@@ -30,3 +30,14 @@ test "the barge stays in sight around a junction" {
 test "a scene of any size can be drawn" (columns: u8, rows: u8) {
   _ = scene_of(Game.new(1), (Int(columns), Int(rows) % 64))
 }
+
+test "two boats in a chamber don't overlap" {
+  var day = Game.new(1)
+  walking.go(edit day, Site.top.spot(:top, :sluice))
+  walking.open(edit day, :top, :top)
+  walking.go(edit day, Site.top.spot(:bottom, :sluice))
+  expect barge_berth(day) == 0
+
+  while not day.traffic.spots().has(day.barge.spot) { day.play(:wait) }
+  expect barge_berth(day) == -(hull_reach + 1)
+}

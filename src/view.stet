@@ -37,7 +37,7 @@ pub fn show(edit app: App) {
   ui.canvas(height: :fixed(chart.rows), (edit frame) => chart.draw(edit frame, app.game))
   ui.label(" {app.notice}", style: Style { color: if app.is_refusal { :red } else { :green } })
   ui.column(height: :fixed(info_rows), () => {
-    for line in words.surroundings(app.game) { ui.label(" {line}") }
+    for line in words.surroundings(app.game).first_items(info_rows) { ui.label(" {line}") }
   })
 
   ui.label(" ←→ walk  Space work  r rope  1-3 load  x jettison  . wait  q quit", style: Style {

@@ -50,3 +50,8 @@ test "a job warns of a stretch that's too shallow for it" {
   )
   expect screen.count("Summit is only 3 deep") == 1
 }
+
+test "a boat nearby is drawn, and says where it's going" {
+  screen = screen_after(right.repeat(3) + up + right.repeat(8))
+  expect screen.contains("The Dabchick (draws 2), bound for") and screen.contains("<D")
+}

@@ -2,10 +2,14 @@
 import ./atlas { Post, Site, Spot, Stretch }
 import ./boat { Obstacle }
 import ./cargo { Job, Weight }
+import ./crew { Crew }
 import ./game { Event, Game, Refusal }
 import ./lock { Jam }
 
 const dawn = 4 * 60
+
+// How many steps away she can make out another boat.
+const sight = 9
 
 pub fn clock(minute: Int) -> Text {
   "{((dawn + minute) / 60).zero_pad(2)}:{(minute % 60).zero_pad(2)}"
@@ -59,8 +63,38 @@ table jammed(jam: Jam) -> Str {
   :far_sluice_up => "Drop the sluice at the other end first."
 }
 
-// Returns a few lines on where she stands, and what she can do there.
+// Returns a few lines on where she stands and what she can do there, most useful first.
 pub fn surroundings(day: Game) -> List<Text> {
+  var lines = place(day)
+  nearest = day.traffic.crews.min_by(each => each.boat.spot.distance(day.walker))
+  if nearest is some(each) and each.boat.spot.distance(day.walker) <= sight {
+    lines.push(other_boat(day, each))
+  }
+
+  lines
+}
+
+fn other_boat(day: Game, each: Crew) -> Text {
+  doing = match each.gate_ahead() {
+    _ if each.boat.is_aground(day.canal) => ", is aground"
+    some(gate) if each.is_in(gate.site) => ", is in the lock"
+    some(gate) if not each.has_water_beyond(gate, day.canal) => {
+      ", waits for water in {gate.site.outside(gate.end.other()).title}"
+    }
+    some(gate) if day.boatwoman().has_lock(gate.site) => ", waits for you"
+    _ => ""
+  }
+
+  "The {each.vessel.title} (draws {each.boat.draught}), bound for {each.goal.title}{doing}."
+}
+
+// Returns a boat's initial, and which way it's heading.
+pub fn badge(each: Crew) -> Text {
+  initial = each.vessel.title.first_bytes(1)
+  if each.heading() > 0 { " {initial}>" } else { "<{initial} " }
+}
+
+fn place(day: Game) -> List<Text> {
   if day.walker.site() is some(site) {
     action = if day.walker.post() is some(post) { gear_action(day, post) } else { "" }
     return [lock_levels(day, site), action]
