@@ -1,12 +1,24 @@
 // The state of the interface around a game.
+import ./atlas { Stretch }
 import ./game { Command, Game }
+import ./lock { End }
 import ./words
+
+// The longest that one press of the wait key lets pass, in minutes.
+pub const longest_wait = 30
+
+const notice_minutes = 8
+
+// `waiting` has how many more minutes may pass before the wait ends by itself.
+pub type Mode = playing | waiting(Size)
 
 pub data App {
   game: Game,
+  mode: Mode = :playing,
   // What happened last, or why it couldn't.
   notice: Text = "",
   is_refusal: Bool = false,
+  notice_ends: Int = 0,
 }
 
 pub fn App.new(seed: u32) -> App { App { game: Game.new(seed) } }
@@ -17,5 +29,36 @@ pub fn App.play(edit self, command: Command) {
     return
   }
 
-  (@notice, @is_refusal) = (@game.news.map(event => words.event(event)).join(" "), false)
+  // News stays up for a few steps, since a key that's held down would hide it at once.
+  if not @game.news.is_empty() {
+    (@notice, @is_refusal) = (@game.news.map(event => words.event(event)).join(" "), false)
+    @notice_ends = @game.minute + notice_minutes
+  } else if @is_refusal or @game.minute >= @notice_ends {
+    (@notice, @is_refusal) = ("", false)
+  }
+}
+
+// Lets one minute of a wait pass, and ends the wait if there's something for her to do.
+pub fn App.keep_waiting(edit self) {
+  :waiting(minutes) = @mode else return
+  before = outlook(@game)
+  @play(:wait)
+  is_done = minutes <= 1 or @game.is_over() or not @game.news.is_empty() or outlook(@game) != before
+  @mode = if is_done { :playing } else { :waiting(minutes - 1) }
+}
+
+// What she might be waiting for, apart from news.
+data Outlook { level_ends: List<End>, boats_at_lock: Size, shallow: List<Stretch> }
+
+fn outlook(day: Game) -> Outlook {
+  shallow = Stretch.all.filter(stretch => day.canal.stretch(stretch).depth() < day.barge.draught)
+  site = day.walker.site() else return Outlook { level_ends: [], boats_at_lock: 0, shallow }
+  here = day.canal.lock(site)
+  Outlook {
+    level_ends: End.all.filter(
+      end => here.setting(end) is :sluice_up and day.canal.is_level(site, end)
+    ),
+    boats_at_lock: day.traffic.spots().count(spot => spot.site() == site),
+    shallow,
+  }
 }

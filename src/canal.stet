@@ -43,6 +43,11 @@ pub fn Canal.stretch(self, stretch: Stretch) -> Basin { @stretches[Int(stretch)]
 
 pub fn Canal.lock(self, site: Site) -> Lock { @locks[Int(site)] }
 
+// Returns whether a chamber is level with the stretch at this end.
+pub fn Canal.is_level(self, site: Site, end: End) -> Bool {
+  @lock(site).chamber.level() == @stretch(site.outside(end)).level()
+}
+
 pub fn Canal.basin(self, water: Water) -> Basin {
   match water {
     :stretch(stretch) => @stretch(stretch)

@@ -120,11 +120,10 @@ fn Crew.may_take(self, gate: Post, canal: Canal, others: [Crew]) -> Bool {
 // Returns what to work next so that a shut gate will open, or none while its sluice is running.
 fn next_job(gate: Post, canal: Canal) -> (End, Gear)? {
   here = canal.lock(gate.site)
-  is_level = here.chamber.level() == canal.stretch(gate.site.outside(gate.end)).level()
   match here.setting(gate.end.other()) {
     :gate_open => (gate.end.other(), :gate)
     :sluice_up => (gate.end.other(), :sluice)
-    :shut if is_level => (gate.end, :gate)
+    :shut if canal.is_level(gate.site, gate.end) => (gate.end, :gate)
     :shut if here.setting(gate.end) is :shut => (gate.end, :sluice)
     :shut => none
   }

@@ -1,13 +1,16 @@
 // What the screen shows, and what each key does.
 import extra/term_ui as ui
 import extra/tui { Key, Style }
-import ./app { App }
+import ./app { App, longest_wait }
 import ./chart
 import ./game { Command, Game }
 import ./scene
 import ./words
 
 const info_rows = 3
+
+// Slow enough to watch the water rise.
+const minute_of_waiting = 120ms
 
 table command_for(key: Key) -> Command? {
   :left or :char('h')                      => :walk(:left)
@@ -31,6 +34,8 @@ pub fn show(edit app: App) {
     true
   })
 
+  if app.mode is :waiting(_) and ui.every("wait", minute_of_waiting) { app.keep_waiting() }
+
   header(app.game)
   ui.canvas((edit frame) => scene.draw(edit frame, app.game))
 
@@ -40,12 +45,14 @@ pub fn show(edit app: App) {
     for line in words.surroundings(app.game).first_items(info_rows) { ui.label(" {line}") }
   })
 
-  ui.label(" ←→ walk  Space work  r rope  1-3 load  x jettison  . wait  q quit", style: Style {
+  ui.label(" ←→ walk  Space work  r rope  1-3 load  x jettison  w wait  q quit", style: Style {
     dim: true,
   })
 }
 
 fn press(edit app: App, key: Key) {
+  // Any key ends a wait, and then does what it usually does.
+  app.mode = if key is :char('w') { :waiting(longest_wait) } else { :playing }
   if key is :char('q') { return ui.quit() }
   if command_for(key) is some(command) { app.play(command) }
 }

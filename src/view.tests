@@ -7,12 +7,20 @@ const up = "\x1b[A"
 // From the start to the top sluice of Fell Lock.
 const to_fell_lock = right.repeat(3) + up + right.repeat(8)
 
-// Returns the text on the screen after these keys are typed.
-fn screen_after(keys: Str) -> Text {
+// Returns the text on the screen after these keys are typed, and the timer has ticked.
+fn screen_after(keys: Str, ticks: Size = 0) -> Text {
   var app = App.new(1), session = ui.Session.new((80, 24))
   session.send_keys(keys)
-  frame = session.render((edit provider) => with ui.View = edit provider { show(edit app) })
-  frame.text()
+  for _ in 0..ticks {
+    _ = render(edit session, edit app)
+    session.advance(minute_of_waiting)
+  }
+
+  render(edit session, edit app)
+}
+
+fn render(edit session: ui.Session, edit app: App) -> Text {
+  session.render((edit provider) => with ui.View = edit provider { show(edit app) }).text()
 }
 
 test "each step takes a minute, and a refusal takes none" {
@@ -54,4 +62,19 @@ test "a job warns of a stretch that's too shallow for it" {
 test "a boat nearby is drawn, and says where it's going" {
   screen = screen_after(right.repeat(3) + up + right.repeat(8))
   expect screen.contains("The Dabchick (draws 2), bound for") and screen.contains("<D")
+}
+
+test "a wait runs until the water is level" {
+  screen = screen_after(to_fell_lock + " " + right + "w", 50)
+  expect screen.contains("04:15") and screen.contains("Space opens the top gate")
+}
+
+test "a wait in which nothing happens ends after half an hour, or at a key" {
+  expect screen_after("w", 50).contains("04:30")
+  expect screen_after("w.", 50).contains("04:01")
+}
+
+test "news stays up for a few steps" {
+  expect screen_after("1" + right.repeat(3)).contains("You load whetstones")
+  expect not screen_after("1" + right.repeat(9)).contains("You load whetstones")
 }

@@ -21,7 +21,7 @@ pub fn work(edit game: Game, site: Site, end: End, gear: Gear) {
 pub fn open(edit game: Game, site: Site, end: End) {
   while not game.canal.lock(site).is_open(end) {
     chamber = game.canal.lock(site)
-    is_level = chamber.chamber.level() == game.canal.stretch(site.outside(end)).level()
+    is_level = game.canal.is_level(site, end)
     match chamber.setting(end.other()) {
       :gate_open => work(edit game, site, end.other(), :gate)
       :sluice_up => work(edit game, site, end.other(), :sluice)

@@ -144,12 +144,12 @@ fn lock_levels(day: Game, site: Site) -> Text {
 fn gear_action(day: Game, post: Post) -> Text {
   here = day.canal.lock(post.site)
   outside = day.canal.stretch(post.site.outside(post.end))
-  is_level = here.chamber.level() == outside.level()
+  is_level = day.canal.is_level(post.site, post.end)
   name = "{post.end.name} {post.gear.name}"
   match (post.gear, here.setting(post.end)) {
     (:gate, :gate_open) => "Space shuts the {name}."
     (:gate, _) if is_level => "Space opens the {name}."
-    (:gate, :sluice_up) => "The {name} will open once the water is level."
+    (:gate, :sluice_up) => "The {name} will open once the water is level. w waits for that."
     (:gate, :shut) => "The {name} won't open until its sluice has leveled the water."
     (:sluice, :gate_open) => "The {post.end.name} gate is open."
     (:sluice, :sluice_up) => "The {name} is up. Space drops it."
