@@ -9,7 +9,7 @@ import ./lock { End, Gear }
 pub table Stretch | title: Str  | bed: Size | area: Size {
   millbrook       | "Millbrook" | 4         | 12
   alder           | "Alder"     | 8         | 6
-  summit          | "Summit"    | 12        | 14
+  summit          | "Summit"    | 12        | 16
   short           | "Short"     | 8         | 6
   nether          | "Nether"    | 4         | 8
   saltby          | "Saltby"    | 0         | 16
@@ -63,7 +63,7 @@ pub table Wharf | title: Str  | line: Line | at: Int {
 }
 
 pub table Spring | stretch: Stretch | line: Line | at: Int | minutes_per_unit: Int {
-  crag           | :summit          | :main      | 20      | 6
+  crag           | :summit          | :main      | 20      | 13
   alder          | :alder           | :main      | 12      | 20
   short          | :short           | :main      | 41      | 30
   pit            | :colliery        | :colliery  | 11      | 15

@@ -12,7 +12,7 @@ test "the chart at dawn" {
     "                           ╭──═════───>────D── Woolpack 5",
     "Millbrook 5  Alder 5 Quarry│ Summit 5   Short 5  Nether 5   Saltby 5",
     "  ──■─────<───────<────B@──┴──══════────>──────>────┬────>─────O──",
-    " Water 475 = 475 + springs 0 - spilled 0            ╰─════──<─────G─ Colliery 5",
+    " Water 485 = 485 + springs 0 - spilled 0            ╰─════──<─────G─ Colliery 5",
   ]
 }
 

@@ -13,6 +13,9 @@ pub const rope_length = 2
 
 pub const day_length = 18 * 60
 
+// What she has to earn by dusk to keep the barge, in shillings.
+pub const debt = 160
+
 const empty_draught = 1
 
 // What a crew give her for working them through a lock beside the barge, in shillings.
@@ -75,6 +78,8 @@ pub fn Game.new(seed: u32) -> Game {
 pub fn Game.is_over(self) -> Bool { @minute == day_length }
 
 pub fn Game.purse(self) -> Int { @fares + tip * @locks_shared }
+
+pub fn Game.has_paid_off(self) -> Bool { @purse() >= debt }
 
 pub fn Game.boatwoman(self) -> Boatwoman { Boatwoman { walker: @walker, barge: @barge.spot } }
 

@@ -29,6 +29,9 @@ pub fn Traffic.new(take rng: Rng) -> Traffic {
     }
 
     choose_journey(edit crew, edit rng)
+
+    // They loaded the night before, so the canal is busy from the start.
+    crew.pause /= 4
     crews.push(crew)
   }
 
@@ -57,11 +60,12 @@ pub fn Traffic.pass_minute(edit self, edit canal: Canal, her: Boatwoman) -> List
   encounters
 }
 
-// They spend a while loading, and then set off for any other wharf.
+// They spend a few hours loading, and then set off for any other wharf. If they were any busier,
+// they would use all that the springs give, and it would hardly matter what she did.
 fn choose_journey(edit each: Crew, edit rng: Rng) {
   elsewhere = Wharf.all.filter(wharf => wharf != each.goal)
   each.goal = rng.choice(elsewhere) else panic("there's only one wharf")
-  each.pause = 5 + rng.below(40)
+  each.pause = 120 + rng.below(160)
 }
 
 // Notes what a crew's last move, from `was_at`, has to do with her.

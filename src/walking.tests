@@ -32,17 +32,35 @@ pub fn open(edit game: Game, site: Site, end: End) {
   }
 }
 
+// Ties up, opens one end of a lock, and comes back for the rope.
+pub fn tie_up_and_open(edit game: Game, site: Site, end: End) {
+  moored_at = game.walker
+  game.play(:rope)
+  open(edit game, site, end)
+  go(edit game, moored_at)
+  game.play(:rope)
+}
+
 // Tows the barge to `goal`, and works each lock on the way.
 pub fn tow(edit game: Game, goal: Spot) {
   while game.walker != goal {
-    go(edit game, goal) catch game.Refusal(refusal) {
+    next = game.walker.toward(goal)
+
+    // She opens a gate as she comes to it, if the rope reaches all that she has to work.
+    if next.post() is some(post) and post.gear is :gate and game.walker.water() is :stretch(_) {
+      if game.canal.lock(post.site).setting(post.end.other()) is :shut {
+        open(edit game, post.site, post.end)
+      }
+    }
+
+    go(edit game, game.walker.toward(goal)) catch game.Refusal(refusal) {
       if refusal is not :held_back(:gate_shut) { fail refusal }
       gate = game.barge.spot.toward(goal).post() else panic("no gate is in the way")
-      moored_at = game.walker
-      game.play(:rope)
-      open(edit game, gate.site, gate.end)
-      go(edit game, moored_at)
-      game.play(:rope)
+      if game.barge.spot == gate.site.chamber() {
+        open(edit game, gate.site, gate.end)
+      } else {
+        tie_up_and_open(edit game, gate.site, gate.end)
+      }
     }
   }
 }
