@@ -10,18 +10,23 @@ pub const longest_wait = 30
 const notice_minutes = 8
 
 // `waiting` has how many more minutes may pass before the wait ends by itself.
-pub type Mode = playing | waiting(Size)
+pub type Mode = playing | waiting(Size) | help | confirming(Question)
+
+pub type Question = jettison | quit
 
 pub data App {
+  seed: u32,
   game: Game,
-  mode: Mode = :playing,
+  mode: Mode = :help,
   // What happened last, or why it couldn't.
   notice: Text = "",
   is_refusal: Bool = false,
   notice_ends: Int = 0,
 }
 
-pub fn App.new(seed: u32) -> App { App { game: Game.new(seed) } }
+pub fn App.new(seed: u32) -> App { App { seed, game: Game.new(seed) } }
+
+pub fn App.start_next_day(edit self) { self = App { ..App.new(@seed +% 1), mode: :playing } }
 
 pub fn App.play(edit self, command: Command) {
   @game.play(command) catch refusal {

@@ -7,6 +7,8 @@ import ./game { Command, Game }
 import ./scene
 import ./words
 
+const min_columns = 80
+const min_rows = 24
 const info_rows = 3
 
 // Slow enough to watch the water rise.
@@ -36,25 +38,78 @@ pub fn show(edit app: App) {
 
   if app.mode is :waiting(_) and ui.every("wait", minute_of_waiting) { app.keep_waiting() }
 
-  header(app.game)
-  ui.canvas((edit frame) => scene.draw(edit frame, app.game))
-
-  ui.canvas(height: :fixed(chart.rows), (edit frame) => chart.draw(edit frame, app.game))
-  ui.label(" {app.notice}", style: Style { color: if app.is_refusal { :red } else { :green } })
-  ui.column(height: :fixed(info_rows), () => {
-    for line in words.surroundings(app.game).first_items(info_rows) { ui.label(" {line}") }
-  })
-
-  ui.label(" ←→ walk  Space work  r rope  1-3 load  x jettison  w wait  q quit", style: Style {
-    dim: true,
+  ui.with_size((columns, rows) => {
+    if columns < min_columns or rows < min_rows {
+      ui.text(
+        "The canal needs a window of {min_columns} by {min_rows}. Enlarge this one, or press Ctrl-C to quit."
+      )
+    } else if app.mode is :help {
+      help()
+    } else {
+      towpath(app)
+    }
   })
 }
 
 fn press(edit app: App, key: Key) {
   // Any key ends a wait, and then does what it usually does.
-  app.mode = if key is :char('w') { :waiting(longest_wait) } else { :playing }
-  if key is :char('q') { return ui.quit() }
-  if command_for(key) is some(command) { app.play(command) }
+  match replace(edit app.mode, :playing) {
+    :help => if key is :char('q') { app.mode = :confirming(:quit) }
+    :confirming(:quit) => if key is :char('y') { ui.quit() }
+    :confirming(:jettison) => if key is :char('y') { app.play(:jettison) }
+    :playing | :waiting(_) if app.game.is_over() => press_at_dusk(edit app, key)
+    :playing | :waiting(_) => press_in_play(edit app, key)
+  }
+}
+
+fn press_in_play(edit app: App, key: Key) {
+  match key {
+    :char('w') => app.mode = :waiting(longest_wait)
+    :char('?') => app.mode = :help
+    :char('q') => app.mode = :confirming(:quit)
+    :char('x') if app.game.cargo is not none => app.mode = :confirming(:jettison)
+    else => if command_for(key) is some(command) { app.play(command) }
+  }
+}
+
+fn press_at_dusk(edit app: App, key: Key) {
+  if key is :char('n') { app.start_next_day() }
+  if key is :char('q') { ui.quit() }
+}
+
+fn towpath(app: App) {
+  header(app.game)
+  ui.canvas((edit frame) => scene.draw(edit frame, app.game))
+  ui.canvas(height: :fixed(chart.rows), (edit frame) => chart.draw(edit frame, app.game))
+  notice(app)
+  ui.column(height: :fixed(info_rows), () => {
+    for line in words.surroundings(app.game).first_items(info_rows) { ui.label(" {line}") }
+  })
+
+  ui.label(" {words.keys}", style: Style { dim: true })
+  if app.game.is_over() {
+    ui.dialog("dusk", "Dusk", width: :fixed(60), () => {
+      for line in words.reckoning(app.game, app.seed) { ui.label(line) }
+    })
+  }
+}
+
+fn notice(app: App) {
+  asking = Style { color: :yellow, bold: true }
+  match app.mode {
+    :confirming(:quit) => ui.label(" Quit, and lose the day's work? (y/n)", style: asking)
+    :confirming(:jettison) => ui.label(" Tip the cargo overboard, unpaid? (y/n)", style: asking)
+    :waiting(_) => ui.label(" You wait…")
+    :playing | :help => {
+      ui.label(" {app.notice}", style: Style { color: if app.is_refusal { :red } else { :green } })
+    }
+  }
+}
+
+fn help() {
+  ui.panel("The Towpath Walker", height: :fill, () => {
+    for line in words.help().lines() { ui.label(line) }
+  })
 }
 
 fn header(day: Game) {
@@ -69,6 +124,6 @@ fn header(day: Game) {
     ui.label(" {words.clock(day.minute)}", style: Style { bold: true })
     ui.label("{rope}: {load}, draws {day.barge.draught}", style: Style { color: :yellow })
     ui.spacer()
-    ui.label("Purse {day.purse()}s ", style: Style { bold: true })
+    ui.label("Purse {day.purse()}/{game.debt}s ", style: Style { bold: true })
   })
 }

@@ -2,6 +2,7 @@
 
 const left = "\x1b[D"
 const right = "\x1b[C"
+const close_help = "\r"
 const up = "\x1b[A"
 
 // From the start to the top sluice of Fell Lock.
@@ -10,7 +11,7 @@ const to_fell_lock = right.repeat(3) + up + right.repeat(8)
 // Returns the text on the screen after these keys are typed, and the timer has ticked.
 fn screen_after(keys: Str, ticks: Size = 0) -> Text {
   var app = App.new(1), session = ui.Session.new((80, 24))
-  session.send_keys(keys)
+  session.send_keys(close_help + keys)
   for _ in 0..ticks {
     _ = render(edit session, edit app)
     session.advance(minute_of_waiting)
@@ -77,4 +78,47 @@ test "a wait in which nothing happens ends after half an hour, or at a key" {
 test "news stays up for a few steps" {
   expect screen_after("1" + right.repeat(3)).contains("You load whetstones")
   expect not screen_after("1" + right.repeat(9)).contains("You load whetstones")
+}
+
+test "the help fits, and the key that closes it does nothing else" {
+  screen = screen_after("?")
+  expect screen.contains("Earn 160 shillings by dusk at 22:00") and screen.contains("Press any key")
+  expect not screen.contains("…") and screen_after("?l").contains("04:00")
+}
+
+test "dumping the cargo and quitting both ask first" {
+  expect screen_after("1xn").contains("whetstones for") and screen_after("1xy").contains("empty")
+
+  var app = App.new(1), session = ui.Session.new((80, 24))
+  session.send_keys(close_help + "qn")
+  _ = render(edit session, edit app)
+  expect not session.has_quit()
+
+  session.send_keys("qy")
+  _ = render(edit session, edit app)
+  expect session.has_quit()
+}
+
+test "dusk brings the reckoning, and n starts the next day" {
+  var app = App { ..App.new(1), mode: :playing }, session = ui.Session.new((80, 24))
+  while not app.game.is_over() { app.play(:wait) }
+  session.send_keys(right + " w")
+  expect render(edit session, edit app).contains("You're 160 shillings short")
+
+  session.send_keys("n")
+  expect render(edit session, edit app).contains("04:00") and app.seed == 2
+}
+
+test "a small window says so" {
+  var app = App.new(1), session = ui.Session.new((79, 24))
+  expect render(edit session, edit app).contains("needs a window of 80 by 24")
+}
+
+test "whatever keys are pressed, nothing panics or is cut off" (seed: u32, runs: List<(u8, u8)>) {
+  keys = [left, right, right, up, " ", " ", "r", ".", "1", "3", "x", "y", "?"]
+  var app = App.new(seed), session = ui.Session.new((80, 24))
+  for (choice, count) in runs.first_items(30) {
+    session.send_keys(keys[choice % keys.size].repeat(count % 7 + 1))
+    expect not render(edit session, edit app).contains("…")
+  }
 }

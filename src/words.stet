@@ -15,6 +15,51 @@ pub fn clock(minute: Int) -> Text {
   "{((dawn + minute) / 60).zero_pad(2)}:{(minute % 60).zero_pad(2)}"
 }
 
+pub const keys = "←→ walk  ↑↓ turn  Space work  r rope  w wait  1-3 load  x dump  ? help  q quit"
+
+pub fn help() -> Text {
+  """
+    Earn {shillings(game.debt)} by dusk at {clock(game.day_length)}, and the barge is yours. Heavy cargo
+    pays best, but needs deep water, and each lock you fill drains the stretch
+    above it. The springs are slow. The chart shows how deep each stretch is.
+
+    To pass a lock
+      1. Raise the near sluice ╬, wait for the level, and open the gate ━┳━.
+      2. Walk on until the barge is in. Go back and shut the gate behind it.
+      3. Raise the far sluice, wait, open the far gate, and walk on.
+
+    Share a chamber, and one lockful does for two boats. Their crew will tip you
+    {shillings(game.tip)}. If you run aground, wait for a spring, or tie up and raise both
+    sluices of the lock above to let water down. Remember to drop them again.
+
+    ← → or h l   walk                    1 2 3   load a job at a wharf ■
+    ↑ ↓ or k j   turn at a junction      x       dump the cargo, to float free
+    Space        work a gate or sluice   w       wait until something happens
+    r            tie up, or cast off     .       wait one minute
+
+    Time passes only when you act or wait. Press any key to go on.
+    """
+}
+
+// Returns how the day ended.
+pub fn reckoning(day: Game, seed: u32) -> List<Text> {
+  verdict = if day.has_paid_off() {
+    "The barge is yours, with {shillings(day.purse() - game.debt)} to spare."
+  } else {
+    "You're {shillings(game.debt - day.purse())} short, and the barge goes back."
+  }
+
+  [
+    verdict,
+    "",
+    "Deliveries paid {shillings(day.fares)}.",
+    "You shared {day.locks_shared.with_noun("lock", "locks")}, for {shillings(day.purse() - day.fares)}.",
+    "The springs gave {day.canal.sprung} units, and the river took {day.canal.spilled}.",
+    "",
+    "That was day {seed}. Press n for the next, or q to quit.",
+  ]
+}
+
 pub fn refusal(reason: Refusal) -> Text {
   match reason {
     :day_over => "It's too dark to go on."
@@ -66,6 +111,10 @@ table jammed(jam: Jam) -> Str {
 // Returns a few lines on where she stands and what she can do there, most useful first.
 pub fn surroundings(day: Game) -> List<Text> {
   var lines = place(day)
+  if day.barge.is_aground(day.canal) {
+    lines.push("Aground. Wait for water (w), let some down from above, or dump the cargo (x).")
+  }
+
   nearest = day.traffic.crews.min_by(each => each.boat.spot.distance(day.walker))
   if nearest is some(each) and each.boat.spot.distance(day.walker) <= sight {
     lines.push(other_boat(day, each))
