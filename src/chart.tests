@@ -11,7 +11,7 @@ test "the chart at dawn" {
   expect chart_of(Game.new(1)) == [
     "                           ╭──═════───>────D── Woolpack 5",
     "Millbrook 5  Alder 5 Quarry│ Summit 5   Short 5  Nether 5   Saltby 5",
-    "  ──■─────<───────<────B@──┴──══════────>──────>────┬────>─────O──",
+    "  ──■─────<───────<───B─@──┴──══════────>──────>────┬────>─────O──",
     " Water 485 = 485 + springs 0 - spilled 0            ╰─════──<─────G─ Colliery 5",
   ]
 }

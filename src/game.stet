@@ -69,7 +69,7 @@ pub fn Game.new(seed: u32) -> Game {
   Game {
     canal: Canal.new(),
     walker: start,
-    barge: Boat.new(Spot { ..start, at: start.at - 1 }, empty_draught),
+    barge: Boat.new(Spot { ..start, at: start.at - rope_length }, empty_draught),
     market: Market.new(random.stream(seed, 0)),
     traffic: Traffic.new(random.stream(seed, 1)),
   }
@@ -132,6 +132,7 @@ pub fn Game.play(edit self, command: Command) {
     :wait => {}
   }
 
+  // A cargo that has only just been loaded is bound for somewhere else.
   if command is not :load(_) and @cargo is some(job) and @mooring() == job.to {
     news.push(:delivered(job))
     @fares += job.pay

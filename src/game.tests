@@ -5,11 +5,12 @@ const woolpack = Wharf.woolpack.spot()
 test "the barge follows on a taut rope, and stays put on a slack one" {
   var game = Game.new(1)
   start = game.barge.spot
+  game.play(:walk(:left))
   game.play(:walk(:right))
   expect game.barge.spot == start
 
   walking.go(edit game, Spot { line: :woolpack, at: 5 })
-  expect game.barge.spot == Spot { line: :woolpack, at: 3 } and game.minute == 9
+  expect game.barge.spot == Spot { line: :woolpack, at: 3 } and game.minute == 11
 }
 
 test "the rope holds her at a shut gate until she ties up" {

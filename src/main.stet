@@ -11,7 +11,7 @@ import ./view
 
 // Lead a barge on foot through a hilltop canal, where every lock spends water.
 data Options is cli.Cli {
-  seed: u32?,  // play the day with this number, which always has the same jobs
+  seed: u32?,  // play the day with this number, which always starts the same way
 }
 
 // How long the program has to finish after a signal such as SIGTERM.

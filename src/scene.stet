@@ -23,7 +23,7 @@ pub fn draw(edit frame: Frame, day: Game) {
   for each in day.traffic.crews.filter(other => other.boat.spot.line == day.walker.line) {
     x = x_of(each.boat.spot) + crew_berth(day, each)
     deck = draw_boat(edit view, day, each.boat, x, crew_paint(each.vessel))
-    view.write(x, deck + 1, words.badge(each), lettering)
+    view.write(x, deck, words.badge(each), lettering)
   }
 
   if seen_from(day.walker.line, day.barge.spot) is some(spot) {
@@ -87,7 +87,7 @@ fn draw_boat(edit view: Picture, day: Game, boat: Boat, x: Int, paint: Color) ->
     view.fill((tip, tip + 1), (deck + 1, deck + 2), solid(paint))
   }
 
-  if boat.is_aground(day.canal) { view.write(x, basin.bed - 2, " aground! ", alarm) }
+  if boat.is_aground(day.canal) { view.write(x, basin.bed - 2, "aground", alarm) }
   deck
 }
 

@@ -48,7 +48,7 @@ test "a gate opens once the sluice has done its work" {
 
 test "a wharf lists its jobs, and a digit loads one" {
   job = Game.new(1).market.offer(:quarry, :heavy)
-  expect screen_after("").contains("3  granite to {job.to.title}")
+  expect screen_after("").contains("Press 3: granite to {job.to.title}")
   expect screen_after("3").contains("Towing: granite for {job.to.title}, {job.pay}s, draws 4")
   expect not screen_after("3").contains("slates")
 }
@@ -121,4 +121,12 @@ test "whatever keys are pressed, nothing panics or is cut off" (seed: u32, runs:
     session.send_keys(keys[choice % keys.size].repeat(count % 7 + 1))
     expect not render(edit session, edit app).contains("…")
   }
+}
+
+test "gear that can't move yet says what's in the way" {
+  in_the_lock = to_fell_lock + " " + right + ".. " + right.repeat(3)
+  expect screen_after(in_the_lock).contains("Shut the gate at the other end first")
+  expect screen_after(in_the_lock + right).contains("Open it, or tie up")
+  expect screen_after(to_fell_lock + "r " + right.repeat(3))
+    .contains("Drop the sluice at the other end")
 }

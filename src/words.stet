@@ -28,9 +28,11 @@ pub fn help() -> Text {
       2. Walk on until the barge is in. Go back and shut the gate behind it.
       3. Raise the far sluice, wait, open the far gate, and walk on.
 
-    Share a chamber, and one lockful does for two boats. Their crew will tip you
-    {shillings(game.tip)}. If you run aground, wait for a spring, or tie up and raise both
-    sluices of the lock above to let water down. Remember to drop them again.
+    Other crews leave a lock to you while you're at it. Wait and share a chamber,
+    and one lockful does for two boats. They tip you {shillings(game.tip)} for it.
+
+    If you run aground, wait for a spring, or tie up and raise both sluices of
+    the lock above to let water down. Remember to drop them again.
 
     ← → or h l   walk                    1 2 3   load a job at a wharf ■
     ↑ ↓ or k j   turn at a junction      x       dump the cargo, to float free
@@ -64,7 +66,7 @@ pub fn refusal(reason: Refusal) -> Text {
   match reason {
     :day_over => "It's too dark to go on."
     :no_path => "The towpath doesn't go that way."
-    :held_back(obstacle) => "{held_back(obstacle)} Tie up (r) to walk on alone."
+    :held_back(obstacle) => held_back(obstacle)
     :no_gear => "There's no gate or sluice here."
     :jammed(jam) => jammed(jam)
     :barge_out_of_reach => "You're too far from the barge for that."
@@ -93,11 +95,13 @@ pub fn shillings(amount: Int) -> Text { amount.with_noun("shilling", "shillings"
 
 fn held_back(obstacle: Obstacle) -> Text {
   match obstacle {
-    :aground => "The barge is aground."
-    :gate_shut => "The barge is up against a shut gate."
-    :chamber_full => "Two boats fill the chamber already."
-    :too_shallow(:stretch(stretch)) => "{stretch.title} is too shallow for the barge."
-    :too_shallow(:chamber(_)) => "The chamber is too shallow for the barge."
+    :aground => "The barge is aground. Tie up (r) to walk on alone."
+    :gate_shut => "The barge is up against a shut gate. Open it, or tie up (r) to walk on alone."
+    :chamber_full => "Two boats fill the chamber. Tie up (r) and work them through, or stand back."
+    :too_shallow(:stretch(stretch)) => {
+      "{stretch.title} is too shallow. Wait (w), or tie up (r) and let water down to it."
+    }
+    :too_shallow(:chamber(_)) => "The chamber is too shallow. Wait (w) for water."
   }
 }
 
@@ -126,11 +130,11 @@ pub fn surroundings(day: Game) -> List<Text> {
 fn other_boat(day: Game, each: Crew) -> Text {
   doing = match each.gate_ahead() {
     _ if each.boat.is_aground(day.canal) => ", is aground"
-    some(gate) if each.is_in(gate.site) => ", is in the lock"
-    some(gate) if not each.has_water_beyond(gate, day.canal) => {
+    some(gate) if not each.is_in(gate.site) and not each.has_water_beyond(gate, day.canal) => {
       ", waits for water in {gate.site.outside(gate.end.other()).title}"
     }
-    some(gate) if day.boatwoman().has_lock(gate.site) => ", waits for you"
+    some(gate) if day.canal.lock(gate.site).is_open(gate.end) => ""
+    some(gate) if day.boatwoman().has_lock(gate.site) => ", leaves the lock to you"
     _ => ""
   }
 
@@ -161,7 +165,7 @@ fn place(day: Game) -> List<Text> {
 fn offer(day: Game, job: Job) -> Text {
   route = job.from.spot().route(job.to.spot())
   locks = route.count(spot => spot.water() is :chamber(_)).with_noun("lock", "locks")
-  what = "{Int(job.weight) + 1}  {goods(job)} to {job.to.title}".pad_end(28)
+  what = "Press {Int(job.weight) + 1}: {goods(job)} to {job.to.title}".pad_end(33)
   terms = "{job.pay}s".pad_start(3) + "  draws {job.weight.draught}  {locks.pad_end(8)}"
   warning = if first_shoal(day, route, job.weight.draught) is some(stretch) {
     "{stretch.title} is only {day.canal.stretch(stretch).depth()} deep"
@@ -197,11 +201,13 @@ fn gear_action(day: Game, post: Post) -> Text {
   name = "{post.end.name} {post.gear.name}"
   match (post.gear, here.setting(post.end)) {
     (:gate, :gate_open) => "Space shuts the {name}."
+    (:sluice, :sluice_up) => "The {name} is up. Space drops it."
+    _ if here.is_open(post.end.other()) => jammed(:far_gate_open)
+    (:gate, _) if here.setting(post.end.other()) is :sluice_up => jammed(:far_sluice_up)
     (:gate, _) if is_level => "Space opens the {name}."
     (:gate, :sluice_up) => "The {name} will open once the water is level. w waits for that."
     (:gate, :shut) => "The {name} won't open until its sluice has leveled the water."
     (:sluice, :gate_open) => "The {post.end.name} gate is open."
-    (:sluice, :sluice_up) => "The {name} is up. Space drops it."
     (:sluice, :shut) if is_level => "The water is level already, so there's no need for the {name}."
     (:sluice, :shut) if post.end is :bottom => "Space raises the {name}, to empty the chamber."
     (:sluice, :shut) => {
