@@ -1,6 +1,6 @@
 // Types into the built program, PROGRAM, on a terminal of its own, and checks what it draws.
 //
-// Keep this to starting, a key or two and quitting. Test whole screens with a ui.Session.
+// It sits out a whole day. The screens are tested with a ui.Session, in src/view.tests.
 import exec
 import net
 import settings
@@ -25,7 +25,6 @@ fn main() {
     input_permit: exec.any_input(),
   }
 
-  // To pass arguments, write "{program} ARG" in place of `program`.
   :started(child) = exec.start(program, options) else panic("it didn't start")
   terminal = Exec.stream(child, :input) else panic("it has no terminal")
   var screen = tui.Pane.new(80, 24, 0)
@@ -34,7 +33,11 @@ fn main() {
   wait_for(terminal, edit screen, "04:00")
   terminal.add(".".bytes)
   wait_for(terminal, edit screen, "04:01")
-  terminal.add("qy".bytes)
+
+  // The rest of the day, a minute at a time.
+  terminal.add(".".repeat(18 * 60).bytes)
+  wait_for(terminal, edit screen, "160 shillings short")
+  terminal.add("q".bytes)
 
   // Read to the end, since it can't end while the terminal's buffer is full.
   while tasks.limit_waits(10s, () => terminal.next()) is not none {}
