@@ -43,7 +43,8 @@ sluices of the lock above it to let water down.
   barge only then, or when you dump it.
 
 ## What's only tested
-- That the map fits together, spillways run downhill, and a sluice does bring its gate level.
+- That the map fits together. The proofs take its word for which water lies where.
+- That spillways run downhill, and a sluice does bring its gate level.
 - That the rope never stretches, a chamber never holds three boats, and tips are paid for sharing.
 - That crews allow for their own lockful, get through locks, and don't jam the canal.
 - That minding the water wins most days, and always taking the same weight doesn't.

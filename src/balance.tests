@@ -3,6 +3,7 @@ import ./atlas { Wharf }
 import ./cargo { Job, Weight }
 import ./game { Game }
 import ./walking
+import ./words
 
 // `careful` takes the heaviest job that the water on its route will bear.
 type Habit = always(Weight) | careful
@@ -68,4 +69,13 @@ test "minding the water wins most days, and no fixed habit does" {
 
 test "on any day, a careful boatwoman keeps moving" (seed: u32) {
   expect play_day(seed, :careful).purse() >= game.debt / 2
+}
+
+test "the reckoning after a day that's won says what's left over" {
+  seed = (List
+      .filled_by(days, i => u32(i))
+      .first_where(each => play_day(each, :careful).has_paid_off()))
+    else panic("no day was won")
+  day = play_day(seed, :careful)
+  expect words.reckoning(day, seed)[0].starts_with("The barge is yours, with {day.purse() - 160} ")
 }
