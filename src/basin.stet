@@ -12,6 +12,11 @@ pub fn Basin.depth(self) -> Size { @water / @area }
 
 pub fn Basin.level(self) -> Int { @bed + @depth() }
 
+// Whether `after` is this basin with that much more water in it, or less if `units` is negative.
+pub spec fn Basin.gains(self, units: Int, after: Basin) -> Bool {
+  after.bed == @bed and after.area == @area and after.water == @water + units
+}
+
 // The water in the passage between two basins.
 //
 // A unit that went straight from one basin to the other could lower the first by a mark as it

@@ -1,6 +1,7 @@
 // All the water in the canal, and its account.
 import ./atlas { Site, Spring, Stretch, Water }
 import ./basin { Basin }
+import ./downhill { Waters }
 import ./lock { End, Gear, Lock }
 
 // `sprung` is all that the springs have given, and `spilled` all that has gone to the river.
@@ -13,11 +14,17 @@ pub type Canal {
 }
   claim @stretches.size == Stretch.all.size and @locks.size == Site.all.size
 
+  // Every stretch is as the map says, and never more than full.
+  claim every stretch: Stretch {
+    here = @stretches[Int(stretch)]
+    here.bed == stretch.bed and here.area == stretch.area and here.water <= stretch.capacity()
+  }
+
   // **The account.** No water appears or vanishes.
   claim @stretches.sum(stretch => stretch.water) + @locks.sum(each => each.water())
     == @at_dawn + @sprung - @spilled
   claim every method { @at_dawn == old @at_dawn }
-  claim every method except [pass_minute] { @sprung == old @sprung and @spilled == old @spilled }
+  claim every method except [pass_minute] { @has_same_water(old self) }
 
   // **Equal levels.** Whatever is done to the canal, a gate opens only between equal levels.
   claim every method {
@@ -91,10 +98,66 @@ pub fn Canal.pass_minute(edit self, minute: Size) {
       and @lock(site).bottom == (old self).lock(site).bottom
   }
 
+  // **Downhill.** Apart from what the springs give, water moves only from the higher side of a gate
+  // or sluice that's open, or over a spillway to somewhere lower.
+  claim @is_minute_after(old self, minute)
+
+  // **Watertight.** A lock that's shut at both ends keeps what it has. So does a stretch that's
+  // shut in, up to full, and it gains only from its springs or from a full stretch above.
+  claim every site: Site {
+    if @lock(site).top is :shut and @lock(site).bottom is :shut {
+      @lock(site) == (old self).lock(site)
+    }
+  }
+
+  claim every stretch: Stretch {
+    fed = (old self).stretch(stretch).water + downhill.due(stretch, minute)
+    if is_shut_in(stretch, @locks) {
+      @stretch(stretch).water >= min(fed, stretch.capacity())
+        and (@stretch(stretch).water <= fed or is_below_full(stretch, @stretches))
+    }
+  }
+
   @sprung += run_springs(edit @stretches, minute)
+  spec fed = Waters { stretches: @stretches, locks: @locks }
   run_locks(edit @stretches, edit @locks)
-  @spilled += run_spillways(edit @stretches)
+  spec flowed = Waters { stretches: @stretches, locks: @locks }
+  @spilled += run_spillways(edit @stretches, proof_only(@locks))
+  proof downhill.joins(fed, flowed, @waters())
+  prove downhill.is_fed((old self).waters(), fed, minute)
 }
+
+pub spec fn Canal.is_minute_after(self, earlier: Canal, minute: Int) -> Bool {
+  downhill.is_minute(earlier.waters(), @waters(), minute)
+}
+
+// Whether the two differ only in how their gates and sluices are set.
+pub spec fn Canal.has_same_water(self, other: Canal) -> Bool {
+  @stretches == other.stretches
+    and (@at_dawn, @sprung, @spilled) == (other.at_dawn, other.sprung, other.spilled)
+    and every site: Site {
+      @lock(site).chamber == other.lock(site).chamber
+        and @lock(site).top_culvert == other.lock(site).top_culvert
+        and @lock(site).bottom_culvert == other.lock(site).bottom_culvert
+    }
+}
+
+spec fn is_shut_in(stretch: Stretch, locks: [Lock]) -> Bool {
+  every site: Site {
+    (if site.upper == stretch { locks[Int(site)].top is :shut })
+      and if site.lower == stretch { locks[Int(site)].bottom is :shut }
+  }
+}
+
+spec fn is_below_full(stretch: Stretch, stretches: [Basin]) -> Bool {
+  any above: Stretch {
+    above.spills_to() == stretch
+      and above.bed > stretch.bed
+      and stretches[Int(above)].water == above.capacity()
+  }
+}
+
+spec fn Canal.waters(self) -> Waters { Waters { stretches: @stretches, locks: @locks } }
 
 spec fn total(stretches: [Basin]) -> Int { stretches.sum(stretch => stretch.water) }
 
@@ -103,6 +166,9 @@ fn run_springs(edit stretches: [Basin], minute: Size) -> Int {
   require stretches.size == Stretch.all.size
   claim total(stretches) == total(old stretches) + result
   claim result == Spring.all.count(spring => minute % spring.minutes_per_unit == 0)
+  claim every stretch: Stretch {
+    (old stretches)[Int(stretch)].gains(downhill.due(stretch, minute), stretches[Int(stretch)])
+  }
 
   var given = 0
   for spring in Spring.all {
@@ -122,18 +188,49 @@ fn run_locks(edit stretches: [Basin], edit locks: [Lock]) {
     locks[i].top == (old locks)[i].top and locks[i].bottom == (old locks)[i].bottom
   }
 
+  claim every site: Site {
+    if locks[Int(site)].top is :shut and locks[Int(site)].bottom is :shut {
+      locks[Int(site)] == (old locks)[Int(site)]
+    }
+  }
+
+  claim every stretch: Stretch {
+    if is_shut_in(stretch, old locks) { stretches[Int(stretch)] == (old stretches)[Int(stretch)] }
+  }
+
+  claim downhill.drains_to(
+    Waters { stretches: old stretches, locks: old locks },
+    Waters { stretches, locks },
+  )
+
+  spec start = Waters { stretches, locks }
+  proof downhill.no_runs(start)
   for site in Site.all {
+    invariant downhill.drains_to(start, Waters { stretches, locks })
+
+    spec before = Waters { stretches, locks }
     locks[Int(site)].flow(:top, edit stretches[Int(site.upper)])
+    spec between = Waters { stretches, locks }
+    prove downhill.is_lock_run(before, between, site, :top)
+    proof downhill.one_more_run(start, before, between)
+
     locks[Int(site)].flow(:bottom, edit stretches[Int(site.lower)])
+    prove downhill.is_lock_run(between, Waters { stretches, locks }, site, :bottom)
+    proof downhill.one_more_run(start, between, Waters { stretches, locks })
   }
 }
 
 // So that an overflow can run all the way down the hill within the minute.
 const highest_first = Stretch.all.sorted_by(stretch => -stretch.bed)
 
-// Returns how much went to the river.
-fn run_spillways(edit stretches: [Basin]) -> Int {
+spec fn has_spilled(stretch: Stretch, done: Int) -> Bool {
+  any i in 0..highest_first.size { i < done and highest_first[i] == stretch }
+}
+
+// Returns how much went to the river. Only its claim needs `locks`.
+fn run_spillways(edit stretches: [Basin], locks: ProofOnly<List<Lock>>) -> Int {
   require stretches.size == Stretch.all.size
+  proved require locks.size == Site.all.size
   claim result >= 0 and total(stretches) + result == total(old stretches)
 
   // **Only the excess.** A spillway never draws a stretch below full.
@@ -141,8 +238,31 @@ fn run_spillways(edit stretches: [Basin]) -> Int {
     stretches[Int(stretch)].water >= min((old stretches)[Int(stretch)].water, stretch.capacity())
   }
 
+  // It takes all of the excess, and a stretch gains only from a full one above it.
+  claim every stretch: Stretch {
+    now = stretches[Int(stretch)].water
+    now <= stretch.capacity()
+      and (now <= (old stretches)[Int(stretch)].water or is_below_full(stretch, stretches))
+  }
+
+  claim downhill.drains_to(Waters { stretches: old stretches, locks }, Waters { stretches, locks })
+
+  spec start = Waters { stretches, locks }
+  proof downhill.no_runs(start)
   var lost = 0
-  for stretch in highest_first {
+  for done, stretch in highest_first {
+    invariant downhill.drains_to(start, Waters { stretches, locks })
+    invariant every each: Stretch {
+      now = stretches[Int(each)].water
+      (if has_spilled(each, done) { now <= each.capacity() })
+        and (now <= (old stretches)[Int(each)].water or any above: Stretch {
+          above.spills_to() == each
+            and has_spilled(above, done)
+            and stretches[Int(above)].water == above.capacity()
+        })
+    }
+
+    spec before = Waters { stretches, locks }
     excess = stretches[Int(stretch)].water - stretch.capacity()
     if excess <= 0 { continue }
     stretches[Int(stretch)].water -= excess
@@ -151,6 +271,9 @@ fn run_spillways(edit stretches: [Basin]) -> Int {
     } else {
       lost += excess
     }
+
+    prove downhill.is_spill(before, Waters { stretches, locks }, stretch)
+    proof downhill.one_more_run(start, before, Waters { stretches, locks })
   }
 
   lost

@@ -37,6 +37,23 @@ test "a spring refills a drained stretch" {
   expect canal.stretch(:alder).depth() == atlas.full_depth
 }
 
+test "all day, a stretch that's shut in gains just what its springs and the spillways give" {
+  var canal = Canal.new()
+  for end in End.all { canal.work(:top, end, :sluice) }
+  canal.wait(60)
+  for end in End.all { canal.work(:top, end, :sluice) }
+
+  // The summit has drained as far as it can, and nothing spills into it.
+  var summit = canal.stretch(:summit).water
+  expect canal.stretch(:summit).level() == canal.stretch(:short).level()
+  for minute in 61..=1080 {
+    canal.pass_minute(minute)
+    if minute % 13 == 0 { summit = min(summit + 1, 80) }
+    expect canal.stretch(:summit).water == summit
+    expect canal.stretch(:woolpack).water == 50 and canal.stretch(:saltby).water == 80
+  }
+}
+
 data Turn { site: Site, end: End, gear: Gear, minutes: Int } where 0 <= minutes <= 9
 
 test "whatever has been done, no stretch overfills and a sluice brings its gate level" (

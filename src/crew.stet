@@ -48,6 +48,8 @@ pub fn Crew.has_water_beyond(self, gate: Post, canal: Canal) -> Bool {
 
 // Moves the boat or works a lock, for one minute.
 pub fn Crew.act(edit self, edit canal: Canal, others: [Crew], her: Boatwoman) {
+  claim canal.has_same_water(old canal)
+
   // **Deep enough.** They neither set a lock nor enter it unless the stretch beyond would float
   // them.
   claim every site: Site {

@@ -94,6 +94,14 @@ pub fn Game.mooring(self) -> Wharf? {
 pub fn Game.play(edit self, command: Command) {
   claim if fails { self == old self } else { @minute == old @minute + 1 }
 
+  // **The water's minute.** Whatever she and the crews do, they only set gates and sluices. The
+  // water then has exactly one minute, in which it runs only downhill.
+  claim if succeeds {
+    any set: Canal {
+      set.has_same_water(old @canal) and @canal.is_minute_after(set, @minute)
+    }
+  }
+
   // **On foot.** At a lock that she or her barge is at, only the gear that she stands at moves.
   claim every site: Site {
     every end: End {

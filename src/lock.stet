@@ -86,6 +86,7 @@ pub fn Lock.flow(edit self, end: End, edit outside: Basin) {
   claim if @setting(end) is :shut { self == old self and outside == old outside }
   claim basin.is_downhill(old @chamber, old outside, @chamber, outside)
   claim basin.is_downhill(old outside, old @chamber, outside, @chamber)
+  claim is_flow(end, old self, old outside, self, outside)
 
   match end {
     :top => basin.flow(edit @chamber, edit outside, edit @top_culvert, @top.units_per_minute)
@@ -93,4 +94,22 @@ pub fn Lock.flow(edit self, end: End, edit outside: Basin) {
       basin.flow(edit @chamber, edit outside, edit @bottom_culvert, @bottom.units_per_minute)
     }
   }
+}
+
+// Whether one end of a lock has only let water run from its higher side, and none if it's shut.
+pub spec fn is_flow(end: End, was: Lock, was_outside: Basin, now: Lock, outside: Basin) -> Bool {
+  is_far_culvert_still = if end is :top {
+    now.bottom_culvert == was.bottom_culvert
+  } else {
+    now.top_culvert == was.top_culvert
+  }
+
+  now.top == was.top
+    and now.bottom == was.bottom
+    and is_far_culvert_still
+    and now.chamber == Basin { ..was.chamber, water: now.chamber.water }
+    and was_outside.gains(was.water() - now.water(), outside)
+    and basin.is_downhill(was.chamber, was_outside, now.chamber, outside)
+    and basin.is_downhill(was_outside, was.chamber, outside, now.chamber)
+    and if was.setting(end) is :shut { now == was }
 }

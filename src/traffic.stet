@@ -42,6 +42,7 @@ pub fn Traffic.spots(self) -> List<Spot> { @crews.map(each => each.boat.spot) }
 
 // Gives each crew its minute, and returns what she'd notice.
 pub fn Traffic.pass_minute(edit self, edit canal: Canal, her: Boatwoman) -> List<Encounter> {
+  claim canal.has_same_water(old canal)
   claim every site: Site {
     if her.has_lock(site) { not crew.is_worked(site, old canal, canal) }
   }
