@@ -42,6 +42,14 @@ pub table Line | title: Str     | length: Int | first: Stretch | junction: Int? 
 
 pub data Spot { line: Line, at: Int }
 
+pub spec fn Spot.is_on_map(self) -> Bool { 0 <= @at < @line.length }
+
+pub spec fn Spot.is_next_to(self, other: Spot) -> Bool {
+  (@line == other.line and (@at - other.at).abs() == 1)
+    or (@line is :main and other.at == 0 and other.line.junction == @at)
+    or (other.line is :main and @at == 0 and @line.junction == other.at)
+}
+
 // `at` is a lock's chamber, and `downhill` is 1 if its bottom end is on the right, or else -1.
 pub table Site | title: Str | line: Line | at: Int | downhill: Int | upper: Stretch
     | lower: Stretch {
@@ -156,6 +164,10 @@ fn Spot.via_main(self) -> (Int, Int) {
 }
 
 pub fn Spot.distance(self, other: Spot) -> Int {
+  claim if @is_on_map() and other.is_on_map() {
+    result >= 0 and (result == 0) == (self == other) and (result == 1) == @is_next_to(other)
+  }
+
   if @line == other.line { return (@at - other.at).abs() }
   (from, steps_out) = @via_main()
   (to, steps_in) = other.via_main()

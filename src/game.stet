@@ -64,6 +64,18 @@ pub type Game {
   claim @minute <= day_length
   claim @barge.draught == if @cargo is some(job) { job.weight.draught } else { empty_draught }
 
+  // **The barge.** Whatever she does, it moves only in water that floats it, and by one spot or
+  // through one open gate.
+  claim every method {
+    boat.stays_afloat(old @barge.spot, @barge.spot, old @barge.draught, old @canal)
+      and boat.keeps_to_gates(old @barge.spot, @barge.spot, old @canal)
+  }
+
+  // She keeps to the towpath, a step at a time, and the rope never stretches.
+  claim @walker.is_on_map()
+  claim every method { @walker == old @walker or @walker.is_next_to(old @walker) }
+  claim if @is_towing { @walker.distance(@barge.spot) <= rope_length }
+
 pub fn Game.new(seed: u32) -> Game {
   start = Wharf.quarry.spot()
   Game {
