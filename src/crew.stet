@@ -49,6 +49,16 @@ pub fn Crew.has_water_beyond(self, gate: Post, canal: Canal) -> Bool {
 // Moves the boat or works a lock, for one minute.
 pub fn Crew.act(edit self, edit canal: Canal, others: [Crew], her: Boatwoman) {
   claim canal.has_same_water(old canal)
+  claim @vessel == old @vessel and @goal == old @goal and @boat.draught == old @boat.draught
+
+  // The boat moves as any boat must, and never into a full chamber.
+  claim (old self).has_water_for(@boat.spot, old canal)
+  claim boat.keeps_to_gates(old @boat.spot, @boat.spot, old canal)
+  claim every site: Site {
+    if @is_in(site) and not (old self).is_in(site) {
+      boats_in(site, others) + her.barges_in(site) < boat.berths
+    }
+  }
 
   // **Deep enough.** They neither set a lock nor enter it unless the stretch beyond would float
   // them.
@@ -67,6 +77,13 @@ pub fn Crew.act(edit self, edit canal: Canal, others: [Crew], her: Boatwoman) {
       not her.has_lock(site)
         and (old @boat.spot == site.chamber()
           or any end: End { old @boat.spot == site.spot(end, :sluice) })
+    }
+  }
+
+  // They work it from outside only while no other crew is in it, and don't move in that minute.
+  claim every site: Site {
+    if is_worked(site, old canal, canal) {
+      @boat == old @boat and (@is_in(site) or boats_in(site, others) == 0)
     }
   }
 
@@ -91,6 +108,29 @@ pub fn Crew.act(edit self, edit canal: Canal, others: [Crew], her: Boatwoman) {
 pub spec fn is_worked(site: Site, before: Canal, after: Canal) -> Bool {
   after.lock(site).top != before.lock(site).top
     or after.lock(site).bottom != before.lock(site).bottom
+}
+
+// Whether they're in this lock already, or wait at one end with enough water beyond the other.
+pub spec fn Crew.has_right_to(self, site: Site, canal: Canal) -> Bool {
+  @boat.spot == site.chamber() or any end: End {
+    @boat.spot == site.spot(end, :sluice)
+      and canal.stretch(site.outside(end.other())).depth() >= @boat.draught
+  }
+}
+
+// Whether there's water enough to move to `spot`, and if that's a chamber, to go on beyond it.
+pub spec fn Crew.has_water_for(self, spot: Spot, canal: Canal) -> Bool {
+  boat.stays_afloat(@boat.spot, spot, @boat.draught, canal) and every site: Site {
+    if spot == site.chamber() { @has_right_to(site, canal) }
+  }
+}
+
+pub spec fn boats_in(site: Site, crews: [Crew]) -> Int {
+  crews.count(crew => crew.boat.spot == site.chamber())
+}
+
+pub spec fn Boatwoman.barges_in(self, site: Site) -> Int {
+  if @barge == site.chamber() { 1 } else { 0 }
 }
 
 // A boat that can't move waits where it is.

@@ -71,6 +71,15 @@ pub type Game {
       and boat.keeps_to_gates(old @barge.spot, @barge.spot, old @canal)
   }
 
+  // **The other boats** move only in water that floats them, and enter a lock only if the stretch
+  // beyond would too.
+  claim every method { @traffic.had_water(old @traffic, old @canal) }
+
+  // A chamber never holds more than two boats.
+  claim every site: Site {
+    @traffic.has_room(site, Boatwoman { walker: @walker, barge: @barge.spot })
+  }
+
   // She keeps to the towpath, a step at a time, and the rope never stretches.
   claim @walker.is_on_map()
   claim every method { @walker == old @walker or @walker.is_next_to(old @walker) }
@@ -122,6 +131,13 @@ pub fn Game.play(edit self, command: Command) {
         command is :work
           and (@walker == site.spot(end, :gate) or @walker == site.spot(end, :sluice))
       }
+    }
+  }
+
+  // Any other lock is worked only for a boat that's in it, or has enough water beyond it.
+  claim every site: Site {
+    if crew.is_worked(site, old @canal, @canal) and @walker.site() != site {
+      (old @traffic).has_right_to(site, old @canal)
     }
   }
 

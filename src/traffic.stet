@@ -18,6 +18,7 @@ pub type Traffic {
   companions: Set<Vessel> = Set(),
   rng: Rng,
 }
+  claim every each in @crews { each.boat.draught == each.vessel.draught }
 
 pub fn Traffic.new(take rng: Rng) -> Traffic {
   var crews = List<Crew>()
@@ -42,16 +43,40 @@ pub fn Traffic.spots(self) -> List<Spot> { @crews.map(each => each.boat.spot) }
 
 // Gives each crew its minute, and returns what she'd notice.
 pub fn Traffic.pass_minute(edit self, edit canal: Canal, her: Boatwoman) -> List<Encounter> {
+  proved require every site: Site { @has_room(site, her) }
+  claim every site: Site { @has_room(site, her) }
   claim canal.has_same_water(old canal)
+
+  // **Deep enough.** No boat moves, and no lock is worked or entered, without the water for it.
+  claim @had_water(old self, old canal)
+  claim every site: Site {
+    if crew.is_worked(site, old canal, canal) { (old self).has_right_to(site, old canal) }
+  }
+
   claim every site: Site {
     if her.has_lock(site) { not crew.is_worked(site, old canal, canal) }
   }
 
   var encounters = List<Encounter>()
   for i in 0..@crews.size {
+    invariant @crews.size == (old @crews).size and canal.has_same_water(old canal)
+    invariant every each in @crews { each.boat.draught == each.vessel.draught }
+    invariant every site: Site { @has_room(site, her) }
+    invariant every j in i..@crews.size { @crews[j] == (old @crews)[j] }
+    invariant every j in 0..i {
+      @crews[j].vessel == (old @crews)[j].vessel
+        and (old @crews)[j].has_water_for(@crews[j].boat.spot, old canal)
+    }
+
+    invariant every site: Site {
+      if crew.is_worked(site, old canal, canal) {
+        not her.has_lock(site) and (old self).has_right_to(site, old canal)
+      }
+    }
+
     var each = @crews[i]
     if each.boat.spot == each.goal.spot() { choose_journey(edit each, edit @rng) }
-    others = @crews.filter(other => other.vessel != each.vessel)
+    others = @crews[..i] + @crews[i + 1..]
     was_at = each.boat.spot
     each.act(edit canal, others, her)
     if @meet(edit each, was_at, canal, others, her) is some(found) { encounters.push(found) }
@@ -59,6 +84,22 @@ pub fn Traffic.pass_minute(edit self, edit canal: Canal, her: Boatwoman) -> List
   }
 
   encounters
+}
+
+// Whether this chamber has a berth for every boat that's in it.
+pub spec fn Traffic.has_room(self, site: Site, her: Boatwoman) -> Bool {
+  crew.boats_in(site, @crews) + her.barges_in(site) <= boat.berths
+}
+
+pub spec fn Traffic.has_right_to(self, site: Site, canal: Canal) -> Bool {
+  any each in @crews { each.has_right_to(site, canal) }
+}
+
+// Whether these are the same boats as `earlier`, and each had the water for any move that it made.
+pub spec fn Traffic.had_water(self, earlier: Traffic, canal: Canal) -> Bool {
+  @crews.size == earlier.crews.size and every i, was in earlier.crews {
+    @crews[i].vessel == was.vessel and was.has_water_for(@crews[i].boat.spot, canal)
+  }
 }
 
 // They spend a few hours loading, and then set off for any other wharf. If they were any busier,
