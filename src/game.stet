@@ -71,8 +71,9 @@ pub type Game {
       and boat.keeps_to_gates(old @barge.spot, @barge.spot, old @canal)
   }
 
-  // **The other boats** move only in water that floats them, and enter a lock only if the stretch
-  // beyond would too.
+  // **The other boats** pass no shut gate, move only in water that floats them, and enter a lock
+  // only if the stretch beyond would too.
+  claim every method { @traffic.kept_to_gates(old @traffic, old @canal, @canal) }
   claim every method { @traffic.had_water(old @traffic, old @canal) }
 
   // A chamber never holds more than two boats.

@@ -1,4 +1,6 @@
 // The other boats: where they go, and what happens when one shares a chamber with the barge.
+part proofs/traffic
+
 import random { Rng }
 import ./atlas { Site, Spot, Wharf }
 import ./boat { Boat }
@@ -47,6 +49,9 @@ pub fn Traffic.pass_minute(edit self, edit canal: Canal, her: Boatwoman) -> List
   claim every site: Site { @has_room(site, her) }
   claim canal.has_same_water(old canal)
 
+  // **Gates.** No boat passes a gate that's shut both before and after.
+  claim @kept_to_gates(old self, old canal, canal)
+
   // **Deep enough.** No boat moves, and no lock is worked or entered, without the water for it.
   claim @had_water(old self, old canal)
   claim every site: Site {
@@ -57,6 +62,7 @@ pub fn Traffic.pass_minute(edit self, edit canal: Canal, her: Boatwoman) -> List
     if her.has_lock(site) { not crew.is_worked(site, old canal, canal) }
   }
 
+  spec start = Round { crews: @crews, canal, done: 0 }
   var encounters = List<Encounter>()
   for i in 0..@crews.size {
     invariant @crews.size == (old @crews).size and canal.has_same_water(old canal)
@@ -74,6 +80,9 @@ pub fn Traffic.pass_minute(edit self, edit canal: Canal, her: Boatwoman) -> List
       }
     }
 
+    invariant Round { crews: @crews, canal, done: i }.follows(start)
+
+    spec before = Round { crews: @crews, canal, done: i }
     var each = @crews[i]
     if each.boat.spot == each.goal.spot() { choose_journey(edit each, edit @rng) }
     others = @crews[..i] + @crews[i + 1..]
@@ -81,6 +90,7 @@ pub fn Traffic.pass_minute(edit self, edit canal: Canal, her: Boatwoman) -> List
     each.act(edit canal, others, her)
     if @meet(edit each, was_at, canal, others, her) is some(found) { encounters.push(found) }
     @crews[i] = each
+    proof after_turn(start, before, Round { crews: @crews, canal, done: i + 1 })
   }
 
   encounters
@@ -99,6 +109,15 @@ pub spec fn Traffic.has_right_to(self, site: Site, canal: Canal) -> Bool {
 pub spec fn Traffic.had_water(self, earlier: Traffic, canal: Canal) -> Bool {
   @crews.size == earlier.crews.size and every i, was in earlier.crews {
     @crews[i].vessel == was.vessel and was.has_water_for(@crews[i].boat.spot, canal)
+  }
+}
+
+// Whether each boat went one spot at most, or through a gate that's open in one of these canals.
+// It takes both, since one crew may open or shut a gate in the minute that another passes it.
+pub spec fn Traffic.kept_to_gates(self, earlier: Traffic, before: Canal, after: Canal) -> Bool {
+  @crews.size == earlier.crews.size and every i, was in earlier.crews {
+    boat.keeps_to_gates(was.boat.spot, @crews[i].boat.spot, before)
+      or boat.keeps_to_gates(was.boat.spot, @crews[i].boat.spot, after)
   }
 }
 
