@@ -106,7 +106,9 @@ pub fn Site.end_toward(self, spot: Spot) -> End {
 pub data Post { site: Site, end: End, gear: Gear }
 
 pub fn Spot.post(self) -> Post? {
-  claim if result is some(post) { post.site.spot(post.end, post.gear) == self }
+  claim every post: Post {
+    (result == post) == (post.site.spot(post.end, post.gear) == self)
+  }
 
   site = try @site()
   if @at == site.at { return none }
@@ -116,6 +118,13 @@ pub fn Spot.post(self) -> Post? {
 
 // Returns the lock that this is one of the five spots of.
 pub fn Spot.site(self) -> Site? {
+  claim every site: Site {
+    (result == site)
+      == (self == site.chamber() or any end: End {
+        self == site.spot(end, :gate) or self == site.spot(end, :sluice)
+      })
+  }
+
   Site.all.first_where(site => site.line == @line and site.at - 2 <= @at <= site.at + 2)
 }
 

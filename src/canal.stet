@@ -76,6 +76,10 @@ pub fn Canal.work(edit self, site: Site, end: End, gear: Gear) {
     if other != site { @lock(other) == (old self).lock(other) }
   }
 
+  claim if succeeds {
+    lock.is_moved_by(gear, (old self).lock(site).setting(end), @lock(site).setting(end))
+  }
+
   claim @lock(site).setting(end.other()) == (old self).lock(site).setting(end.other())
 
   @locks[Int(site)].work(end, gear, @stretches[Int(site.outside(end))])
@@ -140,6 +144,17 @@ pub spec fn Canal.has_same_water(self, other: Canal) -> Bool {
         and @lock(site).top_culvert == other.lock(site).top_culvert
         and @lock(site).bottom_culvert == other.lock(site).bottom_culvert
     }
+}
+
+// Whether every gate that has opened since `earlier` then had equal levels on its two sides.
+pub spec fn Canal.has_opened_level(self, earlier: Canal) -> Bool {
+  every site: Site {
+    every end: End {
+      if @lock(site).is_open(end) and not earlier.lock(site).is_open(end) {
+        earlier.lock(site).chamber.level() == earlier.stretch(site.outside(end)).level()
+      }
+    }
+  }
 }
 
 spec fn is_shut_in(stretch: Stretch, locks: [Lock]) -> Bool {

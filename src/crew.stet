@@ -48,7 +48,7 @@ pub fn Crew.has_water_beyond(self, gate: Post, canal: Canal) -> Bool {
 
 // Moves the boat or works a lock, for one minute.
 pub fn Crew.act(edit self, edit canal: Canal, others: [Crew], her: Boatwoman) {
-  claim canal.has_same_water(old canal)
+  claim canal.has_same_water(old canal) and canal.has_opened_level(old canal)
   claim @vessel == old @vessel and @goal == old @goal and @boat.draught == old @boat.draught
 
   // The boat moves as any boat must, and never into a full chamber.

@@ -1,11 +1,11 @@
 // One day on the canal: the boatwoman, her barge, and what she can do with each minute.
 import random
-import ./atlas { Direction, Site, Spot, Wharf }
+import ./atlas { Direction, Post, Site, Spot, Wharf }
 import ./boat { Boat, Obstacle }
 import ./canal { Canal }
 import ./cargo { Job, Market, Weight }
 import ./crew { Boatwoman }
-import ./lock { End, Jam }
+import ./lock { End, Gear, Jam }
 import ./traffic { Encounter, Traffic }
 
 // Long enough to reach all of a lock's gear while the barge is in the chamber.
@@ -129,11 +129,20 @@ pub fn Game.play(edit self, command: Command) {
     every end: End {
       if (@walker.site() == site or @barge.spot == site.chamber())
           and @canal.lock(site).setting(end) != (old @canal).lock(site).setting(end) {
-        command is :work
-          and (@walker == site.spot(end, :gate) or @walker == site.spot(end, :sluice))
+        command is :work and @has_worked(site, end, old @canal)
       }
     }
   }
+
+  // And if she's allowed to work it, it does move.
+  claim if succeeds and command is :work {
+    @walker == old @walker and any site: Site {
+      any end: End { @has_worked(site, end, old @canal) }
+    }
+  }
+
+  // **Equal levels.** A gate that's open now, and wasn't, had equal levels on its two sides.
+  claim @canal.has_opened_level(old @canal)
 
   // Any other lock is worked only for a boat that's in it, or has enough water beyond it.
   claim every site: Site {
@@ -176,6 +185,14 @@ pub fn Game.play(edit self, command: Command) {
     @stow(none)
   }
 
+  // These steps part her own move from what follows it, which keeps the proofs above quick.
+  spec set_by_her = @canal
+  prove @canal.has_same_water(old @canal) and @canal.has_opened_level(old @canal)
+  prove if command is :work { @walker == old @walker } else { @canal == old @canal }
+  prove if command is :work {
+    @walker.post() is some(post) and @has_worked_only(post, old @canal)
+  }
+
   for encounter in @traffic.pass_minute(edit @canal, @boatwoman()) {
     if encounter is :thanks(_) { @locks_shared += 1 }
     news.push(:met(encounter))
@@ -183,11 +200,32 @@ pub fn Game.play(edit self, command: Command) {
 
   @minute += 1
   @canal.pass_minute(@minute)
+  prove every site: Site {
+    if @boatwoman().has_lock(site) { not crew.is_worked(site, set_by_her, @canal) }
+  }
+
   if @barge.is_aground(@canal) != was_aground {
     news.push(if was_aground { :refloated } else { :grounded })
   }
 
   @news = news
+}
+
+// Whether this end of a lock has changed since `earlier`, by the very gear that she's standing at.
+spec fn Game.has_worked(self, site: Site, end: End, earlier: Canal) -> Bool {
+  any gear: Gear {
+    @walker == site.spot(end, gear)
+      and lock.is_moved_by(gear, earlier.lock(site).setting(end), @canal.lock(site).setting(end))
+  }
+}
+
+spec fn Game.has_worked_only(self, post: Post, earlier: Canal) -> Bool {
+  @walker.site() == post.site and @has_worked(post.site, post.end, earlier) and every site: Site {
+    every end: End {
+      (site == post.site and end == post.end)
+        or @canal.lock(site).setting(end) == earlier.lock(site).setting(end)
+    }
+  }
 }
 
 spec fn Game.is_moored_at(self, wharf: Wharf) -> Bool {
@@ -205,6 +243,10 @@ fn Game.walk(edit self, direction: Direction) {
 }
 
 fn Game.work_gear(edit self) {
+  claim if succeeds {
+    @walker.post() is some(post) and @has_worked_only(post, old @canal)
+  }
+
   post = @walker.post() else fail Refusal.no_gear
   @canal.work(post.site, post.end, post.gear) catch jam { fail Refusal.jammed(jam) }
 }

@@ -30,6 +30,20 @@ test "she can't open a gate against the water" {
   expect game.play(:work) fails :jammed(:levels_differ)
 }
 
+test "she works the sluice from beside the sluice, and the gate from beside the gate" {
+  var game = Game.new(1)
+  game.play(:rope)
+  walking.work(edit game, :fell, :bottom, :sluice)
+  expect game.canal.lock(:fell).bottom is :sluice_up
+
+  walking.work(edit game, :fell, :bottom, :gate)
+  expect game.canal.lock(:fell).bottom is :gate_open
+  expect walking.work(edit game, :fell, :bottom, :sluice) fails :jammed(:gate_open)
+
+  walking.work(edit game, :fell, :bottom, :gate)
+  expect game.canal.lock(:fell) == Canal.new().lock(:fell)
+}
+
 test "she works the barge down a lock and back up, and the summit pays for it" {
   var game = Game.new(1)
   walking.tow(edit game, woolpack)

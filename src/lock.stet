@@ -18,6 +18,15 @@ pub table Setting | units_per_minute: Size {
 
 pub type Gear = gate | sluice
 
+// Whether working `gear` is what changes an end from one setting to the other.
+pub spec fn is_moved_by(gear: Gear, from: Setting, to: Setting) -> Bool {
+  match (from, to) {
+    (:shut | :sluice_up, :gate_open) | (:gate_open, :shut) => gear is :gate
+    (:shut, :sluice_up) | (:sluice_up, :shut) => gear is :sluice
+    else => false
+  }
+}
+
 // Why a gate or a sluice won't move.
 pub type Jam = levels_differ | gate_open | far_gate_open | far_sluice_up
 
@@ -59,6 +68,12 @@ pub fn Lock.work(edit self, end: End, gear: Gear, outside: Basin) {
     @is_open(end) == (@chamber.level() == outside.level() and @setting(end.other()) is :shut)
   }
 
+  // A sluice always moves while both gates are shut, and only the gear that's worked moves.
+  claim if gear is :sluice {
+    succeeds == not ((old self).is_open(:top) or (old self).is_open(:bottom))
+  }
+
+  claim if succeeds { is_moved_by(gear, (old self).setting(end), @setting(end)) }
   claim @setting(end.other()) == (old self).setting(end.other())
   claim @chamber == old @chamber and @water() == (old self).water()
   claim if fails { self == old self }

@@ -47,7 +47,7 @@ pub fn Traffic.spots(self) -> List<Spot> { @crews.map(each => each.boat.spot) }
 pub fn Traffic.pass_minute(edit self, edit canal: Canal, her: Boatwoman) -> List<Encounter> {
   proved require every site: Site { @has_room(site, her) }
   claim every site: Site { @has_room(site, her) }
-  claim canal.has_same_water(old canal)
+  claim canal.has_same_water(old canal) and canal.has_opened_level(old canal)
 
   // **Gates.** No boat passes a gate that's shut both before and after.
   claim @kept_to_gates(old self, old canal, canal)
@@ -66,6 +66,7 @@ pub fn Traffic.pass_minute(edit self, edit canal: Canal, her: Boatwoman) -> List
   var encounters = List<Encounter>()
   for i in 0..@crews.size {
     invariant @crews.size == (old @crews).size and canal.has_same_water(old canal)
+    invariant canal.has_opened_level(old canal)
     invariant every each in @crews { each.boat.draught == each.vessel.draught }
     invariant every site: Site { @has_room(site, her) }
     invariant every j in i..@crews.size { @crews[j] == (old @crews)[j] }
