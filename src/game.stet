@@ -161,6 +161,11 @@ pub fn Game.play(edit self, command: Command) {
     }
   }
 
+  // She's tipped once for each crew that thanks her.
+  claim if succeeds {
+    @locks_shared == old @locks_shared + @news.count(event => event is :met(:thanks(_)))
+  }
+
   // A cargo leaves the barge only when it's delivered or thrown overboard.
   claim if old @cargo is some(job) and @cargo != job {
     command is :jettison or @is_moored_at(job.to)
@@ -194,6 +199,8 @@ pub fn Game.play(edit self, command: Command) {
   }
 
   for encounter in @traffic.pass_minute(edit @canal, @boatwoman()) {
+    invariant @locks_shared == old @locks_shared + news.count(event => event is :met(:thanks(_)))
+
     if encounter is :thanks(_) { @locks_shared += 1 }
     news.push(:met(encounter))
   }

@@ -139,6 +139,27 @@ fn Traffic.meet(
   others: [Crew],
   her: Boatwoman,
 ) -> Encounter? {
+  claim each == Crew { ..old each, pause: each.pause } and @crews == old @crews
+  claim every other: Vessel {
+    if other != each.vessel { @companions.has(other) == (old @companions).has(other) }
+  }
+
+  // **The tip.** It's due if the barge is beside them while their way out is shut, and that's
+  // settled once it opens. They pay it once, as they leave.
+  claim if each.boat.spot.water() is :chamber(site) {
+    is_settled = canal.lock(site).is_open(site.end_toward(each.goal.spot()))
+    is_due = if is_settled {
+      (old @companions).has(each.vessel)
+    } else {
+      her.barge == site.chamber()
+    }
+
+    @companions.has(each.vessel) == is_due and result is not some(:thanks(_))
+  } else {
+    not @companions.has(each.vessel)
+      and (result == :thanks(each.vessel)) == (old @companions).has(each.vessel)
+  }
+
   :chamber(site) = each.boat.spot.water() else {
     return if @companions.swap_remove(each.vessel) { :thanks(each.vessel) } else { none }
   }

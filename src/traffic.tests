@@ -62,6 +62,41 @@ test "there are no thanks if she backs out of the chamber" {
   expect traffic.run(edit canal, at_saltby, 30) == [] and not traffic.crews[0].is_in(:fell)
 }
 
+// Leaves the Kestrel in Top Lock ready for its way out to open, with too little water beyond.
+fn stuck_in_top_lock(edit canal: Canal, her: Boatwoman) -> Traffic {
+  kestrel = Crew { vessel: :kestrel, boat: Boat.new(Site.top.chamber(), 3), goal: :saltby }
+  var traffic = Traffic { crews: [kestrel], rng: random.new(1) }
+  for end in End.all { canal.work(:middle, end, :sluice) }
+  canal.work(:top, :bottom, :sluice)
+  _ = traffic.run(edit canal, her, 10)
+  for end in End.all { canal.work(:middle, end, :sluice) }
+  _ = traffic.run(edit canal, her, 5)
+  expect canal.stretch(:short).depth() < 3
+
+  traffic
+}
+
+test "the tip depends on where the barge is when their way out opens, and not on where it goes next" {
+  inside = Boatwoman { walker: Site.top.spot(:bottom, :gate), barge: Site.top.chamber() }
+  outside = Boatwoman { ..inside, barge: Site.top.spot(:bottom, :sluice) }
+  at_opening = each(inside, outside)
+  afterward = each(inside, outside)
+  var canal = Canal.new()
+  var traffic = stuck_in_top_lock(edit canal, at_opening)
+  canal.work(:top, :bottom, :gate)
+  expect traffic.run(edit canal, at_opening, 1) == [] and traffic.crews[0].is_in(:top)
+
+  // The spring floats them out in the end.
+  var tips = 0
+  for _ in 0..20 {
+    if traffic.crews[0].is_in(:top) {
+      tips += traffic.run(edit canal, afterward, 30).count(met => met == :thanks(:kestrel))
+    }
+  }
+
+  expect not traffic.crews[0].is_in(:top) and tips == if at_opening == inside { 1 } else { 0 }
+}
+
 test "left to themselves, the boats never jam the canal" (seed: u32) {
   var canal = Canal.new(), traffic = Traffic.new(random.new(seed))
   for _ in 0..3 {
