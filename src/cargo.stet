@@ -41,6 +41,15 @@ pub fn fare(from: Wharf, to: Wharf, weight: Weight) -> Size {
 
 // Every wharf always has one job of each weight on offer.
 pub type Market { offers: List<Job>, rng: Rng }
+  claim @offers.size == Wharf.all.size * Weight.all.size
+  claim every from: Wharf {
+    every weight: Weight { @offers[slot(from, weight)].is_offer(from, weight) }
+  }
+
+// Whether it's a job of this weight, from this wharf to another, at the proper fare.
+spec fn Job.is_offer(self, from: Wharf, weight: Weight) -> Bool {
+  @from == from and @weight == weight and @to != from and @pay == fare(from, @to, weight)
+}
 
 pub fn Market.new(take rng: Rng) -> Market {
   var offers = List<Job>()
@@ -56,6 +65,11 @@ pub fn Market.offer(self, from: Wharf, weight: Weight) -> Job { @offers[slot(fro
 // Takes a job, and puts a new one in its place.
 pub fn Market.accept(edit self, from: Wharf, weight: Weight) -> Job {
   claim result == (old self).offer(from, weight)
+  claim every wharf: Wharf {
+    every other: Weight {
+      if (wharf, other) != (from, weight) { @offer(wharf, other) == (old self).offer(wharf, other) }
+    }
+  }
 
   replace(edit @offers[slot(from, weight)], draw_job(edit @rng, from, weight))
 }
@@ -63,6 +77,8 @@ pub fn Market.accept(edit self, from: Wharf, weight: Weight) -> Job {
 fn slot(from: Wharf, weight: Weight) -> Int { Int(from) * Weight.all.size + Int(weight) }
 
 fn draw_job(edit rng: Rng, from: Wharf, weight: Weight) -> Job {
+  claim result.is_offer(from, weight)
+
   to = rng.choice(Wharf.all.filter(wharf => wharf != from)) else panic("there's only one wharf")
   Job { from, to, weight, pay: fare(from, to, weight) }
 }

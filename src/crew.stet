@@ -101,7 +101,11 @@ pub fn Crew.act(edit self, edit canal: Canal, others: [Crew], her: Boatwoman) {
   if is_taken or her.has_lock(gate.site) { return }
 
   (end, gear) = next_job(gate, canal) else return
-  canal.work(gate.site, end, gear) catch _ { panic("a crew chose gear that won't move") }
+  canal.work(gate.site, end, gear) catch _ {
+    prove false  // This is never reached.
+    panic("a crew chose gear that won't move")
+  }
+
   @pause = walking_time
 }
 

@@ -171,6 +171,15 @@ pub fn Game.play(edit self, command: Command) {
     command is :jettison or @is_moored_at(job.to)
   }
 
+  // A cargo comes aboard only when she loads an empty barge, with what her wharf was offering.
+  claim if succeeds and command is :load(weight) {
+    old @cargo is none and any wharf: Wharf {
+      @is_moored_at(wharf) and @cargo == (old @market).offer(wharf, weight)
+    }
+  } else {
+    (@cargo == old @cargo or @cargo is none) and @market == old @market
+  }
+
   if @is_over() { fail Refusal.day_over }
   var news = List<Event>()
   was_aground = @barge.is_aground(@canal)
