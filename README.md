@@ -47,7 +47,9 @@ sluices of the lock above it to let water down.
 - That spillways run downhill, and a sluice does bring its gate level.
 - That the rope never stretches, a chamber never holds three boats, and tips are paid for sharing.
 - That crews allow for their own lockful, get through locks, and don't jam the canal.
-- That minding the water wins most days, and always taking the same weight doesn't.
+- The balance, with scripted players. One that minds the water wins a little over half of its days.
+  Always taking heavy cargo wins about a third, middling about a quarter, and light none. The test
+  plays 500 days that the game wasn't tuned on. On the 20 that it was, minding the water wins 16.
 - The screen and the keys.
 
 ## The code

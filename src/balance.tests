@@ -56,15 +56,34 @@ fn play_day(seed: u32, habit: Habit) -> Game {
   day
 }
 
-const days = 20
+// The balance was tuned on days 0 to 19, which flatter it.
+const tuning_days = 20
 
-fn wins(habit: Habit) -> Int {
-  List.filled_by(days, seed => play_day(u32(seed), habit)).count(day => day.has_paid_off())
+fn wins(habit: Habit, first: Size, days: Size) -> Int {
+  List.filled_by(days, i => play_day(u32(first + i), habit)).count(day => day.has_paid_off())
 }
 
-test "minding the water wins most days, and no fixed habit does" {
-  expect wins(:careful) > days / 2
-  for weight in Weight.all { expect wins(:always(weight)) < days / 2 }
+test "on the days that it was tuned on, minding the water wins most, and no fixed habit does" {
+  expect wins(:careful, 0, tuning_days) > tuning_days / 2
+  for weight in Weight.all {
+    expect wins(:always(weight), 0, tuning_days) < tuning_days / 2
+  }
+}
+
+// Of days 0 to 4,999, these won 56%, none, 22% and 34%. The ranges leave room for the luck of 500
+// days, and don't overlap, so they also say which habit is best.
+table percent_won(habit: Habit) -> (Int, Int) {
+  :careful           => (50, 62)
+  :always(:light)    => (0, 0)
+  :always(:middling) => (16, 28)
+  :always(:heavy)    => (29, 41)
+}
+
+test "on 500 other days, minding the water wins a little over half, and no fixed habit comes close" {
+  set_time_limit(120s)
+  habit = each(Habit.careful, :always(:light), :always(:middling), :always(:heavy))
+  (least, most) = percent_won(habit)
+  expect 5 * least <= wins(habit, tuning_days, 500) <= 5 * most
 }
 
 test "on any day, a careful boatwoman keeps moving" (seed: u32) {
@@ -73,7 +92,7 @@ test "on any day, a careful boatwoman keeps moving" (seed: u32) {
 
 test "the reckoning after a day that's won says what's left over" {
   seed = (List
-      .filled_by(days, i => u32(i))
+      .filled_by(tuning_days, i => u32(i))
       .first_where(each => play_day(each, :careful).has_paid_off()))
     else panic("no day was won")
   day = play_day(seed, :careful)
