@@ -61,3 +61,26 @@ test "a crew leave the gear to her while she's at the lock" {
   run(edit crews, edit canal, Boatwoman { ..far_away, walker: Site.fell.chamber() }, 30)
   expect canal.lock(:fell) == Canal.new().lock(:fell)
 }
+
+test "a crew drop a sluice that she left up, and leave the gate open behind them" {
+  var canal = Canal.new(), crews: List<Crew> = [waiting_at(:fell, :top, :kestrel, :woolpack)]
+  canal.work(:fell, :bottom, :sluice)
+  run(edit crews, edit canal, far_away, 1)
+  expect canal.lock(:fell).bottom is :shut
+
+  run(edit crews, edit canal, far_away, 40)
+  expect crews[0].boat.spot == Wharf.woolpack.spot() and canal.lock(:fell).is_open(:bottom)
+}
+
+test "a crew who are in the chamber carry on, and wait there if the stretch beyond has dropped" {
+  var canal = Canal.new()
+  var crews: List<Crew> = [
+    Crew { vessel: :kestrel, boat: Boat.new(Site.crag.chamber(), 3), goal: :millbrook },
+  ]
+  for end in End.all { canal.work(:mill, end, :sluice) }
+  for minute in 1..=14 { canal.pass_minute(minute) }
+  for end in End.all { canal.work(:mill, end, :sluice) }
+  run(edit crews, edit canal, far_away, 10)
+  expect canal.lock(:crag).is_open(:bottom) and canal.stretch(:alder).depth() < 3
+  expect crews[0].is_in(:crag)
+}

@@ -26,6 +26,60 @@ test "a crew hold the gate for a barge that's close behind, but not for ever" {
   expect traffic.run(edit canal, her, 20) == [] and not traffic.crews[0].is_in(:fell)
 }
 
+const close_behind = Boatwoman {
+  walker: Spot { line: :woolpack, at: 5 },
+  barge: Spot { line: :woolpack, at: 3 },
+}
+
+// Runs until the first crew have entered Fell Lock, and returns what she noticed.
+fn Traffic.enter_fell(edit self, edit canal: Canal, her: Boatwoman) -> List<Encounter> {
+  var encounters = List<Encounter>()
+  while not @crews[0].is_in(:fell) { encounters.append(@run(edit canal, her, 1)) }
+  encounters
+}
+
+test "a crew hold the gate for just 12 minutes" {
+  var canal = Canal.new(), traffic = kestrel_going_down()
+  expect traffic.enter_fell(edit canal, close_behind) == [:holds_gate(:kestrel, :fell)]
+  expect traffic.run(edit canal, close_behind, 12) == [] and canal.lock(:fell).is_open(:top)
+  expect traffic.run(edit canal, close_behind, 1) == [] and not canal.lock(:fell).is_open(:top)
+}
+
+test "a crew stop waiting once the barge is in beside them" {
+  var canal = Canal.new(), traffic = kestrel_going_down()
+  _ = traffic.enter_fell(edit canal, close_behind)
+  _ = traffic.run(edit canal, Boatwoman { walker: above_fell, barge: Site.fell.chamber() }, 1)
+  expect traffic.crews[0].pause == 0
+}
+
+test "a crew hold the gate only for a barge that's within nine steps, and on their side" {
+  (at, is_held) = each((1, true), (0, false), (14, false))
+  spot = Spot { line: :woolpack, at }
+  var canal = Canal.new(), traffic = kestrel_going_down()
+  expect traffic.enter_fell(edit canal, Boatwoman { walker: spot, barge: spot }).size
+    == if is_held { 1 } else { 0 }
+}
+
+test "a crew don't hold the gate for a barge that's a lock behind" {
+  kestrel = Crew {
+    vessel: :kestrel,
+    boat: Boat.new(Site.middle.spot(:top, :sluice), 3),
+    goal: :saltby,
+  }
+
+  var canal = Canal.new(), traffic = Traffic { crews: [kestrel], rng: random.new(1) }
+  above_top = Site.top.spot(:top, :sluice)
+  expect traffic.run(edit canal, Boatwoman { walker: above_top, barge: above_top }, 30) == []
+  expect traffic.crews[0].boat.spot.at > Site.middle.at
+}
+
+test "a crew who fill the chamber don't hold the gate" {
+  var canal = Canal.new(), traffic = kestrel_going_down()
+  traffic.crews.push(Crew { vessel: :otter, boat: Boat.new(above_fell, 3), goal: :woolpack })
+  expect traffic.run(edit canal, close_behind, 12).size == 1
+  expect traffic.crews.all(each => each.is_in(:fell))
+}
+
 test "a crew don't hold the gate if she's leading the barge away" {
   var canal = Canal.new(), traffic = kestrel_going_down()
   her = Boatwoman {
