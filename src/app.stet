@@ -1,5 +1,6 @@
 // The state of the interface around a game.
 import ./atlas { Stretch }
+import ./crew { Vessel }
 import ./game { Command, Game }
 import ./lock { End }
 import ./words
@@ -53,17 +54,19 @@ pub fn App.keep_waiting(edit self) {
 }
 
 // What she might be waiting for, apart from news.
-data Outlook { level_ends: List<End>, boats_at_lock: Size, shallow: List<Stretch> }
+data Outlook { level_ends: List<End>, boats_at_lock: List<Vessel>, shallow: List<Stretch> }
 
 fn outlook(day: Game) -> Outlook {
   shallow = Stretch.all.filter(stretch => day.canal.stretch(stretch).depth() < day.barge.draught)
-  site = day.walker.site() else return Outlook { level_ends: [], boats_at_lock: 0, shallow }
+  site = day.walker.site() else return Outlook { level_ends: [], boats_at_lock: [], shallow }
   here = day.canal.lock(site)
   Outlook {
     level_ends: End.all.filter(
       end => here.setting(end) is :sluice_up and day.canal.is_level(site, end)
     ),
-    boats_at_lock: day.traffic.spots().count(spot => spot.site() == site),
+    boats_at_lock: day.traffic.crews
+      .filter(each => each.boat.spot.site() == site)
+      .map(each => each.vessel),
     shallow,
   }
 }
