@@ -140,3 +140,26 @@ test "a chamber never holds more than two boats" (seed: u32, site: Site) {
     expect Site.all.all(each => spots.count(spot => spot == each.chamber()) <= 2)
   }
 }
+
+test "the purse is her fares and three shillings a tip, and 160 is just enough" {
+  expect Game { ..Game.new(1), fares: 151, locks_shared: 3 }.has_paid_off()
+  expect not Game { ..Game.new(1), fares: 150, locks_shared: 3 }.has_paid_off()
+}
+
+test "play goes on once the debt is covered, and cargo that's aboard at dusk pays nothing" {
+  var game = Game { ..Game.new(1), fares: 500 }
+  game.play(:load(:heavy))
+  while not game.is_over() { game.play(:wait) }
+  expect game.minute == 18 * 60 and game.purse() == 500 and game.cargo is not none
+}
+
+test "a job may be loaded even if it grounds the barge, which floats in water just deep enough" {
+  (weight, draught) = each((Weight.light, 2), (Weight.middling, 3), (Weight.heavy, 4))
+  var game = after_draining_the_summit()
+  game.play(:jettison)
+  while game.canal.stretch(:summit).depth() < 3 { game.play(:wait) }
+  game.play(:load(weight))
+  expect game.canal.stretch(:summit).depth() == 3 and game.barge.draught == draught
+  expect game.news.has(:grounded) == (weight is :heavy)
+  expect game.barge.is_aground(game.canal) == (weight is :heavy)
+}

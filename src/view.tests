@@ -30,6 +30,13 @@ test "each step takes a minute, and a refusal takes none" {
   expect screen_after(" ").contains("04:00") and screen_after(" ").contains("no gate or sluice")
 }
 
+test "the letters walk and turn as the arrows do, and Enter works gear as Space does" {
+  expect screen_after("lllkll") == screen_after(right.repeat(3) + up + right.repeat(2))
+  expect screen_after("llljh") == screen_after(right.repeat(3) + up + left)
+  expect screen_after("lll\x1b[B") == screen_after(right.repeat(3) + up)
+  expect screen_after(to_fell_lock + "\r") == screen_after(to_fell_lock + " ")
+}
+
 test "a junction says where it leads" {
   expect screen_after(right.repeat(3)).contains("turns onto the Woolpack Arm")
   expect screen_after(right.repeat(3) + up + left).contains("A junction")
@@ -50,6 +57,7 @@ test "a wharf lists its jobs, and a digit loads one" {
   job = Game.new(1).market.offer(:quarry, :heavy)
   expect screen_after("").contains("Press 3: granite to {job.to.title}")
   expect screen_after("3").contains("Towing: granite for {job.to.title}, {job.pay}s, draws 4")
+  expect screen_after("2").contains("Towing: slates")
   expect not screen_after("3").contains("slates")
 }
 
