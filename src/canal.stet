@@ -221,6 +221,7 @@ fn run_locks(edit stretches: [Basin], edit locks: [Lock]) {
   spec start = Waters { stretches, locks }
   proof downhill.no_runs(start)
   for site in Site.all {
+    // What has moved so far is a series of downhill runs.
     invariant downhill.drains_to(start, Waters { stretches, locks })
 
     spec before = Waters { stretches, locks }
@@ -266,6 +267,7 @@ fn run_spillways(edit stretches: [Basin], locks: ProofOnly<List<Lock>>) -> Int {
   proof downhill.no_runs(start)
   var lost = 0
   for done, stretch in highest_first {
+    // What has moved so far is a series of downhill runs.
     invariant downhill.drains_to(start, Waters { stretches, locks })
     invariant every each: Stretch {
       now = stretches[Int(each)].water

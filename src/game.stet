@@ -109,6 +109,8 @@ pub fn Game.can_reach_barge(self) -> Bool { @walker.distance(@barge.spot) <= rop
 
 // Returns the wharf that she's at, if the barge is there with her.
 pub fn Game.mooring(self) -> Wharf? {
+  claim every wharf: Wharf { (result == wharf) == @is_moored_at(wharf) }
+
   if @can_reach_barge() { @walker.wharf() } else { none }
 }
 
@@ -144,7 +146,7 @@ pub fn Game.play(edit self, command: Command) {
   // **Equal levels.** A gate that's open now, and wasn't, had equal levels on its two sides.
   claim @canal.has_opened_level(old @canal)
 
-  // Any other lock is worked only for a boat that's in it, or has enough water beyond it.
+  // A lock that she isn't at is worked only for a boat that's in it, or has enough water beyond it.
   claim every site: Site {
     if crew.is_worked(site, old @canal, @canal) and @walker.site() != site {
       (old @traffic).has_right_to(site, old @canal)
@@ -192,6 +194,9 @@ pub fn Game.play(edit self, command: Command) {
     :wait => {}
   }
 
+  prove if command is not (:load(_) | :jettison) { @cargo == old @cargo }
+  prove @fares == old @fares
+
   // A cargo that has only just been loaded is bound for somewhere else.
   if command is not :load(_) and @cargo is some(job) and @mooring() == job.to {
     news.push(:delivered(job))
@@ -201,10 +206,17 @@ pub fn Game.play(edit self, command: Command) {
 
   // These steps part her own move from what follows it, which keeps the proofs above quick.
   spec set_by_her = @canal
-  prove @canal.has_same_water(old @canal) and @canal.has_opened_level(old @canal)
   prove if command is :work { @walker == old @walker } else { @canal == old @canal }
+  prove @canal.has_same_water(old @canal) by { cases command is :work }
+  prove @canal.has_opened_level(old @canal) by { cases command is :work }
   prove if command is :work {
     @walker.post() is some(post) and @has_worked_only(post, old @canal)
+  }
+
+  prove every site: Site {
+    if crew.is_worked(site, old @canal, @canal) { @walker.site() == site }
+  } by {
+    cases command is :work
   }
 
   for encounter in @traffic.pass_minute(edit @canal, @boatwoman()) {
@@ -214,10 +226,18 @@ pub fn Game.play(edit self, command: Command) {
     news.push(:met(encounter))
   }
 
+  prove every site: Site {
+    if crew.is_worked(site, set_by_her, @canal) { (old @traffic).has_right_to(site, old @canal) }
+  }
+
   @minute += 1
   @canal.pass_minute(@minute)
   prove every site: Site {
     if @boatwoman().has_lock(site) { not crew.is_worked(site, set_by_her, @canal) }
+  }
+
+  prove if command is :work {
+    @walker.post() is some(post) and @has_worked(post.site, post.end, old @canal)
   }
 
   if @barge.is_aground(@canal) != was_aground {
@@ -259,6 +279,7 @@ fn Game.walk(edit self, direction: Direction) {
 }
 
 fn Game.work_gear(edit self) {
+  claim @canal.has_same_water(old @canal) and @canal.has_opened_level(old @canal)
   claim if succeeds {
     @walker.post() is some(post) and @has_worked_only(post, old @canal)
   }

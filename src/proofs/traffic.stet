@@ -79,13 +79,9 @@ proof fn after_turn_at(start: Round, before: Round, after: Round, site: Site, en
   claim is_kept_at(start, before, after, site, end)
 
   i = before.done
-  was_in = if before.crews[i].boat.spot == site.chamber() { 1 } else { 0 }
   is_in = if after.crews[i].boat.spot == site.chamber() { 1 } else { 0 }
   prove after.crews[..i] == before.crews[..i] and after.crews[i + 1..] == before.crews[i + 1..]
   prove after.finished_in(site) == before.finished_in(site) + is_in
-  prove after.waiting_in(site) == before.waiting_in(site) - was_in
-  prove crew.boats_in(site, before.crews) == before.finished_in(site) + before.waiting_in(site)
-  prove crew.boats_in(site, after.crews) == after.finished_in(site) + after.waiting_in(site)
 }
 
 proof fn after_turn(start: Round, before: Round, after: Round) {
