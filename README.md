@@ -30,23 +30,54 @@ boat, one lockful does for both, and its crew tip you. If a stretch is too shall
 sluices of the lock above it to let water down.
 
 ## What's proved
+These hold for every command, on any day and at any minute of it.
+
+**The water**
 - The canal always holds what it held at dawn, plus what the springs gave, less what went to the
-  river. A spillway never draws a stretch below full.
+  river.
+- Each minute the springs give what's due. After that, water moves only from the higher side of an
+  open gate or a raised sluice, and never past level, or else over a spillway. Each run is judged by
+  the levels at its own moment. Nothing else moves any water.
+- A spillway takes just what's above full, to a lower stretch or the river, so no stretch ends a
+  minute overfull.
 - A gate opens only between equal levels, and a lock's two gates are never open together.
-- Through a gate or a sluice, water runs only from the higher side, and never past level. None
-  passes an end that's shut.
-- No boat passes a shut gate, or moves from or into water that's shallower than it draws.
+
+**The boats**
+- The barge and the other boats move one spot a minute at most, or through one open gate. For
+  another boat, that gate is open as the minute starts or as it ends.
+- None moves from or into water that's shallower than it draws, and a chamber never holds three.
 - Another crew neither set a lock for their boat nor enter it, unless the stretch beyond is deep
-  enough at that moment.
-- At a lock that you or your barge is at, nothing moves but the gear that you stand at and work.
-- A job's pay is added once, in full, when you and the barge reach its wharf. A cargo leaves the
-  barge only then, or when you dump it.
+  enough at that moment. Once they're in the chamber they may carry on.
+
+**You**
+- You walk a step at a time, and the rope never stretches.
+- At a lock that you or your barge is at, nothing moves but the one gate or sluice that you stand at
+  and work. Any other lock is worked only for a crew who are at it.
+- A command that's refused changes nothing, and any other takes one minute.
+
+**The pay**
+- A cargo comes aboard only when you load what your wharf offers, which is a job to another wharf at
+  the fare for that journey. The jobs on offer change only when you load one.
+- Its pay is added once, in full, when you and the barge reach its wharf. It leaves the barge only
+  then, or when you dump it.
+- You're tipped once for each crew that thanks you.
+
+## Where the proofs stop
+- They take the map's word for which water lies where, and share with the code how a depth, a
+  distance and a fare are worked out. Those are tested.
+- They say when water and boats may move. That they do move, and how fast, is tested.
+- Who thanks you is proved one crew's turn at a time: a tip is due if the barge is beside them,
+  it's settled once their way out opens, and they pay as they leave. That those turns add up to the
+  right tip over a whole passage is tested.
+- They cover the game's state, and not what the screen says of it.
+- They're about commands that finish. Indexes and overflow are checked at run time where the
+  compiler couldn't rule them out, and a key that failed such a check would change nothing.
 
 ## What's only tested
-- That the map fits together. The proofs take its word for which water lies where.
-- That spillways run downhill, and a sluice does bring its gate level.
-- That the rope never stretches, a chamber never holds three boats, and tips are paid for sharing.
-- That crews allow for their own lockful, get through locks, and don't jam the canal.
+- That the map fits together, and a sluice does bring its gate level.
+- That crews allow for their own lockful, hold a gate for you, get through locks, and don't jam the
+  canal.
+- When a wait ends, and how the purse is added up.
 - The balance, with scripted players. One that minds the water wins a little over half of its days.
   Always taking heavy cargo wins about a third, middling about a quarter, and light none. The test
   plays 500 days that the game wasn't tuned on. On the 20 that it was, minding the water wins 16.
@@ -56,6 +87,7 @@ sluices of the lock above it to let water down.
 | In src/ | What it has |
 |-|-|
 | basin, lock, canal | The water: how it runs, one lock, and the whole account |
+| downhill, proofs/ | What the claims mean by downhill, and the longer proofs. Neither is built |
 | atlas | The map |
 | boat, crew, traffic | How any boat moves, how a crew work a lock, and the other boats together |
 | cargo, game | The jobs, and the rules of a day |
