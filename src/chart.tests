@@ -25,3 +25,24 @@ test "the chart marks where the cargo is going, and what's too shallow for it" {
   expect chart_of(day)[1].contains("Alder!1") and chart_of(day)[2].contains("<·")
   expect chart_of(day).join("").count("◆") == 1
 }
+
+test "the account on the chart adds up all day" (seed: u32) {
+  var day = Game.new(seed)
+  while not day.is_over() {
+    for _ in 0..60 { day.play(:wait) }
+    [held, at_dawn, sprung, spilled] = chart_of(day)[3]
+        .words()
+        .filter_map(word => word.to_int())
+        .first_items(4)
+      else panic("the account is cut short")
+    expect held == at_dawn + sprung - spilled
+    expect (at_dawn, sprung, spilled) == (485, day.canal.sprung, day.canal.spilled)
+  }
+}
+
+test "a stretch that's just deep enough for the barge isn't marked as too shallow" {
+  var day = Game.new(1)
+  day.play(:load(:heavy))
+  walking.open(edit day, :crag, :top)
+  expect day.barge.draught == 4 and chart_of(day)[1].contains("Summit 4")
+}

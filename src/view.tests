@@ -1,4 +1,5 @@
 // A Session runs the view with no terminal.
+import ./walking
 
 const left = "\x1b[D"
 const right = "\x1b[C"
@@ -137,4 +138,10 @@ test "gear that can't move yet says what's in the way" {
   expect screen_after(in_the_lock + right).contains("Open it, or tie up")
   expect screen_after(to_fell_lock + "r " + right.repeat(3))
     .contains("Drop the sluice at the other end")
+}
+
+test "the purse on the screen has both her fares and her tips" {
+  day = walking.after_a_tip_and_a_fare()
+  var app = App { seed: 1, game: day, mode: :playing }, session = ui.Session.new((80, 24))
+  expect render(edit session, edit app).contains("Purse {day.fares + 3 * day.locks_shared}/160s")
 }

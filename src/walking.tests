@@ -1,5 +1,5 @@
 // Plays as a person would, for the tests of other modules.
-import ./atlas { Direction, Site, Spot }
+import ./atlas { Direction, Site, Spot, Wharf }
 import ./game { Game }
 import ./lock { End, Gear }
 
@@ -63,4 +63,21 @@ pub fn tow(edit game: Game, goal: Spot) {
       }
     }
   }
+}
+
+// Returns a day on which she has shared Top Lock, and then carried light cargo from Saltby.
+pub fn after_a_tip_and_a_fare() -> Game {
+  var game = Game.new(1)
+  go(edit game, Site.top.spot(:top, :sluice))
+  open(edit game, :top, :top)
+  go(edit game, Site.top.spot(:bottom, :sluice))
+  while not game.news.any(event => event is :met(:joins(_))) { game.play(:wait) }
+  open(edit game, :top, :bottom)
+  tow(edit game, Wharf.saltby.spot())
+  job = game.market.offer(:saltby, :light)
+  game.play(:load(:light))
+  tow(edit game, job.to.spot())
+  expect game.locks_shared > 0 and game.fares == job.pay
+
+  game
 }
