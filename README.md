@@ -50,7 +50,8 @@ These hold for every command, on any day and at any minute of it.
   enough at that moment. Once they're in the chamber they may carry on.
 
 **You**
-- You walk a step at a time, and the rope never stretches.
+- You walk a step at a time, and the rope never stretches. The barge moves only as you walk with it
+  in tow, and it's tied up or cast off only when you say so.
 - At a lock that you or your barge is at, nothing moves but the one gate or sluice that you stand at
   and work. Any other lock is worked only for a crew who are at it.
 - A command that's refused changes nothing, and any other takes one minute.

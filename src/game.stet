@@ -71,6 +71,11 @@ pub type Game {
       and boat.keeps_to_gates(old @barge.spot, @barge.spot, old @canal)
   }
 
+  // **The rope.** The barge moves only as she walks with it in tow.
+  claim every method {
+    @barge.spot == old @barge.spot or (old @is_towing and @walker != old @walker)
+  }
+
   // **The other boats** pass no shut gate, move only in water that floats them, and enter a lock
   // only if the stretch beyond would too.
   claim every method { @traffic.kept_to_gates(old @traffic, old @canal, @canal) }
@@ -117,6 +122,12 @@ pub fn Game.mooring(self) -> Wharf? {
 // Carries out a command, and lets a minute pass.
 pub fn Game.play(edit self, command: Command) {
   claim if fails { self == old self } else { @minute == old @minute + 1 }
+
+  // She walks, ties up and casts off just when she's told to.
+  claim if succeeds {
+    (@walker != old @walker) == (command is :walk(_))
+      and (@is_towing != old @is_towing) == (command is :rope)
+  }
 
   // **The water's minute.** Whatever she and the crews do, they only set gates and sluices. The
   // water then has exactly one minute, in which it runs only downhill.
