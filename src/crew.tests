@@ -84,3 +84,9 @@ test "a crew who are in the chamber carry on, and wait there if the stretch beyo
   expect canal.lock(:crag).is_open(:bottom) and canal.stretch(:alder).depth() < 3
   expect crews[0].is_in(:crag)
 }
+
+test "a crew leave the gear to her while her barge is in the chamber, though she's far away" {
+  var canal = Canal.new(), crews: List<Crew> = [waiting_at(:fell, :top, :kestrel, :woolpack)]
+  run(edit crews, edit canal, Boatwoman { ..far_away, barge: Site.fell.chamber() }, 30)
+  expect canal.lock(:fell) == Canal.new().lock(:fell)
+}

@@ -39,3 +39,11 @@ test "with both sluices up, water runs straight through" {
   // Two units stay in the lock, as the head that drives the rest through.
   expect above.water == 40 and below.water == 58 and lock.water() == 12
 }
+
+test "an open gate lets through eight units a minute" {
+  var lock = Lock.new(lower)
+  lock.work(:bottom, :gate, lower)
+  var risen = Basin { ..lower, water: 200 }
+  lock.flow(:bottom, edit risen)
+  expect risen.water == 192
+}

@@ -36,3 +36,11 @@ test "it says so if there's no terminal" {
   Terminal.attached = false
   expect main() == 1 and Log.lines.any(line => line.contains("can't use the terminal"))
 }
+
+test "--seed plays the day with that number" {
+  run_as_written()
+  Env.arguments = ["--seed", "7"]
+  Stdin.after(1s, " " + ".".repeat(18 * 60))
+  Stdin.after(2s, "q")
+  expect main() == 0 and Stdout.out.contains("That was day 7.")
+}
