@@ -65,7 +65,8 @@ These hold for every command, on any day and at any minute of it.
 
 ## Where the proofs stop
 - They take the map's word for which water lies where, and share with the code how a depth, a
-  distance and a fare are worked out. Those are tested.
+  distance and a fare are worked out. They also take its figures for a full stretch, each draught,
+  the rope's length and a chamber's two berths. Those are tested.
 - They say when water and boats may move. That they do move, and how fast, is tested.
 - Who thanks you is proved one crew's turn at a time: a tip is due if the barge is beside them,
   it's settled once their way out opens, and they pay as they leave. That those turns add up to the
@@ -82,7 +83,7 @@ These hold for every command, on any day and at any minute of it.
 - The balance, with scripted players. One that minds the water wins a little over half of its days.
   Always taking heavy cargo wins about a third, middling about a quarter, and light none. The test
   plays 500 days that the game wasn't tuned on. On the 20 that it was, minding the water wins 16.
-- The screen and the keys.
+- The screen and the keys, including the pay, the purse and the water's account as they're shown.
 
 ## The code
 | In src/ | What it has |

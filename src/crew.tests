@@ -90,3 +90,6 @@ test "a crew leave the gear to her while her barge is in the chamber, though she
   run(edit crews, edit canal, Boatwoman { ..far_away, barge: Site.fell.chamber() }, 30)
   expect canal.lock(:fell) == Canal.new().lock(:fell)
 }
+
+// The proofs take these on trust.
+expect Vessel.all.map(vessel => vessel.draught) == [2, 3, 3, 4]
