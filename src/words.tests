@@ -50,3 +50,29 @@ test "a boat that waits for water names the stretch beyond its lock" {
   expect other_boat(day, kestrel)
     == "The Kestrel (draws 3), bound for Millbrook, waits for water in Alder."
 }
+
+// Walks to a sluice, and returns what she's told about it.
+fn advice_at(edit day: Game, site: Site, end: End) -> Text {
+  walking.go(edit day, site.spot(end, :sluice))
+  surroundings(day)[1]
+}
+
+test "a sluice warns that it will drain the stretch, if the other one is up" {
+  end = each(End.all)
+  var day = Game.new(1)
+  day.play(:rope)
+  walking.work(edit day, :fell, end.other(), :sluice)
+  expect advice_at(edit day, :fell, end).ends_with("Summit drains into Woolpack.")
+}
+
+test "the cost of filling a lock allows for what its last lockful left in it" {
+  var day = Game.new(1)
+  day.play(:rope)
+  for end in End.all { walking.open(edit day, :crag, end) }
+  day.play(:work)  // This shuts the bottom gate again.
+  advice = advice_at(edit day, :crag, :top)
+  held = day.canal.lock(:crag).water()
+  day.play(:work)
+  while not day.canal.is_level(:crag, :top) { day.play(:wait) }
+  expect advice.contains("spends {day.canal.lock(:crag).water() - held} units")
+}
