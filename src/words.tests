@@ -1,5 +1,6 @@
+import random
 import ./atlas { Wharf }
-import ./lock { End }
+import ./lock { End, Gear }
 import ./walking
 
 test "the reckoning counts her tips toward the debt, and lists them apart from her fares" {
@@ -75,4 +76,54 @@ test "the cost of filling a lock allows for what its last lockful left in it" {
   day.play(:work)
   while not day.canal.is_level(:crag, :top) { day.play(:wait) }
   expect advice.contains("spends {day.canal.lock(:crag).water() - held} units")
+}
+
+// Raises the sluice that she stands at, and checks that the water does what she was told. It runs
+// without the crews, since the advice can't know what they'll do.
+fn check_advice(day: Game, site: Site, end: End, advice: Str) {
+  var canal = day.canal, minute = day.minute
+  was = day.canal.lock(site)
+  outside = site.outside(end)
+  canal.work(site, end, :sluice) catch _ {
+    expect not advice.contains("Space")
+    return
+  }
+
+  if canal.lock(site).setting(end) is :shut {
+    expect advice.ends_with("Space drops it.")
+  } else if was.setting(end.other()) is :sluice_up {
+    sides = [site.upper, site.lower].sorted_by(side => -canal.stretch(side).level())
+    expect advice.ends_with("{sides[0].title} drains into {sides[1].title}.")
+  } else if canal.is_level(site, end) {
+    expect advice.contains("level already")
+  } else if was.chamber.level() > canal.stretch(outside).level() {
+    expect advice.ends_with("the chamber.") and not advice.contains("fill")
+  } else {
+    while not canal.is_level(site, end) and minute < day.minute + 12 {
+      minute += 1
+      canal.pass_minute(minute)
+    }
+
+    if canal.is_level(site, end) {
+      spent = canal.lock(site).water() - was.water()
+      expect spent >= 0 and advice.contains("spends {spent} unit")
+      expect advice.ends_with("leaves {outside.title} {canal.stretch(outside).depth()} deep.")
+    } else {
+      expect canal.stretch(outside).depth() == 0
+      expect advice.contains("{outside.title} has too little")
+    }
+  }
+}
+
+test "however the locks have been left, a sluice does what she's told that it will" (seed: u32) {
+  var day = Game.new(seed), rng = random.new(seed), site = Site.top
+  day.play(:rope)
+  while day.minute < game.day_length - 90 {
+    if rng.below(12) == 0 { site = Site.all[rng.below(Site.all.size)] }
+    end = End.all[rng.below(2)]
+    advice = advice_at(edit day, site, end)
+    expect advice.char_count() < 80
+    check_advice(day, site, end, advice)
+    walking.work(edit day, site, end, Gear.all[rng.below(2)]) catch :jammed(_) {}
+  }
 }
