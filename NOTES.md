@@ -27,6 +27,8 @@
 - A sluice drops by itself when its gate opens. A gate opens only while the other end is shut, and
   a sluice can't be raised while either gate is open.
 - Each end of a lock can hold one unit in its culvert. The account includes it.
+- The advice at a sluice says what raising it would do if no other gear moved meanwhile. Its cost
+  is what the lock will have taken when it comes level.
 - The rope is two steps long. If the barge can't follow, she can't go on until she ties up.
 - Boats pass each other anywhere, but a chamber holds two.
 - A crew hold a chamber for up to 12 minutes if she's bringing the barge up close behind. They tip

@@ -12,7 +12,7 @@ fn will_float(day: Game, job: Job) -> Bool {
   job.from.spot().route(job.to.spot()).all(spot => {
     basin = match spot.water() {
       :stretch(stretch) => day.canal.stretch(stretch)
-      :chamber(site) => day.canal.after_filling(site, day.canal.stretch(site.lower).level())
+      :chamber(site) => day.canal.after_lockful(site)
     }
 
     basin.depth() >= job.weight.draught

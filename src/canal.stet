@@ -85,12 +85,30 @@ pub fn Canal.work(edit self, site: Site, end: End, gear: Gear) {
   @locks[Int(site)].work(end, gear, @stretches[Int(site.outside(end))])
 }
 
-// Returns what would be left above a lock, if its chamber were filled now from the level `from`.
-pub fn Canal.after_filling(self, site: Site, from: Int) -> Basin {
+// Returns what would be left above a lock, after a whole lockful lifted a boat from below it.
+pub fn Canal.after_lockful(self, site: Site) -> Basin {
   var above = @stretch(site.upper), chamber = @lock(site).chamber, culvert: basin.Culvert = 0
-  chamber.water = max(from - chamber.bed, 0) * chamber.area
+  chamber.water = @stretch(site.lower).depth() * chamber.area
   basin.flow(edit above, edit chamber, edit culvert, above.water)
   above
+}
+
+// A sluice fills even a dry chamber in fewer minutes than this, if it has the water to draw on.
+const longest_filling = 12
+
+// Returns the canal as it would be when a chamber came level, if this sluice were raised now.
+// That's none if its stretch runs dry first.
+pub fn Canal.once_level(self, site: Site, end: End, now: Size) -> Canal? {
+  require @lock(site).top is :shut and @lock(site).bottom is :shut
+
+  var later = self
+  later.work(site, end, :sluice) catch _ { panic("a sluice always moves between shut gates") }
+  for minute in now + 1..=now + longest_filling {
+    later.pass_minute(minute)
+    if later.is_level(site, end) { return later }
+  }
+
+  none
 }
 
 // Runs the springs, the locks and the spillways for the given minute of the day.

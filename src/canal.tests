@@ -11,7 +11,7 @@ test "a full canal passes all that its springs give to the river" {
 
 test "a lockful leaves the summit, and is lost if the stretch below is full" {
   var canal = Canal.new()
-  forecast = canal.after_filling(:fell, canal.lock(:fell).chamber.level())
+  forecast = canal.after_lockful(:fell)
   canal.work(:fell, :top, :sluice)
   canal.wait(4)
   expect canal.stretch(:summit).water == Stretch.summit.capacity() - 6

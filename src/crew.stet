@@ -42,7 +42,7 @@ pub fn Crew.is_in(self, site: Site) -> Bool { @boat.spot == site.chamber() }
 // it comes out of that stretch, so they allow for that.
 pub fn Crew.has_water_beyond(self, gate: Post, canal: Canal) -> Bool {
   below = canal.stretch(gate.site.lower)
-  beyond = if gate.end is :top { below } else { canal.after_filling(gate.site, below.level()) }
+  beyond = if gate.end is :top { below } else { canal.after_lockful(gate.site) }
   min(beyond.depth(), canal.stretch(gate.site.outside(gate.end.other())).depth()) >= @boat.draught
 }
 

@@ -4,7 +4,7 @@ import ./boat { Obstacle }
 import ./cargo { Job, Weight }
 import ./crew { Crew }
 import ./game { Event, Game, Refusal }
-import ./lock { Jam }
+import ./lock { End, Jam }
 
 const dawn = 4 * 60
 
@@ -196,7 +196,6 @@ fn lock_levels(day: Game, site: Site) -> Text {
 
 fn gear_action(day: Game, post: Post) -> Text {
   here = day.canal.lock(post.site)
-  outside = day.canal.stretch(post.site.outside(post.end))
   is_level = day.canal.is_level(post.site, post.end)
   name = "{post.end.name} {post.gear.name}"
   match (post.gear, here.setting(post.end)) {
@@ -208,12 +207,31 @@ fn gear_action(day: Game, post: Post) -> Text {
     (:gate, :sluice_up) => "The {name} will open once the water is level. w waits for that."
     (:gate, :shut) => "The {name} won't open until its sluice has leveled the water."
     (:sluice, :gate_open) => "The {post.end.name} gate is open."
-    (:sluice, :shut) if is_level => "The water is level already, so there's no need for the {name}."
-    (:sluice, :shut) if post.end is :bottom => "Space raises the {name}, to empty the chamber."
-    (:sluice, :shut) => {
-      left = day.canal.after_filling(post.site, here.chamber.level())
-      spent = (outside.water - left.water).with_noun("unit", "units")
-      "Space raises the {name}. That spends {spent}, and leaves {post.site.upper.title} {left.depth()} deep."
-    }
+    (:sluice, :shut) => sluice_advice(day, post.site, post.end)
   }
+}
+
+// Returns what would come of raising a sluice, at a lock whose gates are shut.
+fn sluice_advice(day: Game, site: Site, end: End) -> Text {
+  here = day.canal.lock(site)
+  outside = site.outside(end)
+  raises = "Space raises the {end.name} sluice"
+  if here.setting(end.other()) is :sluice_up {
+    is_backward = day.canal.stretch(site.upper).level() < day.canal.stretch(site.lower).level()
+    (from, to) = if is_backward { (site.lower, site.upper) } else { (site.upper, site.lower) }
+    return "{raises}. With both up, {from.title} drains into {to.title}."
+  }
+
+  if day.canal.is_level(site, end) {
+    return "The water is level already, so there's no need for the {end.name} sluice."
+  }
+
+  if here.chamber.level() > day.canal.stretch(outside).level() {
+    return "{raises}, to {if end is :bottom { "empty" } else { "lower" }} the chamber."
+  }
+
+  filled = day.canal.once_level(site, end, day.minute)
+    else return "{raises}, but {outside.title} has too little to fill the chamber."
+  spent = (filled.lock(site).water() - here.water()).with_noun("unit", "units")
+  "{raises}. It spends {spent}, and leaves {outside.title} {filled.stretch(outside).depth()} deep."
 }

@@ -78,6 +78,19 @@ test "the cost of filling a lock allows for what its last lockful left in it" {
   expect advice.contains("spends {day.canal.lock(:crag).water() - held} units")
 }
 
+test "a sluice says so if its stretch is too dry to fill the chamber" {
+  var day = Game.new(1)
+  day.play(:rope)
+  for site in [Site.bottom, :middle] {
+    for end in End.all { walking.work(edit day, site, end, :sluice) }
+  }
+
+  while day.canal.stretch(:short).water > 0 { day.play(:wait) }
+  for _ in 0..10 { day.play(:wait) }
+  for end in End.all { walking.work(edit day, :middle, end, :sluice) }
+  expect advice_at(edit day, :middle, :top).ends_with("Short has too little to fill the chamber.")
+}
+
 // Raises the sluice that she stands at, and checks that the water does what she was told. It runs
 // without the crews, since the advice can't know what they'll do.
 fn check_advice(day: Game, site: Site, end: End, advice: Str) {
