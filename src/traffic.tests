@@ -116,13 +116,27 @@ test "there are no thanks if she backs out of the chamber" {
   expect traffic.run(edit canal, at_saltby, 30) == [] and not traffic.crews[0].is_in(:fell)
 }
 
+// Leaves the Kestrel in Top Lock on its way down, with the gate still open behind it.
+fn just_in_top_lock(edit canal: Canal) -> Traffic {
+  kestrel = Crew {
+    vessel: :kestrel,
+    boat: Boat.new(Site.top.spot(:top, :sluice), 3),
+    goal: :saltby,
+  }
+
+  var traffic = Traffic { crews: [kestrel], rng: random.new(1) }
+  while not traffic.crews[0].is_in(:top) { _ = traffic.run(edit canal, at_saltby, 1) }
+  traffic
+}
+
 // Leaves the Kestrel in Top Lock ready for its way out to open, with too little water beyond.
 fn stuck_in_top_lock(edit canal: Canal, her: Boatwoman) -> Traffic {
-  kestrel = Crew { vessel: :kestrel, boat: Boat.new(Site.top.chamber(), 3), goal: :saltby }
-  var traffic = Traffic { crews: [kestrel], rng: random.new(1) }
+  var traffic = just_in_top_lock(edit canal)
+  _ = traffic.run(edit canal, her, 1)
+  canal.work(:top, :top, :gate)
   for end in End.all { canal.work(:middle, end, :sluice) }
   canal.work(:top, :bottom, :sluice)
-  _ = traffic.run(edit canal, her, 10)
+  _ = traffic.run(edit canal, her, 15)
   for end in End.all { canal.work(:middle, end, :sluice) }
   _ = traffic.run(edit canal, her, 5)
   expect canal.stretch(:short).depth() < 3
@@ -130,25 +144,45 @@ fn stuck_in_top_lock(edit canal: Canal, her: Boatwoman) -> Traffic {
   traffic
 }
 
+const inside = Boatwoman { walker: Site.top.spot(:bottom, :gate), barge: Site.top.chamber() }
+const outside = Boatwoman { ..inside, barge: Site.top.spot(:bottom, :sluice) }
+
+// Waits for the spring to float the Kestrel out of Top Lock, and returns how often she was tipped.
+fn Traffic.float_out(edit self, edit canal: Canal, her: Boatwoman) -> Int {
+  var tips = 0
+  for _ in 0..20 {
+    if @crews[0].is_in(:top) {
+      tips += @run(edit canal, her, 30).count(met => met == :thanks(:kestrel))
+    }
+  }
+
+  expect not @crews[0].is_in(:top)
+
+  tips
+}
+
 test "the tip depends on where the barge is when their way out opens, and not on where it goes next" {
-  inside = Boatwoman { walker: Site.top.spot(:bottom, :gate), barge: Site.top.chamber() }
-  outside = Boatwoman { ..inside, barge: Site.top.spot(:bottom, :sluice) }
   at_opening = each(inside, outside)
   afterward = each(inside, outside)
   var canal = Canal.new()
   var traffic = stuck_in_top_lock(edit canal, at_opening)
   canal.work(:top, :bottom, :gate)
   expect traffic.run(edit canal, at_opening, 1) == [] and traffic.crews[0].is_in(:top)
+  expect traffic.float_out(edit canal, afterward) == if at_opening == inside { 1 } else { 0 }
+}
 
-  // The spring floats them out in the end.
-  var tips = 0
-  for _ in 0..20 {
-    if traffic.crews[0].is_in(:top) {
-      tips += traffic.run(edit canal, afterward, 30).count(met => met == :thanks(:kestrel))
-    }
+test "shutting their way out again neither loses a tip nor earns one" {
+  (going_down, afterward, tips) = each((inside, outside, 1), (outside, inside, 0))
+  var canal = Canal.new()
+  var traffic = stuck_in_top_lock(edit canal, going_down)
+  canal.work(:top, :bottom, :gate)
+  _ = traffic.run(edit canal, going_down, 1)
+  for _ in 0..2 {
+    _ = traffic.run(edit canal, afterward, 1)
+    canal.work(:top, :bottom, :gate)
   }
 
-  expect not traffic.crews[0].is_in(:top) and tips == if at_opening == inside { 1 } else { 0 }
+  expect traffic.float_out(edit canal, afterward) == tips
 }
 
 test "left to themselves, the boats never jam the canal" (seed: u32) {
