@@ -185,6 +185,90 @@ test "shutting their way out again neither loses a tip nor earns one" {
   expect traffic.float_out(edit canal, afterward) == tips
 }
 
+// `tow` takes the barge in or out, through whichever gate is open. If she stands back, the crew may
+// work the lock themselves.
+type Move = open(End) | shut | tow | stand_back
+
+// How Top Lock stood at the start of a minute.
+data Sight { open_end: End?, has_barge: Bool }
+
+// The Kestrel's way down Top Lock. `sights` has one for each minute that it spent in the chamber.
+data Passage {
+  canal: Canal,
+  traffic: Traffic,
+  her: Boatwoman,
+  sights: List<Sight> = [],
+  tips: Int = 0,
+  minute: Size = 0,
+}
+
+fn Passage.open_end(self) -> End? { End.all.first_where(end => @canal.lock(:top).is_open(end)) }
+
+fn Passage.tick(edit self) {
+  if @traffic.crews[0].is_in(:top) {
+    @sights.push(Sight { open_end: @open_end(), has_barge: @her.barge == Site.top.chamber() })
+  }
+
+  @tips += @traffic.pass_minute(edit @canal, @her).count(met => met == :thanks(:kestrel))
+  @minute += 1
+  @canal.pass_minute(@minute)
+}
+
+fn Passage.make(edit self, move: Move) {
+  @her.walker = if move is :stand_back { Wharf.quarry.spot() } else { Site.top.chamber() }
+  if move is :open(_) | :shut {
+    for end in End.all {
+      if @canal.lock(:top).is_open(end) { @canal.work(:top, end, :gate) }
+      if @canal.lock(:top).setting(end) is :sluice_up { @canal.work(:top, end, :sluice) }
+    }
+  }
+
+  if move is :open(end) {
+    @canal.work(:top, end, :sluice)
+    @tick()
+    while not @canal.is_level(:top, end) { @tick() }
+    @canal.work(:top, end, :gate)
+  }
+
+  if move is :tow and @open_end() is some(end) {
+    is_in = @her.barge == Site.top.chamber()
+    @her.barge = if is_in { Site.top.spot(end, :sluice) } else { Site.top.chamber() }
+  }
+
+  @tick()
+}
+
+// Whether the barge stayed in from some minute when the top gate was open, until the bottom one
+// was.
+fn Passage.went_down_together(self) -> Bool {
+  @sights.split_where(sight => not sight.has_barge).any(stay => {
+    boarded = stay.find_where(sight => sight.open_end == :top) else return false
+    stay[boarded..].any(sight => sight.open_end == :bottom)
+  })
+}
+
+test "whatever she does at a lock, a crew tip once if they went down together, and else never" (
+  moves: List<Move>,
+  is_shallow_beyond: Bool,
+) {
+  var canal = Canal.new()
+  traffic = just_in_top_lock(edit canal)
+  her = Boatwoman { ..inside, barge: Site.top.spot(:top, :sluice) }
+  var passage = Passage { canal, traffic, her }
+  if is_shallow_beyond {
+    for end in End.all { passage.canal.work(:middle, end, :sluice) }
+    for _ in 0..15 { passage.tick() }
+  }
+
+  for move in moves + [:open(:bottom)] { passage.make(move) }
+  if passage.traffic.crews[0].is_in(:top) {
+    for end in End.all { passage.canal.work(:middle, end, :sluice) }
+    passage.tips += passage.traffic.float_out(edit passage.canal, passage.her)
+  }
+
+  expect passage.tips == if passage.went_down_together() { 1 } else { 0 }
+}
+
 test "left to themselves, the boats never jam the canal" (seed: u32) {
   var canal = Canal.new(), traffic = Traffic.new(random.new(seed))
   for _ in 0..3 {
