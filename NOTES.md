@@ -31,8 +31,9 @@
   is what the lock will have taken when it comes level.
 - The rope is two steps long. If the barge can't follow, she can't go on until she ties up.
 - Boats pass each other anywhere, but a chamber holds two.
-- A crew hold a chamber for up to 12 minutes if she's bringing the barge up close behind. They tip
-  her if the barge is still beside them when their way out opens.
+- A crew hold a chamber for up to 12 minutes if she's bringing the barge up close behind.
+- A crew tip her as they leave a chamber, if the barge stayed beside them from when their way in was
+  open until their way out was. Nothing that she does after that loses the tip.
 - Crews leave gates open behind them, and drop a sluice that she left up if they need that lock.
 - The barge carries one job. It's unloaded as soon as she reaches its wharf with the barge.
 - Every wharf offers one job of each weight. A job changes only when it's taken, and may be loaded

@@ -68,9 +68,9 @@ These hold for every command, on any day and at any minute of it.
   distance and a fare are worked out. They also take its figures for a full stretch, each draught,
   the rope's length and a chamber's two berths. Those are tested.
 - They say when water and boats may move. That they do move, and how fast, is tested.
-- Who thanks you is proved one crew's turn at a time: a tip is due if the barge is beside them,
-  it's settled once their way out opens, and they pay as they leave. That those turns add up to the
-  right tip over a whole passage is tested.
+- Who thanks you is proved one crew's turn at a time: a tip is owed if the barge stays beside them
+  from when their way in is open until their way out is. It then stays owed, and they pay as they
+  leave. That those turns add up to the right tip over a whole passage is tested.
 - They cover the game's state, and not what the screen says of it.
 - They're about commands that finish. Indexes and overflow are checked at run time where the
   compiler couldn't rule them out, and a key that failed such a check would change nothing.

@@ -14,10 +14,14 @@ const patience = 12
 
 pub type Encounter = holds_gate(Vessel, Site) | joins(Vessel) | thanks(Vessel)
 
+// A crew are `alongside` once the barge is with them while their way in is open. They're `owing` if
+// it stays until their way out opens.
+type Share = alongside | owing
+
 pub type Traffic {
   pub readonly crews: List<Crew>,
-  // The boats that have risen or fallen with the barge, and haven't yet left the chamber.
-  companions: Set<Vessel> = Set(),
+  // The boats that share a lockful with the barge, and haven't yet left the chamber.
+  companions: Map<Vessel, Share> = Map(),
   rng: Rng,
 }
   claim every each in @crews { each.boat.draught == each.vessel.draught }
@@ -141,36 +145,44 @@ fn Traffic.meet(
 ) -> Encounter? {
   claim each == Crew { ..old each, pause: each.pause } and @crews == old @crews
   claim every other: Vessel {
-    if other != each.vessel { @companions.has(other) == (old @companions).has(other) }
+    if other != each.vessel { @companions.get(other) == (old @companions).get(other) }
   }
 
-  // **The tip.** It's due if the barge is beside them while their way out is shut, and that's
-  // settled once it opens. They pay it once, as they leave.
+  // **The tip.** It's owed if the barge stays beside them from when their way in is open until
+  // their way out is. Nothing undoes that, and they pay it once, as they leave.
   claim if each.boat.spot.water() is :chamber(site) {
-    is_settled = canal.lock(site).is_open(site.end_toward(each.goal.spot()))
-    is_due = if is_settled {
-      (old @companions).has(each.vessel)
-    } else {
-      her.barge == site.chamber()
-    }
-
-    @companions.has(each.vessel) == is_due and result is not some(:thanks(_))
+    exit = site.end_toward(each.goal.spot())
+    was = (old @companions).get(each.vessel)
+    now = @companions.get(each.vessel)
+    is_owed = was == :owing or (was == :alongside and canal.lock(site).is_open(exit))
+    is_alongside =
+      her.barge == site.chamber() and (was == :alongside or canal.lock(site).is_open(exit.other()))
+    (now == :owing) == is_owed
+      and (now is not none) == (is_owed or is_alongside)
+      and result is not some(:thanks(_))
   } else {
     not @companions.has(each.vessel)
       and (result == :thanks(each.vessel)) == (old @companions).has(each.vessel)
   }
 
   :chamber(site) = each.boat.spot.water() else {
-    return if @companions.swap_remove(each.vessel) { :thanks(each.vessel) } else { none }
+    return if @companions.swap_remove(each.vessel) is not none {
+      :thanks(each.vessel)
+    } else {
+      none
+    }
   }
 
   exit = site.end_toward(each.goal.spot())
   is_with_barge = her.barge == site.chamber()
   if is_with_barge { each.pause = 0 }
 
-  // What counts is whether the barge is still there when their way out opens.
-  if not canal.lock(site).is_open(exit) {
-    if is_with_barge { @companions.add(each.vessel) } else { @companions.swap_remove(each.vessel) }
+  here = canal.lock(site)
+  match @companions.get(each.vessel) {
+    none if is_with_barge and here.is_open(exit.other()) => @companions[each.vessel] = :alongside
+    some(:alongside) if here.is_open(exit) => @companions[each.vessel] = :owing
+    some(:alongside) if not is_with_barge => _ = @companions.swap_remove(each.vessel)
+    else => {}
   }
 
   if was_at == site.chamber() { return none }

@@ -260,7 +260,10 @@ test "whatever she does at a lock, a crew tip once if they went down together, a
     for _ in 0..15 { passage.tick() }
   }
 
-  for move in moves + [:open(:bottom)] { passage.make(move) }
+  for move in moves + [:open(:bottom)] {
+    if passage.traffic.crews[0].is_in(:top) { passage.make(move) }
+  }
+
   if passage.traffic.crews[0].is_in(:top) {
     for end in End.all { passage.canal.work(:middle, end, :sluice) }
     passage.tips += passage.traffic.float_out(edit passage.canal, passage.her)
