@@ -1,4 +1,5 @@
 // A Session runs the view with no terminal.
+import ./atlas { Spot, Wharf }
 import ./walking
 
 const left = "\x1b[D"
@@ -144,4 +145,23 @@ test "the purse on the screen has both her fares and her tips" {
   day = walking.after_a_tip_and_a_fare()
   var app = App { seed: 1, game: day, mode: :playing }, session = ui.Session.new((80, 24))
   expect render(edit session, edit app).contains("Purse {day.fares + 3 * day.locks_shared}/160s")
+}
+
+test "a delivery doesn't cut off the news that a crew are holding a lock" {
+  var day = Game.new(9)
+  walking.tow(edit day, Wharf.woolpack.spot())
+  day.play(:load(:light))
+  walking.tow(edit day, Spot { line: :main, at: 23 })
+  while day.minute < 76 { day.play(:wait) }
+
+  var app = App { seed: 9, game: day, mode: :playing }, session = ui.Session.new((80, 24))
+  session.send_keys(left)
+  screen = render(edit session, edit app)
+  expect screen.contains("You deliver the fleeces") and screen.contains("for you.")
+}
+
+test "the reckoning of the last day still says how to quit" {
+  var app = App { ..App.new(u32.max_value()), mode: :playing }, session = ui.Session.new((80, 24))
+  while not app.game.is_over() { app.play(:wait) }
+  expect render(edit session, edit app).contains("or q to quit.")
 }
