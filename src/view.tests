@@ -165,3 +165,24 @@ test "the reckoning of the last day still says how to quit" {
   while not app.game.is_over() { app.play(:wait) }
   expect render(edit session, edit app).contains("or q to quit.")
 }
+
+// Whether the screen has all of this text, even if that's over several rows.
+fn shows(take app: App, text: Str) -> Bool {
+  var session = ui.Session.new((80, 24))
+  screen = render(edit session, edit app)
+  screen.words().list().join(" ").contains(text) and not screen.contains("…")
+}
+
+// A minute has room for her cargo, one thing from each of the four crews, and a grounding.
+type News = List<game.Event> where it.size <= 6
+
+test "all of a minute's news is shown" (news: News) {
+  notice = news.map(event => words.event(event)).join(" ")
+  expect shows(App { ..App.new(1), mode: :playing, notice }, notice)
+}
+
+test "all of any day's reckoning is shown" (seed: u32) {
+  var app = App { ..App.new(seed), mode: :playing }
+  while not app.game.is_over() { app.play(:wait) }
+  for line in words.reckoning(app.game, seed) { expect shows(app, line) }
+}
