@@ -88,7 +88,7 @@ fn towpath(app: App) {
 
   ui.label(" {words.keys}", style: Style { dim: true })
   if app.game.is_over() {
-    ui.dialog("dusk", "Dusk", width: :fixed(60), () => {
+    ui.dialog("dusk", "Dusk", width: :fixed(64), () => {
       for line in words.reckoning(app.game, app.seed) { ui.label(line) }
     })
   }
@@ -100,9 +100,11 @@ fn notice(app: App) {
     :confirming(:quit) => ui.label(" Quit, and lose the day's work? (y/n)", style: asking)
     :confirming(:jettison) => ui.label(" Tip the cargo overboard, unpaid? (y/n)", style: asking)
     :waiting(_) => ui.label(" You wait…")
-    :playing | :help => {
-      ui.label(" {app.notice}", style: Style { color: if app.is_refusal { :red } else { :green } })
-    }
+    :playing | :help => ui.row(() => {
+      style = Style { color: if app.is_refusal { :red } else { :green } }
+      ui.label(" ")
+      ui.text(app.notice, style, width: :fill)
+    })
   }
 }
 
