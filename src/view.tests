@@ -186,3 +186,10 @@ test "all of any day's reckoning is shown" (seed: u32) {
   while not app.game.is_over() { app.play(:wait) }
   for line in words.reckoning(app.game, seed) { expect shows(app, line) }
 }
+
+test "she can't load or walk while the window is too small to show it" {
+  var app = App.new(1), session = ui.Session.new((79, 24))
+  session.send_keys(close_help + "3" + right.repeat(3))
+  _ = render(edit session, edit app)
+  expect app.game.minute == 0 and app.game.cargo is none
+}
