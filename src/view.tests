@@ -193,3 +193,35 @@ test "she can't load or walk while the window is too small to show it" {
   _ = render(edit session, edit app)
   expect app.game.minute == 0 and app.game.cargo is none
 }
+
+test "nothing happens while the window is too small, and play goes on once it isn't" (
+  keys: Text,
+  is_narrow: Bool,
+) {
+  var app = App.new(1), session = ui.Session.new((80, 24))
+  session.send_keys(close_help + each("", "w", "?", "q", "1x"))
+  screen = render(edit session, edit app)
+
+  session.resize(if is_narrow { (79, 24) } else { (80, 23) })
+  _ = render(edit session, edit app)
+  session.send_keys(keys.replace("\x03", ""))  // Ctrl-C still quits.
+  for _ in 0..3 {
+    session.advance(minute_of_waiting)
+    _ = render(edit session, edit app)
+  }
+
+  session.resize((80, 24))
+  expect render(edit session, edit app) == screen and not session.has_quit()
+
+  minute = app.game.minute
+  session.send_keys("n.")
+  _ = render(edit session, edit app)
+  expect app.game.minute == minute + 1
+}
+
+test "Ctrl-C quits from a small window, as it says" {
+  var app = App.new(1), session = ui.Session.new((79, 24))
+  session.send_keys("\x03")
+  _ = render(edit session, edit app)
+  expect session.has_quit()
+}
