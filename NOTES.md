@@ -41,4 +41,5 @@
 - Cargo that's dumped, or still aboard at dusk, pays nothing.
 - `w` waits for half an hour at most. It stops at any news, when a raised sluice comes level or a
   boat comes or goes at her lock, or when a stretch becomes deep enough or too shallow for the barge.
+- While the window is too small, the game stands still and takes none of its keys.
 - Play goes on until dusk even once the debt is covered. Nothing is saved.

@@ -30,6 +30,19 @@ table command_for(key: Key) -> Command? {
 
 // This runs again after every key or timer, so it changes the state only inside a handler.
 pub fn show(edit app: App) {
+  ui.with_size((columns, rows) => {
+    if columns < min_columns or rows < min_rows {
+      ui.text(
+        "The canal needs a window of {min_columns} by {min_rows}. Enlarge this one, or press Ctrl-C to quit."
+      )
+    } else {
+      play(edit app)
+    }
+  })
+}
+
+// The keys and the timer are here, so that nothing happens while she can't see it.
+fn play(edit app: App) {
   ui.intercept_keys(event => {
     :key(key, :plain) = event else return false
     press(edit app, key)
@@ -37,18 +50,7 @@ pub fn show(edit app: App) {
   })
 
   if app.mode is :waiting(_) and ui.every("wait", minute_of_waiting) { app.keep_waiting() }
-
-  ui.with_size((columns, rows) => {
-    if columns < min_columns or rows < min_rows {
-      ui.text(
-        "The canal needs a window of {min_columns} by {min_rows}. Enlarge this one, or press Ctrl-C to quit."
-      )
-    } else if app.mode is :help {
-      help()
-    } else {
-      towpath(app)
-    }
-  })
+  if app.mode is :help { help() } else { towpath(app) }
 }
 
 fn press(edit app: App, key: Key) {
