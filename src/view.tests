@@ -225,3 +225,10 @@ test "Ctrl-C quits from a small window, as it says" {
   _ = render(edit session, edit app)
   expect session.has_quit()
 }
+
+test "away from the barge, she isn't asked to confirm a dump or told to load" {
+  expect screen_after("1r" + right + "x").contains("too far from the barge")
+
+  at_woolpack = screen_after("r" + to_fell_lock + right.repeat(7))
+  expect at_woolpack.contains("fleeces to") and not at_woolpack.contains("Press 1")
+}
