@@ -1,5 +1,7 @@
 // A Session runs the view with no terminal.
-import ./atlas { Spot, Wharf }
+import random
+import ./atlas { Direction, Spot, Wharf }
+import ./lock { End }
 import ./walking
 
 const left = "\x1b[D"
@@ -231,4 +233,38 @@ test "away from the barge, she isn't asked to confirm a dump or told to load" {
 
   at_woolpack = screen_after("r" + to_fell_lock + right.repeat(7))
   expect at_woolpack.contains("fleeces to") and not at_woolpack.contains("Press 1")
+}
+
+fn is_allowed(take day: Game, command: Command) -> Bool {
+  day.play(command) catch _ { return false }
+  true
+}
+
+test "wherever she wanders, a key that she's offered isn't refused" (seed: u32, is_drained: Bool) {
+  var day = Game.new(seed), rng = random.new(seed)
+  if is_drained {
+    day.play(:rope)
+    for site in [atlas.Site.mill, :crag] {
+      for end in End.all {
+        walking.work(edit day, site, end, :sluice) catch :jammed(_) {}
+      }
+    }
+  }
+
+  commands = Direction.all.map(way => Command.walk(way)) + [:work, :rope, :load(:heavy), :jettison]
+  while day.minute < game.day_length - 5 {
+    command = commands[rng.below(commands.size)]
+    for _ in 0..=rng.below(5) {
+      day.play(command) catch _ {}
+    }
+
+    advice = words.surroundings(day).join("\n")
+    if advice.contains("Space") { expect is_allowed(day, :work) }
+    if advice.contains("(x)") { expect is_allowed(day, :jettison) }
+    expect advice.contains("Press 1") == is_allowed(day, :load(:light))
+
+    var app = App { seed, game: day, mode: :playing }
+    press_in_play(edit app, :char('x'))
+    expect (app.mode is :confirming(:jettison)) == is_allowed(day, :jettison)
+  }
 }
