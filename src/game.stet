@@ -112,6 +112,8 @@ pub fn Game.boatwoman(self) -> Boatwoman { Boatwoman { walker: @walker, barge: @
 
 pub fn Game.can_reach_barge(self) -> Bool { @walker.distance(@barge.spot) <= rope_length }
 
+pub fn Game.can_jettison(self) -> Bool { @cargo is not none and @can_reach_barge() }
+
 // Returns the wharf that she's at, if the barge is there with her.
 pub fn Game.mooring(self) -> Wharf? {
   claim every wharf: Wharf { (result == wharf) == @is_moored_at(wharf) }

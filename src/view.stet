@@ -69,7 +69,7 @@ fn press_in_play(edit app: App, key: Key) {
     :char('w') => app.mode = :waiting(longest_wait)
     :char('?') => app.mode = :help
     :char('q') => app.mode = :confirming(:quit)
-    :char('x') if app.game.cargo is not none => app.mode = :confirming(:jettison)
+    :char('x') if app.game.can_jettison() => app.mode = :confirming(:jettison)
     else => if command_for(key) is some(command) { app.play(command) }
   }
 }

@@ -116,7 +116,13 @@ table jammed(jam: Jam) -> Str {
 pub fn surroundings(day: Game) -> List<Text> {
   var lines = place(day)
   if day.barge.is_aground(day.canal) {
-    lines.push("Aground. Wait for water (w), let some down from above, or dump the cargo (x).")
+    lines.push(
+      if day.can_jettison() {
+        "Aground. Wait for water (w), let some down from above, or dump the cargo (x)."
+      } else {
+        "Aground. Wait for water (w), or let some down from above."
+      }
+    )
   }
 
   nearest = day.traffic.crews.min_by(each => each.boat.spot.distance(day.walker))
@@ -165,7 +171,8 @@ fn place(day: Game) -> List<Text> {
 fn offer(day: Game, job: Job) -> Text {
   route = job.from.spot().route(job.to.spot())
   locks = route.count(spot => spot.water() is :chamber(_)).with_noun("lock", "locks")
-  what = "Press {Int(job.weight) + 1}: {goods(job)} to {job.to.title}".pad_end(33)
+  prompt = if day.can_reach_barge() { "Press" } else { "Job" }
+  what = "{prompt} {Int(job.weight) + 1}: {goods(job)} to {job.to.title}".pad_end(33)
   terms = "{job.pay}s".pad_start(3) + "  draws {job.weight.draught}  {locks.pad_end(8)}"
   warning = if first_shoal(day, route, job.weight.draught) is some(stretch) {
     "{stretch.title} is only {day.canal.stretch(stretch).depth()} deep"
