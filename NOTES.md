@@ -22,7 +22,8 @@
 
 ## Other rules
 - Each action takes a minute. One that's refused takes none, and changes nothing.
-- A full stretch is 5 marks deep. Its spillway sends any more to a stretch below, or to the river.
+- A full stretch is 5 marks deep. Its spillway sends any more to the stretch below its lock, which
+  for the Summit is Short, or to the river if there's none.
 - The barge draws 1 mark empty, and 2, 3 or 4 laden. It floats in water exactly that deep.
 - A sluice drops by itself when its gate opens. A gate opens only while the other end is shut, and
   a sluice can't be raised while either gate is open.

@@ -51,3 +51,9 @@ test "the towpath ends where a line does" {
   expect Spot { line: :woolpack, at: 17 }.step(:right) is none
   expect Spot { line: :main, at: 24 }.step(:turn) is none
 }
+
+test "a spillway goes round a lock out of its stretch, or to the river if there's none" {
+  stretch = each(Stretch.all)
+  below = Site.all.filter(site => site.upper == stretch).map(site => site.lower)
+  expect stretch.spills_to() == if stretch is :summit { :short } else { below.first() }
+}

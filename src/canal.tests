@@ -9,6 +9,11 @@ test "a full canal passes all that its springs give to the river" {
   expect canal.spilled == canal.sprung and canal.held() == canal.at_dawn
 }
 
+test "at dawn a chamber is level with the stretch below it, and as deep" {
+  site = each(Site.all)
+  expect Canal.new().is_level(site, :bottom) and Canal.new().lock(site).chamber.depth() == 5
+}
+
 test "a lockful leaves the summit, and is lost if the stretch below is full" {
   var canal = Canal.new()
   forecast = canal.after_lockful(:fell)

@@ -83,6 +83,22 @@ fn draw_job(edit rng: Rng, from: Wharf, weight: Weight) -> Job {
   Job { from, to, weight, pay: fare(from, to, weight) }
 }
 
+test "each journey has its fare, which is the same both ways" {
+  (a, b, fares) = each(
+    (Wharf.millbrook, Wharf.quarry, [5, 7, 15]),
+    (Wharf.millbrook, Wharf.saltby, [13, 20, 40]),
+    (Wharf.millbrook, Wharf.woolpack, [8, 12, 25]),
+    (Wharf.millbrook, Wharf.colliery, [13, 20, 41]),
+    (Wharf.quarry, Wharf.saltby, [8, 12, 25]),
+    (Wharf.quarry, Wharf.woolpack, [3, 5, 10]),
+    (Wharf.quarry, Wharf.colliery, [8, 13, 26]),
+    (Wharf.saltby, Wharf.woolpack, [11, 16, 33]),
+    (Wharf.saltby, Wharf.colliery, [5, 8, 16]),
+    (Wharf.woolpack, Wharf.colliery, [11, 17, 34]),
+  )
+  for i, weight in Weight.all { expect fare(a, b, weight) == fare(b, a, weight) == fares[i] }
+}
+
 test "heavier cargo always pays more" {
   from = each(Wharf.all)
   for to in Wharf.all.filter(wharf => wharf != from) {

@@ -52,6 +52,17 @@ test "a boat that waits for water names the stretch beyond its lock" {
     == "The Kestrel (draws 3), bound for Millbrook, waits for water in Alder."
 }
 
+test "a lock's levels are given from left to right, whichever way it falls" {
+  expect lock_levels(Game.new(1), :crag) == "Crag Lock. Levels: Alder 13 │ chamber 13 │ Summit 17"
+  expect lock_levels(Game.new(1), :top) == "Top Lock. Levels: Summit 17 │ chamber 13 │ Short 13"
+}
+
+test "a boat's badge points the way that it's going" {
+  (goal, shown) = each((Wharf.saltby, " K>"), (Wharf.millbrook, "<K "))
+  expect badge(Crew { vessel: :kestrel, boat: boat.Boat.new(Wharf.quarry.spot(), 3), goal })
+    == shown
+}
+
 // Walks to a sluice, and returns what she's told about it.
 fn advice_at(edit day: Game, site: Site, end: End) -> Text {
   walking.go(edit day, site.spot(end, :sluice))
