@@ -28,13 +28,17 @@ fn choose(day: Game, wharf: Wharf, habit: Habit) -> Weight {
 }
 
 // Tows to the wharf. She waits whenever there's too little water, and helps boats out of her way.
-fn deliver(edit day: Game, wharf: Wharf) {
+fn deliver(edit day: Game, wharf: Wharf, edit minutes_dry: Int) {
   while day.cargo is not none {
     walking.tow(edit day, wharf.spot()) catch refusal {
       match refusal {
         :held_back(:chamber_full) => {
           gate = day.barge.spot.toward(wharf.spot()).post() else panic("no gate is in the way")
           walking.tie_up_and_open(edit day, gate.site, gate.end.other())
+        }
+        :held_back(:aground | :too_shallow(_)) => {
+          day.play(:wait)
+          minutes_dry += 1
         }
         :held_back(_) => day.play(:wait)
         else => fail refusal
@@ -43,17 +47,20 @@ fn deliver(edit day: Game, wharf: Wharf) {
   }
 }
 
-fn play_day(seed: u32, habit: Habit) -> Game {
-  var day = Game.new(seed)
+fn play_day(seed: u32, habit: Habit) -> Game { play_and_time(seed, habit).0 }
+
+// Also returns how many minutes she spent waiting for water.
+fn play_and_time(seed: u32, habit: Habit) -> (Game, Int) {
+  var day = Game.new(seed), minutes_dry = 0
   while not day.is_over() {
     wharf = day.mooring() else panic("she isn't at a wharf")
     weight = choose(day, wharf, habit)
     job = day.market.offer(wharf, weight)
     day.play(:load(weight))
-    deliver(edit day, job.to) catch refusal { expect refusal is :day_over }
+    deliver(edit day, job.to, edit minutes_dry) catch refusal { expect refusal is :day_over }
   }
 
-  day
+  (day, minutes_dry)
 }
 
 // The balance was tuned on days 0 to 19, which flatter it.
@@ -86,8 +93,14 @@ test "on 500 other days, minding the water wins a little over half, and no fixed
   expect 5 * least <= wins(habit, tuning_days, 500) <= 5 * most
 }
 
-test "on any day, a careful boatwoman keeps moving" (seed: u32) {
-  expect play_day(seed, :careful).purse() >= game.debt / 2
+test "on any day, only want of water keeps a careful boatwoman from moving" (seed: u32) {
+  (day, minutes_dry) = play_and_time(seed, :careful)
+  expect day.purse() >= game.debt / 2 or minutes_dry >= game.day_length / 3
+}
+
+test "on a rare day, the other boats keep the summit too shallow for her heavy cargo for hours" {
+  (day, minutes_dry) = play_and_time(each(u32(6973), u32(15135)), :careful)
+  expect day.purse() < game.debt / 2 and minutes_dry >= game.day_length / 3
 }
 
 test "the reckoning after a day that's won says what's left over" {
