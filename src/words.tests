@@ -151,3 +151,15 @@ test "however the locks have been left, a sluice does what she's told that it wi
     walking.work(edit day, site, end, Gear.all[rng.below(2)]) catch :jammed(_) {}
   }
 }
+
+test "aground on the summit, she isn't told to let water down from above" {
+  var day = Game.new(1)
+  day.play(:load(:heavy))
+  day.play(:rope)
+  for end in End.all { walking.work(edit day, :crag, end, :sluice) }
+  while not day.barge.is_aground(day.canal) { day.play(:wait) }
+  expect surroundings(day).has("Aground. Wait for water (w).")
+
+  walking.go(edit day, Wharf.quarry.spot())
+  expect surroundings(day).has("Aground. Wait for water (w), or dump the cargo (x).")
+}
