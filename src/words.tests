@@ -163,3 +163,14 @@ test "aground on the summit, she isn't told to let water down from above" {
   walking.go(edit day, Wharf.quarry.spot())
   expect surroundings(day).has("Aground. Wait for water (w), or dump the cargo (x).")
 }
+
+test "she's told to let water down to a stretch just if some lock can do that" {
+  stretch = each(Stretch.all)
+  canal = Game.new(1).canal
+  would_help = Site.all.any(site => End.all.any(end => {
+    site.outside(end) == stretch
+      and canal.stretch(site.outside(end.other())).level() > canal.stretch(stretch).level()
+  }))
+
+  expect held_back(:too_shallow(:stretch(stretch))).contains("down") == would_help
+}
