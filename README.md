@@ -27,7 +27,7 @@ that is a chart of the whole network, with the depth of each stretch and the wat
 To pass a lock, raise the near sluice, wait for the level, and open the gate. Walk on until the
 barge is in, and go back to shut the gate. Then do the same at the far end. If you wait for another
 boat, one lockful does for both, and its crew tip you. If a stretch is too shallow, raise both
-sluices of the lock above it to let water down.
+sluices of the lock above it to let water down. The Summit and the Colliery have only their springs.
 
 ## What's proved
 These hold for every command, on any day and at any minute of it.

@@ -22,6 +22,8 @@ pub const full_depth = 5
 
 pub fn Stretch.capacity(self) -> Int { @area * full_depth }
 
+pub fn Stretch.has_lock_above(self) -> Bool { Site.all.any(site => site.lower == self) }
+
 // Returns the stretch that its spillway runs to, or none for the river.
 pub fn Stretch.spills_to(self) -> Stretch? {
   match self {

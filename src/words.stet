@@ -32,7 +32,7 @@ pub fn help() -> Text {
     and one lockful does for two boats. They tip you {shillings(game.tip)} for it.
 
     If you run aground, wait for a spring, or tie up and raise both sluices of
-    the lock above to let water down. Remember to drop them again.
+    the lock above, if any, to let water down. Remember to drop them again.
 
     ← → or h l   walk                    1 2 3   load a job at a wharf ■
     ↑ ↓ or k j   turn at a junction      x       dump the cargo, to float free
@@ -98,6 +98,9 @@ fn held_back(obstacle: Obstacle) -> Text {
     :aground => "The barge is aground. Tie up (r) to walk on alone."
     :gate_shut => "The barge is up against a shut gate. Open it, or tie up (r) to walk on alone."
     :chamber_full => "Two boats fill the chamber. Tie up (r) and work them through, or stand back."
+    :too_shallow(:stretch(stretch)) if not stretch.has_lock_above() => {
+      "{stretch.title} is too shallow. Wait (w) for its spring."
+    }
     :too_shallow(:stretch(stretch)) => {
       "{stretch.title} is too shallow. Wait (w), or tie up (r) and let water down to it."
     }
@@ -115,15 +118,7 @@ table jammed(jam: Jam) -> Str {
 // Returns a few lines on where she stands and what she can do there, most useful first.
 pub fn surroundings(day: Game) -> List<Text> {
   var lines = place(day)
-  if day.barge.is_aground(day.canal) {
-    lines.push(
-      if day.can_jettison() {
-        "Aground. Wait for water (w), let some down from above, or dump the cargo (x)."
-      } else {
-        "Aground. Wait for water (w), or let some down from above."
-      }
-    )
-  }
+  if day.barge.is_aground(day.canal) { lines.push("Aground. {ways_afloat(day)}.") }
 
   nearest = day.traffic.crews.min_by(each => each.boat.spot.distance(day.walker))
   if nearest is some(each) and each.boat.spot.distance(day.walker) <= sight {
@@ -131,6 +126,20 @@ pub fn surroundings(day: Game) -> List<Text> {
   }
 
   lines
+}
+
+fn ways_afloat(day: Game) -> Str {
+  can_let_down = match day.barge.spot.water() {
+    :stretch(stretch) => stretch.has_lock_above()
+    :chamber(_) => true
+  }
+
+  match (can_let_down, day.can_jettison()) {
+    (true, true) => "Wait for water (w), let some down from above, or dump the cargo (x)"
+    (true, false) => "Wait for water (w), or let some down from above"
+    (false, true) => "Wait for water (w), or dump the cargo (x)"
+    (false, false) => "Wait for water (w)"
+  }
 }
 
 fn other_boat(day: Game, each: Crew) -> Text {
