@@ -7,7 +7,13 @@
 - It doesn't say whether time runs by itself. It passes only when she acts or waits.
 - It doesn't say when a stretch is deep enough for a boat that's going up into it. Crews allow for
   the lockful that they'll draw from it. Once they're in the chamber they carry on, and wait there
-  if it has dropped since.
+  if it has dropped since. Another crew's lockful does that on about one day in twelve. Should they
+  also allow for locks that other boats are working?
+- It doesn't say whom a crew wait for. They hold a chamber even if the barge is tied up, and another
+  boat may take the berth that they're holding. Should they wait only while she tows, and keep it?
+- It doesn't say whether every day can be won. On about one in 10,000, the other boats keep the
+  Summit so low that a careful player who won't dump heavy cargo earns under half the debt. Should
+  crews spare a stretch that she's aground in?
 
 ## Rules that must always hold
 1. No water appears or vanishes. What the canal holds is what it held at dawn, plus what the springs
@@ -32,7 +38,8 @@
   is what the lock will have taken when it comes level.
 - The rope is two steps long. If the barge can't follow, she can't go on until she ties up.
 - Boats pass each other anywhere, but a chamber holds two.
-- A crew hold a chamber for up to 12 minutes if she's bringing the barge up close behind.
+- A crew hold a chamber for up to 12 minutes if the barge is within nine steps behind them, in the
+  same stretch, and she's no farther from the lock than it is.
 - A crew tip her as they leave a chamber, if the barge stayed beside them from when their way in was
   open until their way out was. Nothing that she does after that loses the tip.
 - Crews leave gates open behind them, and drop a sluice that she left up if they need that lock.
@@ -40,7 +47,8 @@
 - Every wharf offers one job of each weight. A job changes only when it's taken, and may be loaded
   even if it grounds the barge.
 - Cargo that's dumped, or still aboard at dusk, pays nothing.
-- `w` waits for half an hour at most. It stops at any news, when a raised sluice comes level or a
-  boat comes or goes at her lock, or when a stretch becomes deep enough or too shallow for the barge.
+- `w` waits for half an hour at most. It stops at any news, when a raised sluice comes level or
+  stops being so, when a boat comes or goes at her lock, or when a stretch becomes deep enough or too
+  shallow for the barge.
 - While the window is too small, the game stands still and takes none of its keys.
 - Play goes on until dusk even once the debt is covered. Nothing is saved.

@@ -64,9 +64,9 @@ These hold for every command, on any day and at any minute of it.
 - You're tipped once for each crew that thanks you.
 
 ## Where the proofs stop
-- They take the map's word for which water lies where, and share with the code how a depth, a
-  distance and a fare are worked out. They also take its figures for a full stretch, each draught,
-  the rope's length and a chamber's two berths. Those are tested.
+- They take the map's word for which water lies where and where each spillway leads, and share with
+  the code how a depth, a distance and a fare are worked out. They also take its figures for a full
+  stretch, each draught, the rope's length and a chamber's two berths. Those are tested.
 - They say when water and boats may move. That they do move, and how fast, is tested.
 - Who thanks you is proved one crew's turn at a time: a tip is owed if the barge stays beside them
   from when their way in is open until their way out is. It then stays owed, and they pay as they
@@ -84,6 +84,7 @@ These hold for every command, on any day and at any minute of it.
   Always taking heavy cargo wins about a third, middling about a quarter, and light none. The test
   plays 500 days that the game wasn't tuned on. On the 20 that it was, minding the water wins 16.
 - The screen and the keys, including the pay, the purse and the water's account as they're shown.
+- That a sluice does what its advice says, and that a key on offer isn't refused.
 
 ## The code
 | In src/ | What it has |
