@@ -1,6 +1,7 @@
 // A Session runs the view with no terminal.
 import random
-import ./atlas { Direction, Spot, Wharf }
+import ./atlas { Direction, Spot, Water, Wharf }
+import ./crew { Vessel }
 import ./lock { End }
 import ./walking
 
@@ -266,5 +267,59 @@ test "wherever she wanders, a key that she's offered isn't refused" (seed: u32, 
     var app = App { seed, game: day, mode: :playing }
     press_in_play(edit app, :char('x'))
     expect (app.mode is :confirming(:jettison)) == is_allowed(day, :jettison)
+  }
+}
+
+// Returns a day as it stands after these keys.
+fn day_after(seed: u32, keys: Str) -> App {
+  var app = App.new(seed)
+  for key in " {keys}".chars { press(edit app, :char(key)) }  // The first key closes the help.
+  app
+}
+
+fn App.wait_until(edit self, time: Str) {
+  while words.clock(@game.minute) < time { press(edit self, :char('.')) }
+}
+
+fn App.water_under(self, vessel: Vessel) -> Water {
+  @game.traffic.crews[Int(vessel)].boat.spot.water()
+}
+
+test "on day 120, the Dabchick stays below Top Lock until the Goliath is out of Fell Lock" {
+  var app = day_after(120, "")
+  app.wait_until("10:43")
+  expect app.water_under(:goliath) == :stretch(:woolpack)
+
+  for minute in 44..=53 {
+    app.wait_until("10:{minute}")
+    expect app.water_under(:goliath) == :chamber(:fell)
+    expect app.water_under(:dabchick) == :stretch(:short)
+  }
+
+  app.wait_until("10:54")
+  expect app.water_under(:goliath) == :stretch(:summit)
+  expect app.water_under(:dabchick) == :stretch(:short)
+
+  app.wait_until("10:55")
+  expect app.water_under(:dabchick) == :chamber(:top)
+}
+
+test "on day 120, the screen says which stretch holds the Dabchick back" {
+  var app = day_after(120, "r" + "l".repeat(10))
+  app.wait_until("10:47")
+  expect shows(app, "The Dabchick (draws 2), bound for Quarry, waits for water in Summit.")
+}
+
+test "on day 76, the Goliath allows for the lockful that the Otter has yet to draw" {
+  var app = day_after(76, "")
+  app.wait_until("10:28")
+  expect app.water_under(:otter) == :stretch(:alder)
+
+  app.wait_until("10:29")
+  expect app.water_under(:otter) == :chamber(:crag)
+
+  while words.clock(app.game.minute) < "11:00" {
+    app.play(:wait)
+    expect app.water_under(:goliath) == :stretch(:short)
   }
 }
