@@ -288,3 +288,54 @@ test "left to themselves, the boats never jam the canal" (seed: u32) {
     expect moved.size == Vessel.all.size
   }
 }
+
+// Whether a boat can't leave its chamber for want of water. The rules allow that only where it
+// lacks no more than the unit that went down the bottom culvert, so that unit is counted as still
+// there.
+fn is_stranded(each: Crew, canal: Canal) -> Bool {
+  :chamber(site) = each.boat.spot.water() else return false
+  exit = site.end_toward(each.goal.spot())
+  here = canal.lock(site)
+  beyond = canal.stretch(site.outside(exit))
+  if not here.is_open(exit) or beyond.depth() >= each.boat.draught { return false }
+
+  in_chamber = (beyond.bed + each.boat.draught - here.chamber.bed) * here.chamber.area
+  beyond.water + here.water() < beyond.area * each.boat.draught + in_chamber
+}
+
+// Runs a minute in which she works no gear.
+fn Traffic.pass_unstranded(edit self, edit canal: Canal, minute: Size) {
+  _ = @pass_minute(edit canal, at_saltby)
+  canal.pass_minute(minute)
+  expect @crews.filter(each => is_stranded(each, canal)) == []
+}
+
+test "on any day, crews who are left to themselves strand no boat in a chamber" (seed: u32) {
+  var canal = Canal.new(), traffic = Traffic.new(random.new(seed))
+  for minute in 1..=1080 { traffic.pass_unstranded(edit canal, minute) }
+}
+
+// Returns traffic in which every boat is at a lock, and will want it within a few minutes.
+fn all_at_locks(take rng: Rng) -> Traffic {
+  var crews = List<Crew>()
+  for vessel in Vessel.all {
+    site = Site.all[rng.below(Site.all.size)]
+    goal = Wharf.all[rng.below(Wharf.all.size)]
+    spot = site.spot(site.end_toward(goal.spot()).other(), :sluice)
+    crews.push(Crew { vessel, boat: Boat.new(spot, vessel.draught), goal, pause: rng.below(12) })
+  }
+
+  Traffic { crews, rng }
+}
+
+test "crews who all want locks at once strand no boat, and all reach their wharves" (seed: u32) {
+  var canal = Canal.new(), traffic = all_at_locks(random.new(seed))
+  for minute in 1..=3000 {
+    traffic.pass_unstranded(edit canal, minute)
+
+    // Those who arrive go no farther, so that they can't break a deadlock among the rest.
+    traffic.crews.retain(each => each.boat.spot != each.goal.spot())
+  }
+
+  expect traffic.crews == []
+}
