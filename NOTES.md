@@ -5,10 +5,6 @@
 - It doesn't say how finely levels are compared. A level is a whole number of marks on a gauge, and
   two levels are equal when they read the same.
 - It doesn't say whether time runs by itself. It passes only when she acts or waits.
-- It doesn't say when a stretch is deep enough for a boat that's going up into it. Crews allow for
-  the lockful that they'll draw from it. Once they're in the chamber they carry on, and wait there
-  if it has dropped since. Another crew's lockful does that on about one day in twelve. Should they
-  also allow for locks that other boats are working?
 - It doesn't say whom a crew wait for. They hold a chamber even if the barge is tied up, and another
   boat may take the berth that they're holding. Should they wait only while she tows, and keep it?
 - It doesn't say whether every day can be won. On about one in 10,000, the other boats keep the
@@ -25,6 +21,8 @@
 6. She works only the gate or sluice that she's standing at. Nobody else works a lock while she's at
    it, or her barge is in it.
 7. A cargo is paid for once, in full, and only at the wharf that it's bound for.
+8. If she works no gear, no crew's lockful leaves another boat stuck in a chamber, and crews never
+   wait on each other for good. A unit left in a culvert may still cost a boat a short wait.
 
 ## Other rules
 - Each action takes a minute. One that's refused takes none, and changes nothing.
@@ -38,6 +36,18 @@
   is what the lock will have taken when it comes level.
 - The rope is two steps long. If the barge can't follow, she can't go on until she ties up.
 - Boats pass each other anywhere, but a chamber holds two.
+- A lockful is *due* at a lock while a crew are in its chamber going up, or its top sluice is up and
+  its bottom end shut. It's what the chamber still lacks, from the stretch above, counted once however
+  many boats share it.
+- A crew set or enter a lock only if, with all due lockfuls and their own drawn, the stretch beyond
+  would float their boat, and the stretch above would float every other crew's boat that's in another
+  chamber and about to come out into it. The second part doesn't hold back a crew who go down from a
+  chamber that's already level with that stretch.
+- Their own lockful takes the place of any that's due at their lock. Going up, it's a whole one, from
+  the level below, or from the chamber's if that's open and lower.
+- A crew who lack the water wait outside, and the screen names the stretch that holds them back: the
+  one beyond, if both do. Once in a chamber they carry on. Boats may still ground in a stretch, and
+  her own lockfuls may strand one.
 - A crew hold a chamber for up to 12 minutes if the barge is within nine steps behind them, in the
   same stretch, and she's no farther from the lock than it is.
 - A crew tip her as they leave a chamber, if the barge stayed beside them from when their way in was

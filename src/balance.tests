@@ -12,7 +12,8 @@ fn will_float(day: Game, job: Job) -> Bool {
   job.from.spot().route(job.to.spot()).all(spot => {
     basin = match spot.water() {
       :stretch(stretch) => day.canal.stretch(stretch)
-      :chamber(site) => day.canal.after_lockful(site)
+      :chamber(site) =>
+        day.canal.stretch(site.upper).after_filling(day.canal.before_lockful(site, :bottom))
     }
 
     basin.depth() >= job.weight.draught

@@ -43,6 +43,15 @@ pub fn flow(edit a: Basin, edit b: Basin, edit culvert: Culvert, units: Size) {
   }
 }
 
+// Returns what would be left of this basin, once it had given `chamber` all that it lacks.
+pub fn Basin.after_filling(self, chamber: Basin) -> Basin {
+  claim result.area == @area and result.water <= @water
+
+  var left = self, filled = chamber, culvert: Culvert = 0
+  if chamber.level() < @level() { flow(edit left, edit filled, edit culvert, @water) }
+  left
+}
+
 pub spec fn is_downhill(high: Basin, low: Basin, high_after: Basin, low_after: Basin) -> Bool {
   if high.level() >= low.level() {
     high_after.water <= high.water

@@ -85,12 +85,16 @@ pub fn Canal.work(edit self, site: Site, end: End, gear: Gear) {
   @locks[Int(site)].work(end, gear, @stretches[Int(site.outside(end))])
 }
 
-// Returns what would be left above a lock, after a whole lockful lifted a boat from below it.
-pub fn Canal.after_lockful(self, site: Site) -> Basin {
-  var above = @stretch(site.upper), chamber = @lock(site).chamber, culvert: basin.Culvert = 0
-  chamber.water = @stretch(site.lower).depth() * chamber.area
-  basin.flow(edit above, edit chamber, edit culvert, above.water)
-  above
+// Returns a chamber as it will stand before its lockful, for a boat that enters at this end.
+pub fn Canal.before_lockful(self, site: Site, end: End) -> Basin {
+  here = @lock(site)
+  if end is :top { return here.chamber }
+
+  // A boat goes straight through an open gate, even if the chamber has yet to rise with the
+  // stretch.
+  var water = @stretch(site.lower).depth() * here.chamber.area
+  if here.is_open(:bottom) { water = min(water, here.chamber.water + here.bottom_culvert) }
+  Basin { ..here.chamber, water }
 }
 
 // A sluice fills even a dry chamber in fewer minutes than this, if it has the water to draw on.

@@ -16,7 +16,7 @@ test "at dawn a chamber is level with the stretch below it, and as deep" {
 
 test "a lockful leaves the summit, and is lost if the stretch below is full" {
   var canal = Canal.new()
-  forecast = canal.after_lockful(:fell)
+  forecast = canal.stretch(:summit).after_filling(canal.before_lockful(:fell, :bottom))
   canal.work(:fell, :top, :sluice)
   canal.wait(4)
   expect canal.stretch(:summit).water == Stretch.summit.capacity() - 6

@@ -1,5 +1,5 @@
 // Another boat, and how its crew get it through the locks.
-import ./atlas { Post, Site, Spot, Wharf }
+import ./atlas { Post, Site, Spot, Stretch, Wharf }
 import ./boat { Boat }
 import ./canal { Canal }
 import ./lock { End, Gear }
@@ -38,12 +38,60 @@ pub fn Crew.heading(self) -> Int {
 
 pub fn Crew.is_in(self, site: Site) -> Bool { @boat.spot == site.chamber() }
 
-// Returns whether the stretch beyond a lock would float the boat. Going up, the lockful that lifts
-// it comes out of that stretch, so they allow for that.
-pub fn Crew.has_water_beyond(self, gate: Post, canal: Canal) -> Bool {
-  below = canal.stretch(gate.site.lower)
-  beyond = if gate.end is :top { below } else { canal.after_lockful(gate.site) }
-  min(beyond.depth(), canal.stretch(gate.site.outside(gate.end.other())).depth()) >= @boat.draught
+// Returns the stretch that has too little water for them to take the lock at `gate`, if any. That's
+// the one beyond if it wouldn't float them, or else the one above if they'd strand a boat in
+// another chamber.
+pub fn Crew.shortage_at(self, gate: Post, canal: Canal, crews: [Crew]) -> Stretch? {
+  claim if result is none {
+    canal.stretch(gate.site.outside(gate.end.other())).depth() >= @boat.draught
+  }
+
+  beyond = gate.site.outside(gate.end.other())
+  if depth_after_lockfuls(beyond, gate, canal, crews) < @boat.draught { return beyond }
+
+  // Going down from a chamber that's already level draws nothing.
+  if gate.end is :top and canal.is_level(gate.site, :top) { return none }
+
+  above = gate.site.upper
+  would_strand = crews.any(other => {
+    exit = other.way_out() else return false
+    exit.site != gate.site
+      and exit.site.outside(exit.end) == above
+      and depth_after_lockfuls(above, gate, canal, crews) < other.boat.draught
+  })
+
+  if would_strand { above } else { none }
+}
+
+// Returns the gate that they'll leave by, if they're in a chamber.
+fn Crew.way_out(self) -> Post? {
+  gate = try @gate_ahead()
+  if @is_in(gate.site) { gate } else { none }
+}
+
+// Returns how deep a stretch would be once it had given every lockful that's due, and the one for a
+// boat at `gate`. No lock draws twice, and water that's on its way down isn't counted on.
+fn depth_after_lockfuls(stretch: Stretch, gate: Post, canal: Canal, crews: [Crew]) -> Size {
+  claim result <= canal.stretch(stretch).depth()
+
+  var left = canal.stretch(stretch)
+  for site in Site.all {
+    if site.upper == stretch and site != gate.site and is_lockful_due(site, canal, crews) {
+      left = left.after_filling(canal.lock(site).chamber)
+    }
+  }
+
+  if gate.site.upper == stretch {
+    left = left.after_filling(canal.before_lockful(gate.site, gate.end))
+  }
+
+  left.depth()
+}
+
+fn is_lockful_due(site: Site, canal: Canal, crews: [Crew]) -> Bool {
+  here = canal.lock(site)
+  (here.top is :sluice_up and here.bottom is :shut)
+    or crews.any(crew => crew.is_in(site) and crew.way_out()?.end == :top)
 }
 
 // Moves the boat or works a lock, for one minute.
@@ -142,8 +190,8 @@ fn Crew.sail(edit self, canal: Canal, others: [Crew], her: Boatwoman) {
   @boat.move(@goal.spot(), canal, others.map(other => other.boat.spot) + [her.barge]) catch _ {}
 }
 
-fn Crew.is_ready_at(self, gate: Post, canal: Canal) -> Bool {
-  @gate_ahead() == gate and not @boat.is_aground(canal) and @has_water_beyond(gate, canal)
+fn Crew.is_ready_at(self, gate: Post, canal: Canal, crews: [Crew]) -> Bool {
+  @gate_ahead() == gate and not @boat.is_aground(canal) and @shortage_at(gate, canal, crews) is none
 }
 
 fn Crew.may_take(self, gate: Post, canal: Canal, others: [Crew]) -> Bool {
@@ -156,11 +204,11 @@ fn Crew.may_take(self, gate: Post, canal: Canal, others: [Crew]) -> Bool {
     if other.is_in(gate.site) {
       other.gate_ahead() == gate
     } else {
-      is_set_against and other.is_ready_at(far_gate, canal)
+      is_set_against and other.is_ready_at(far_gate, canal, others)
     }
   })
 
-  @is_ready_at(gate, canal) and not must_give_way
+  @is_ready_at(gate, canal, others) and not must_give_way
 }
 
 // Returns what to work next so that a shut gate will open, or none while its sluice is running.

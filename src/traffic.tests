@@ -315,6 +315,11 @@ test "on any day, crews who are left to themselves strand no boat in a chamber" 
   for minute in 1..=1080 { traffic.pass_unstranded(edit canal, minute) }
 }
 
+test "a crew allow for a chamber that's open, but lower than the stretch below" {
+  var canal = Canal.new(), traffic = Traffic.new(random.stream(27346, 1))
+  for minute in 1..=400 { traffic.pass_unstranded(edit canal, minute) }
+}
+
 // Returns traffic in which every boat is at a lock, and will want it within a few minutes.
 fn all_at_locks(take rng: Rng) -> Traffic {
   var crews = List<Crew>()

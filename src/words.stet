@@ -145,8 +145,10 @@ fn ways_afloat(day: Game) -> Str {
 fn other_boat(day: Game, each: Crew) -> Text {
   doing = match each.gate_ahead() {
     _ if each.boat.is_aground(day.canal) => ", is aground"
-    some(gate) if not each.is_in(gate.site) and not each.has_water_beyond(gate, day.canal) => {
-      ", waits for water in {gate.site.outside(gate.end.other()).title}"
+    some(gate)
+        if not each.is_in(gate.site)
+          and each.shortage_at(gate, day.canal, day.traffic.crews) is some(stretch) => {
+      ", waits for water in {stretch.title}"
     }
     some(gate) if day.canal.lock(gate.site).is_open(gate.end) => ""
     some(gate) if day.boatwoman().has_lock(gate.site) => ", leaves the lock to you"

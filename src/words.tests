@@ -52,6 +52,18 @@ test "a boat that waits for water names the stretch beyond its lock" {
     == "The Kestrel (draws 3), bound for Millbrook, waits for water in Alder."
 }
 
+test "a boat that would strand another names the stretch above, though it's going down" {
+  var day = Game.new(120)
+  while clock(day.minute) < "10:45" { day.play(:wait) }
+  kestrel = Crew {
+    vessel: :kestrel,
+    boat: boat.Boat.new(Site.top.spot(:top, :sluice), 3),
+    goal: Wharf.saltby,
+  }
+
+  expect other_boat(day, kestrel).ends_with("waits for water in Summit.")
+}
+
 test "a lock's levels are given from left to right, whichever way it falls" {
   expect lock_levels(Game.new(1), :crag) == "Crag Lock. Levels: Alder 13 │ chamber 13 │ Summit 17"
   expect lock_levels(Game.new(1), :top) == "Top Lock. Levels: Summit 17 │ chamber 13 │ Short 13"
