@@ -323,3 +323,38 @@ test "on day 76, the Goliath allows for the lockful that the Otter has yet to dr
     expect app.water_under(:goliath) == :stretch(:short)
   }
 }
+
+// On day 31, these keys bring the barge up behind the Kestrel and the Dabchick at Top Lock.
+const to_held_lock = "3llljllllllll l. lllhhh lll h. llll3hhhhhhhlll hhh l. hhhhhhhhhhllllllll"
+
+fn App.crews_in_top_lock(self) -> List<Vessel> {
+  Vessel.all.filter(vessel => @water_under(vessel) == :chamber(:top))
+}
+
+test "on day 31, the barge gets the berth that the Kestrel holds, and the tip" {
+  held = day_after(31, to_held_lock)
+  expect shows(held, "05:12") and shows(held, "Purse 13/")
+  expect shows(held, "The Kestrel is holding Top Lock for you.")
+
+  inside = day_after(31, to_held_lock + "llllll")
+  expect shows(inside, "05:18") and inside.game.barge.spot.water() == :chamber(:top)
+  expect inside.crews_in_top_lock() == [:kestrel]
+
+  through = day_after(31, to_held_lock + "llllll" + "hh lll h. ")
+  expect shows(through, "05:28") and shows(through, "Purse 16/")
+  expect shows(through, "The Kestrel's crew toss you 3 shillings.")
+}
+
+test "on day 31, the berth is kept while she's tied up" {
+  app = day_after(31, to_held_lock + "r...rllllll")
+  expect shows(app, "05:23") and app.game.barge.spot.water() == :chamber(:top)
+  expect app.crews_in_top_lock() == [:kestrel]
+}
+
+test "on day 31, the Dabchick takes the berth once the 12 minutes are up" {
+  var app = day_after(31, to_held_lock + ".".repeat(12))
+  expect shows(app, "05:24") and app.crews_in_top_lock() == [:kestrel]
+
+  app.wait_until("05:25")
+  expect app.crews_in_top_lock() == [:dabchick, :kestrel]
+}
