@@ -80,6 +80,31 @@ test "a crew who fill the chamber don't hold the gate" {
   expect traffic.crews.all(each => each.is_in(:fell))
 }
 
+// Every boat wants the same lock as she does, and their turns come in any order.
+test "the barge can enter a chamber that's held for her, at any minute of the hold" (
+  seed: u32,
+  site: Site,
+  goal: Wharf,
+) {
+  var rng = random.new(seed), crews = List<Crew>()
+  at_gate = site.spot(site.end_toward(goal.spot()).other(), :sluice)
+  for vessel in Vessel.all {
+    crews.push(Crew { vessel, boat: Boat.new(at_gate, vessel.draught), goal, pause: rng.below(20) })
+  }
+
+  rng.shuffle(edit crews)
+  behind = Spot { ..at_gate, at: at_gate.at + (at_gate.at - site.at).sign() }
+  her = Boatwoman { walker: behind, barge: behind }
+  var canal = Canal.new(), traffic = Traffic { crews, rng }
+  while not traffic.run(edit canal, her, 1).any(met => met is :holds_gate(_, _)) {}
+
+  for _ in 0..=12 {
+    var barge = Boat.new(at_gate, 1)
+    expect barge.move(site.chamber(), canal, traffic.spots()) succeeds
+    _ = traffic.run(edit canal, her, 1)
+  }
+}
+
 test "a crew don't hold the gate if she's leading the barge away" {
   var canal = Canal.new(), traffic = kestrel_going_down()
   her = Boatwoman {
