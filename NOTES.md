@@ -5,8 +5,6 @@
 - It doesn't say how finely levels are compared. A level is a whole number of marks on a gauge, and
   two levels are equal when they read the same.
 - It doesn't say whether time runs by itself. It passes only when she acts or waits.
-- It doesn't say whom a crew wait for. They hold a chamber even if the barge is tied up, and another
-  boat may take the berth that they're holding. Should they wait only while she tows, and keep it?
 - It doesn't say whether every day can be won. On about one in 10,000, the other boats keep the
   Summit so low that a careful player who won't dump heavy cargo earns under half the debt. Should
   crews spare a stretch that she's aground in?
@@ -23,6 +21,7 @@
 7. A cargo is paid for once, in full, and only at the wharf that it's bound for.
 8. If she works no gear, no crew's lockful leaves another boat stuck in a chamber, and crews never
    wait on each other for good. A unit left in a culvert may still cost a boat a short wait.
+9. A berth that's held for her is free for the barge until the hold ends.
 
 ## Other rules
 - Each action takes a minute. One that's refused takes none, and changes nothing.
@@ -49,7 +48,10 @@
   one beyond, if both do. Once in a chamber they carry on. Boats may still ground in a stretch, and
   her own lockfuls may strand one.
 - A crew hold a chamber for up to 12 minutes if the barge is within nine steps behind them, in the
-  same stretch, and she's no farther from the lock than it is.
+  same stretch, and she's no farther from the lock than it is. They do so whether she's towing or tied
+  up, and the hold is over once the barge comes in.
+- No other boat enters a chamber that's held, even in the twelfth minute. After that, one that's
+  waiting gets in unless the crew shut the gate first.
 - A crew tip her as they leave a chamber, if the barge stayed beside them from when their way in was
   open until their way out was. Nothing that she does after that loses the tip.
 - Crews leave gates open behind them, and drop a sluice that she left up if they need that lock.

@@ -11,8 +11,9 @@ pub table Vessel | title: Str | draught: Size | home: Wharf {
   goliath        | "Goliath"  | 4             | :colliery
 }
 
-// `pause` is how many minutes they'll be busy for, before they do anything more.
-pub data Crew { vessel: Vessel, boat: Boat, goal: Wharf, pause: Size = 0 }
+// `pause` is how many minutes they'll be busy for, before they do anything more. `is_holding` is
+// whether they're spending them keeping the other berth of their chamber for the barge.
+pub data Crew { vessel: Vessel, boat: Boat, goal: Wharf, pause: Size = 0, is_holding: Bool = false }
 
 // Where the boatwoman and her barge are.
 pub data Boatwoman { walker: Spot, barge: Spot }
@@ -198,11 +199,12 @@ fn Crew.may_take(self, gate: Post, canal: Canal, others: [Crew]) -> Bool {
   far_gate = Post { ..gate, end: gate.end.other() }
   here = canal.lock(gate.site)
 
-  // Boats that are coming the other way go first, if the lock is already being set for them.
+  // Boats that are coming the other way go first, if the lock is already being set for them. So
+  // does the barge, if a berth is held for it.
   is_set_against = here.setting(gate.end) is :shut and here.setting(far_gate.end) is not :shut
   must_give_way = others.any(other => {
     if other.is_in(gate.site) {
-      other.gate_ahead() == gate
+      other.is_holding or other.gate_ahead() == gate
     } else {
       is_set_against and other.is_ready_at(far_gate, canal, others)
     }

@@ -98,6 +98,11 @@ pub fn Traffic.pass_minute(edit self, edit canal: Canal, her: Boatwoman) -> List
     proof after_turn(start, before, Round { crews: @crews, canal, done: i + 1 })
   }
 
+  // A hold lasts to the end of its minute, so that a crew whose turn is later can't cut it short.
+  for edit each in @crews {
+    if each.pause == 0 { each.is_holding = false }
+  }
+
   encounters
 }
 
@@ -143,7 +148,8 @@ fn Traffic.meet(
   others: [Crew],
   her: Boatwoman,
 ) -> Encounter? {
-  claim each == Crew { ..old each, pause: each.pause } and @crews == old @crews
+  claim each == Crew { ..old each, pause: each.pause, is_holding: each.is_holding }
+    and @crews == old @crews
   claim every other: Vessel {
     if other != each.vessel { @companions.get(other) == (old @companions).get(other) }
   }
@@ -196,5 +202,6 @@ fn Traffic.meet(
   if not is_coming or others.any(other => other.is_in(site)) { return none }
 
   each.pause = patience
+  each.is_holding = true
   :holds_gate(each.vessel, site)
 }

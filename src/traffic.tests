@@ -73,10 +73,36 @@ test "a crew don't hold the gate for a barge that's a lock behind" {
   expect traffic.crews[0].boat.spot.at > Site.middle.at
 }
 
+const otter_going_down = Crew { vessel: :otter, boat: Boat.new(above_fell, 3), goal: :woolpack }
+
 test "a crew who fill the chamber don't hold the gate" {
   var canal = Canal.new(), traffic = kestrel_going_down()
-  traffic.crews.push(Crew { vessel: :otter, boat: Boat.new(above_fell, 3), goal: :woolpack })
-  expect traffic.run(edit canal, close_behind, 12).size == 1
+  _ = traffic.enter_fell(edit canal, at_saltby)
+  traffic.crews.insert(0, otter_going_down)
+  expect traffic.run(edit canal, close_behind, 1) == []
+  expect traffic.crews.all(each => each.is_in(:fell))
+}
+
+// She's at the lock, so the crew leave its gate open.
+const at_fell = Boatwoman { walker: above_fell, barge: above_fell }
+
+test "another boat may have the berth after just 12 minutes, whichever crew move first" {
+  var canal = Canal.new(), traffic = kestrel_going_down()
+  _ = traffic.enter_fell(edit canal, close_behind)
+  traffic.crews.insert(each(0, 1), otter_going_down)
+  _ = traffic.run(edit canal, at_fell, 12)
+  expect traffic.crews.count(each => each.is_in(:fell)) == 1
+
+  _ = traffic.run(edit canal, at_fell, 1)
+  expect traffic.crews.all(each => each.is_in(:fell))
+}
+
+test "the berth isn't kept for a barge that has come in and backed out" {
+  var canal = Canal.new(), traffic = kestrel_going_down()
+  _ = traffic.enter_fell(edit canal, close_behind)
+  traffic.crews.insert(each(0, 1), otter_going_down)
+  _ = traffic.run(edit canal, Boatwoman { ..at_fell, barge: Site.fell.chamber() }, 1)
+  _ = traffic.run(edit canal, at_fell, 1)
   expect traffic.crews.all(each => each.is_in(:fell))
 }
 
