@@ -5,9 +5,6 @@
 - It doesn't say how finely levels are compared. A level is a whole number of marks on a gauge, and
   two levels are equal when they read the same.
 - It doesn't say whether time runs by itself. It passes only when she acts or waits.
-- It doesn't say whether every day can be won. On about one in 10,000, the other boats keep the
-  Summit so low that a careful player who won't dump heavy cargo earns under half the debt. Should
-  crews spare a stretch that she's aground in?
 
 ## Rules that must always hold
 1. No water appears or vanishes. What the canal holds is what it held at dawn, plus what the springs
@@ -47,6 +44,8 @@
 - A crew who lack the water wait outside, and the screen names the stretch that holds them back: the
   one beyond, if both do. Once in a chamber they carry on. Boats may still ground in a stretch, and
   her own lockfuls may strand one.
+- Crews don't spare a stretch just because the barge is aground in it, and not every day need be
+  winnable. A careful player does earn half the debt on each of days 0 to 519.
 - A crew hold a chamber for up to 12 minutes if the barge is within nine steps behind them, in the
   same stretch, and she's no farther from the lock than it is. They do so whether she's towing or tied
   up, and the hold is over once the barge comes in.

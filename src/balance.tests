@@ -99,6 +99,13 @@ test "on any day, only want of water keeps a careful boatwoman from moving" (see
   expect day.purse() >= game.debt / 2 or minutes_dry >= game.day_length / 3
 }
 
+// The test above would excuse a canal that had dried out. This one excuses nothing.
+test "on each of days 0 to 519, a careful boatwoman earns half the debt" {
+  set_time_limit(120s)
+  days = List.filled_by(520, i => u32(i))
+  expect days.filter(seed => play_day(seed, :careful).purse() < game.debt / 2) == []
+}
+
 test "on a rare day, the other boats keep the summit too shallow for her heavy cargo for hours" {
   (day, minutes_dry) = play_and_time(each(u32(6973), u32(15135)), :careful)
   expect day.purse() < game.debt / 2 and minutes_dry >= game.day_length / 3
