@@ -39,8 +39,9 @@
   would float their boat, and the stretch above would float every other crew's boat that's in another
   chamber and about to come out into it. The second part doesn't hold back a crew who go down from a
   chamber that's already level with that stretch.
-- Their own lockful takes the place of any that's due at their lock. Going up, it's a whole one, from
-  the level below, or from the chamber's if that's open and lower.
+- A lockful that's due at a crew's own lock is theirs if they can share it, by going down or by
+  entering an open bottom gate. Otherwise both count. Going up, their own is a whole one, from the
+  level below, or from the chamber's if that's open and lower.
 - A crew who lack the water wait outside, and the screen names the stretch that holds them back: the
   one beyond, if both do. Once in a chamber they carry on. Boats may still ground in a stretch, and
   her own lockfuls may strand one.

@@ -71,13 +71,16 @@ fn Crew.way_out(self) -> Post? {
 }
 
 // Returns how deep a stretch would be once it had given every lockful that's due, and the one for a
-// boat at `gate`. No lock draws twice, and water that's on its way down isn't counted on.
+// boat at `gate`. Water that's on its way down isn't counted on.
 fn depth_after_lockfuls(stretch: Stretch, gate: Post, canal: Canal, crews: [Crew]) -> Size {
   claim result <= canal.stretch(stretch).depth()
 
+  // A lockful that's due at this lock is the boat's own, unless the boat is shut out below it.
+  can_share = gate.end is :top or canal.lock(gate.site).is_open(:bottom)
   var left = canal.stretch(stretch)
   for site in Site.all {
-    if site.upper == stretch and site != gate.site and is_lockful_due(site, canal, crews) {
+    if site == gate.site and can_share { continue }
+    if site.upper == stretch and is_lockful_due(site, canal, crews) {
       left = left.after_filling(canal.lock(site).chamber)
     }
   }

@@ -85,7 +85,6 @@ test "a lockful is due for a crew who are going up, once however many share it" 
   going_up: List<Crew> = [in_chamber(:crag, :otter, :quarry), in_chamber(:crag, :kestrel, :quarry)]
   expect shortage(goliath, one_lockful_to_spare(), going_up[..1]) == :summit
   expect shortage(goliath, one_lockful_to_spare(), [in_chamber(:crag, :otter, :millbrook)]) is none
-  expect shortage(goliath, one_lockful_to_spare(), [in_chamber(:top, :otter, :quarry)]) is none
   expect shortage(goliath, Canal.new(), going_up) is none
   expect shortage(goliath, Canal.new(), [going_up[0], in_chamber(:fell, :kestrel, :quarry)])
     == :summit
@@ -99,6 +98,26 @@ test "a lockful is due at a raised top sluice, if the bottom end is shut" {
 
   canal.work(:crag, :bottom, :sluice)
   expect shortage(goliath, canal, []) is none
+}
+
+test "a lockful that's due at their own lock counts as well as theirs, unless they can share it" {
+  goliath = waiting_at(:top, :bottom, :goliath, :quarry)
+  otter = in_chamber(:top, :otter, :quarry)
+  var canal = one_lockful_to_spare()
+  expect shortage(goliath, canal, [otter]) == :summit
+
+  canal.work(:top, :bottom, :gate)
+  expect shortage(goliath, canal, [otter]) is none
+
+  canal.work(:top, :bottom, :gate)
+  canal.work(:top, :top, :sluice)
+  expect shortage(goliath, canal, []) == :summit
+
+  // For a boat that's going down, that's the very lockful that it needs.
+  dabchick = waiting_at(:top, :top, :dabchick, :saltby)
+  var full = Canal.new()
+  full.work(:top, :top, :sluice)
+  expect shortage(dabchick, full, [in_chamber(:fell, :goliath, :quarry)]) is none
 }
 
 test "a due lockful is only what its chamber still lacks" {
