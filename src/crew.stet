@@ -112,6 +112,18 @@ pub fn Crew.act(edit self, edit canal: Canal, others: [Crew], her: Boatwoman) {
     }
   }
 
+  // They keep out of a chamber that's held for her, and stay put while they're busy.
+  claim every site: Site {
+    if @is_in(site) and not (old self).is_in(site) {
+      every other in others { not (other.is_in(site) and other.is_holding) }
+    }
+  }
+
+  claim @is_holding == old @is_holding
+  claim if old @pause > 0 {
+    @boat == old @boat and @pause == old @pause - 1 and canal == old canal
+  }
+
   // **Deep enough.** They neither set a lock nor enter it unless the stretch beyond would float
   // them.
   claim every site: Site {

@@ -25,6 +25,10 @@ pub type Traffic {
   rng: Rng,
 }
   claim every each in @crews { each.boat.draught == each.vessel.draught }
+  claim every each in @crews { each.pause > 0 or not each.is_holding }
+
+  // **The held berth.** A crew who hold a chamber for her are the only crew in it.
+  claim every site: Site { keeps_berth(site, @crews) }
 
 pub fn Traffic.new(take rng: Rng) -> Traffic {
   var crews = List<Crew>()
@@ -66,6 +70,20 @@ pub fn Traffic.pass_minute(edit self, edit canal: Canal, her: Boatwoman) -> List
     if her.has_lock(site) { not crew.is_worked(site, old canal, canal) }
   }
 
+  // **The hold** runs down a minute at a time, and only the barge's coming in cuts it short.
+  claim every i, was in old @crews {
+    if is_waiting_for(her, was) {
+      @crews[i] == Crew { ..was, pause: was.pause - 1, is_holding: was.pause > 1 }
+    }
+  }
+
+  // Meanwhile no crew works that lock, so her way in stays open.
+  claim every site: Site {
+    if is_held(site, old @crews) and her.barge != site.chamber() {
+      not crew.is_worked(site, old canal, canal)
+    }
+  }
+
   spec start = Round { crews: @crews, canal, done: 0 }
   var encounters = List<Encounter>()
   for i in 0..@crews.size {
@@ -73,15 +91,27 @@ pub fn Traffic.pass_minute(edit self, edit canal: Canal, her: Boatwoman) -> List
     invariant canal.has_opened_level(old canal)
     invariant every each in @crews { each.boat.draught == each.vessel.draught }
     invariant every site: Site { @has_room(site, her) }
+    invariant every site: Site { keeps_berth(site, @crews) }
     invariant every j in i..@crews.size { @crews[j] == (old @crews)[j] }
     invariant every j in 0..i {
       @crews[j].vessel == (old @crews)[j].vessel
         and (old @crews)[j].has_water_for(@crews[j].boat.spot, old canal)
     }
 
+    invariant every j in 0..i {
+      was = (old @crews)[j]
+      if is_waiting_for(her, was) { @crews[j] == Crew { ..was, pause: was.pause - 1 } }
+    }
+
     invariant every site: Site {
       if crew.is_worked(site, old canal, canal) {
         not her.has_lock(site) and (old self).has_right_to(site, old canal)
+      }
+    }
+
+    invariant every site: Site {
+      if is_held(site, old @crews) and her.barge != site.chamber() {
+        not crew.is_worked(site, old canal, canal)
       }
     }
 
@@ -93,22 +123,47 @@ pub fn Traffic.pass_minute(edit self, edit canal: Canal, her: Boatwoman) -> List
     others = @crews[..i] + @crews[i + 1..]
     was_at = each.boat.spot
     each.act(edit canal, others, her)
-    if @meet(edit each, was_at, canal, others, her) is some(found) { encounters.push(found) }
+    met = meet(edit @companions, edit each, was_at, canal, others, her)
+    if met is some(found) { encounters.push(found) }
     @crews[i] = each
     proof after_turn(start, before, Round { crews: @crews, canal, done: i + 1 })
   }
 
-  // A hold lasts to the end of its minute, so that a crew whose turn is later can't cut it short.
-  for edit each in @crews {
-    if each.pause == 0 { each.is_holding = false }
+  prove @kept_to_gates(old self, old canal, canal)
+  end_holds(edit @crews)
+  encounters
+}
+
+// A hold lasts to the end of its minute, so that a crew whose turn is later can't cut it short.
+fn end_holds(edit crews: [Crew]) {
+  claim crews.size == (old crews).size and every i, was in old crews {
+    crews[i] == Crew { ..was, is_holding: was.is_holding and was.pause > 0 }
   }
 
-  encounters
+  claim every site: Site { crew.boats_in(site, crews) == crew.boats_in(site, old crews) }
+
+  for edit each in crews {
+    if each.pause == 0 { each.is_holding = false }
+  }
 }
 
 // Whether this chamber has a berth for every boat that's in it.
 pub spec fn Traffic.has_room(self, site: Site, her: Boatwoman) -> Bool {
   crew.boats_in(site, @crews) + her.barges_in(site) <= boat.berths
+}
+
+spec fn keeps_berth(site: Site, crews: [Crew]) -> Bool {
+  every each in crews {
+    if each.is_holding and each.is_in(site) { crew.boats_in(site, crews) == 1 }
+  }
+}
+
+spec fn is_held(site: Site, crews: [Crew]) -> Bool {
+  any each in crews { each.is_holding and each.is_in(site) }
+}
+
+spec fn is_waiting_for(her: Boatwoman, each: Crew) -> Bool {
+  each.is_holding and any site: Site { each.is_in(site) and her.barge != site.chamber() }
 }
 
 pub spec fn Traffic.has_right_to(self, site: Site, canal: Canal) -> Bool {
@@ -140,8 +195,8 @@ fn choose_journey(edit each: Crew, edit rng: Rng) {
 }
 
 // Notes what a crew's last move, from `was_at`, has to do with her.
-fn Traffic.meet(
-  edit self,
+fn meet(
+  edit companions: Map<Vessel, Share>,
   edit each: Crew,
   was_at: Spot,
   canal: Canal,
@@ -149,17 +204,29 @@ fn Traffic.meet(
   her: Boatwoman,
 ) -> Encounter? {
   claim each == Crew { ..old each, pause: each.pause, is_holding: each.is_holding }
-    and @crews == old @crews
   claim every other: Vessel {
-    if other != each.vessel { @companions.get(other) == (old @companions).get(other) }
+    if other != each.vessel { companions.get(other) == (old companions).get(other) }
   }
+
+  // A hold begins just when she's told of it, and is for the chamber that she's told of.
+  claim if result is some(:holds_gate(vessel, site)) {
+    vessel == each.vessel
+      and each.is_in(site)
+      and each.is_holding
+      and each.pause == patience
+      and crew.boats_in(site, others) == 0
+  } else {
+    each.is_holding == old each.is_holding
+  }
+
+  claim if each.boat.spot == was_at and her.barge != was_at { each == old each }
 
   // **The tip.** It's owed if the barge stays beside them from when their way in is open until
   // their way out is. Nothing undoes that, and they pay it once, as they leave.
   claim if each.boat.spot.water() is :chamber(site) {
     exit = site.end_toward(each.goal.spot())
-    was = (old @companions).get(each.vessel)
-    now = @companions.get(each.vessel)
+    was = (old companions).get(each.vessel)
+    now = companions.get(each.vessel)
     is_owed = was == :owing or (was == :alongside and canal.lock(site).is_open(exit))
     is_alongside =
       her.barge == site.chamber() and (was == :alongside or canal.lock(site).is_open(exit.other()))
@@ -167,16 +234,12 @@ fn Traffic.meet(
       and (now is not none) == (is_owed or is_alongside)
       and result is not some(:thanks(_))
   } else {
-    not @companions.has(each.vessel)
-      and (result == :thanks(each.vessel)) == (old @companions).has(each.vessel)
+    not companions.has(each.vessel)
+      and (result == :thanks(each.vessel)) == (old companions).has(each.vessel)
   }
 
   :chamber(site) = each.boat.spot.water() else {
-    return if @companions.swap_remove(each.vessel) is not none {
-      :thanks(each.vessel)
-    } else {
-      none
-    }
+    return if companions.swap_remove(each.vessel) is not none { :thanks(each.vessel) } else { none }
   }
 
   exit = site.end_toward(each.goal.spot())
@@ -184,10 +247,10 @@ fn Traffic.meet(
   if is_with_barge { each.pause = 0 }
 
   here = canal.lock(site)
-  match @companions.get(each.vessel) {
-    none if is_with_barge and here.is_open(exit.other()) => @companions[each.vessel] = :alongside
-    some(:alongside) if here.is_open(exit) => @companions[each.vessel] = :owing
-    some(:alongside) if not is_with_barge => _ = @companions.swap_remove(each.vessel)
+  match companions.get(each.vessel) {
+    none if is_with_barge and here.is_open(exit.other()) => companions[each.vessel] = :alongside
+    some(:alongside) if here.is_open(exit) => companions[each.vessel] = :owing
+    some(:alongside) if not is_with_barge => _ = companions.swap_remove(each.vessel)
     else => {}
   }
 
