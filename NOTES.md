@@ -1,6 +1,11 @@
 # Notes
 
 ## Open questions about the spec
+- Should a due lockful allow for its chamber sinking? It's what the chamber lacks now, as asked. But
+  while she keeps a crew from shutting their bottom gate, a lockful from the stretch below lowers
+  that chamber too. If a third crew have meanwhile taken the last water to spare above, the boat can
+  lack two units and wait 26 minutes for the Summit's spring, against rule 8. Allowing for it would
+  hold back crews whom the rule for due lockfuls lets go, so that rule stands.
 - It gives no goal. A game is one day, and she wins by earning what she owes on the barge by dusk.
 - It doesn't say how finely levels are compared. A level is a whole number of marks on a gauge, and
   two levels are equal when they read the same.
@@ -17,7 +22,8 @@
    it, or her barge is in it.
 7. A cargo is paid for once, in full, and only at the wharf that it's bound for.
 8. If she works no gear, no crew's lockful leaves another boat stuck in a chamber, and crews never
-   wait on each other for good. A unit left in a culvert may still cost a boat a short wait.
+   wait on each other for good. A unit left in a culvert may still cost a boat a short wait, and so
+   may the case in the first open question.
 9. A berth that's held for her is free for the barge until the hold ends.
 
 ## Other rules

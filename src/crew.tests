@@ -179,6 +179,32 @@ test "a crew don't set a lock until the boat that they'd strand is out" {
   expect canal.lock(:top).top is :sluice_up
 }
 
+// The rule for due lockfuls doesn't foresee this. It's the first open question in NOTES.md.
+test "a due lockful can grow by two units, if its chamber sinks with the stretch below" {
+  var canal = one_lockful_to_spare()
+  while canal.stretch(:summit).water < 77 { canal.pass_minute(13) }
+  canal.work(:top, :bottom, :gate)
+  for end in End.all { level(edit canal, :middle, end) }
+  expect canal.lock(:top).chamber.water == 9
+
+  // The Dabchick allows for the 7 units that Top Lock lacks, and then the Otter lowers Short.
+  var crews: List<Crew> = [
+    in_chamber(:top, :goliath, :quarry),
+    waiting_at(:fell, :top, :dabchick, :woolpack),
+    in_chamber(:middle, :otter, :quarry),
+  ]
+  run(edit crews, edit canal, Boatwoman { ..far_away, walker: Site.top.chamber() }, 10)
+  expect canal.lock(:top).chamber.water == 7
+
+  // No spring runs in the first 12 minutes of a run.
+  run(edit crews, edit canal, far_away, 12)
+  expect crews[0].is_in(:top) and canal.lock(:top).is_open(:top)
+  expect canal.stretch(:summit).depth() == 3
+
+  run(edit crews, edit canal, far_away, 27)
+  expect not crews[0].is_in(:top)
+}
+
 test "a crew leave the gear to her while she's at the lock" {
   var canal = Canal.new(), crews: List<Crew> = [waiting_at(:fell, :top, :kestrel, :woolpack)]
   run(edit crews, edit canal, Boatwoman { ..far_away, walker: Site.fell.chamber() }, 30)

@@ -355,8 +355,8 @@ fn is_stranded(each: Crew, canal: Canal) -> Bool {
 }
 
 // Runs a minute in which she works no gear.
-fn Traffic.pass_unstranded(edit self, edit canal: Canal, minute: Size) {
-  _ = @pass_minute(edit canal, at_saltby)
+fn Traffic.pass_unstranded(edit self, edit canal: Canal, minute: Size, her: Boatwoman = at_saltby) {
+  _ = @pass_minute(edit canal, her)
   canal.pass_minute(minute)
   expect @crews.filter(each => is_stranded(each, canal)) == []
 }
@@ -364,6 +364,20 @@ fn Traffic.pass_unstranded(edit self, edit canal: Canal, minute: Size) {
 test "on any day, crews who are left to themselves strand no boat in a chamber" (seed: u32) {
   var canal = Canal.new(), traffic = Traffic.new(random.new(seed))
   for minute in 1..=1080 { traffic.pass_unstranded(edit canal, minute) }
+}
+
+// Crews can't work a lock while she stands at it, so their lockful stays due for longer.
+test "on any day, crews whom she delays in their chambers strand no boat" (seed: u32) {
+  var canal = Canal.new(), traffic = Traffic.new(random.stream(seed, 0))
+  var rng = random.stream(seed, 1), walker = at_saltby.walker
+  for minute in 1..=1080 {
+    if rng.below(8) == 0 {
+      chambers = traffic.spots().filter(spot => spot.water() is :chamber(_))
+      walker = rng.choice(chambers + [at_saltby.walker]) else panic("there's always Saltby")
+    }
+
+    traffic.pass_unstranded(edit canal, minute, Boatwoman { ..at_saltby, walker })
+  }
 }
 
 test "a crew allow for a chamber that's open, but lower than the stretch below" {
