@@ -39,12 +39,12 @@
 - The rope is two steps long. If the barge can't follow, she can't go on until she ties up.
 - Boats pass each other anywhere, but a chamber holds two.
 - A lockful is *due* at a lock while a crew are in its chamber going up, or its top sluice is up and
-  its bottom end shut. It's what the chamber still lacks, from the stretch above, counted once however
-  many boats share it.
+  its bottom end shut. It's what the chamber still lacks, from the stretch above, counted once
+  however many boats share it.
 - A crew set or enter a lock only if, with all due lockfuls and their own drawn, the stretch beyond
-  would float their boat, and the stretch above would float every other crew's boat that's in another
-  chamber and about to come out into it. The second part doesn't hold back a crew who go down from a
-  chamber that's already level with that stretch.
+  would float their boat, and the stretch above would float every other crew's boat that's in
+  another chamber and about to come out into it. The second part doesn't hold back a crew who go
+  down from a chamber that's already level with that stretch.
 - A lockful that's due at a crew's own lock is theirs if they can share it, by going down or by
   entering an open bottom gate. Otherwise both count. Going up, their own is a whole one, from the
   level below, or from the chamber's if that's open and lower.
@@ -54,8 +54,8 @@
 - Crews don't spare a stretch just because the barge is aground in it, and not every day need be
   winnable. A careful player does earn half the debt on each of days 0 to 519.
 - A crew hold a chamber for up to 12 minutes if the barge is within nine steps behind them, in the
-  same stretch, and she's no farther from the lock than it is. They do so whether she's towing or tied
-  up, and the hold is over once the barge comes in.
+  same stretch, and she's no farther from the lock than it is. They do so whether she's towing or
+  tied up, and the hold is over once the barge comes in.
 - No other boat enters a chamber that's held, even in the twelfth minute. After that, one that's
   waiting gets in unless the crew shut the gate first.
 - A crew tip her as they leave a chamber, if the barge stayed beside them from when their way in was
@@ -66,7 +66,7 @@
   even if it grounds the barge.
 - Cargo that's dumped, or still aboard at dusk, pays nothing.
 - `w` waits for half an hour at most. It stops at any news, when a raised sluice comes level or
-  stops being so, when a boat comes or goes at her lock, or when a stretch becomes deep enough or too
-  shallow for the barge.
+  stops being so, when a boat comes or goes at her lock, or when a stretch becomes deep enough or
+  too shallow for the barge.
 - While the window is too small, the game stands still and takes none of its keys.
 - Play goes on until dusk even once the debt is covered. Nothing is saved.

@@ -26,8 +26,9 @@ that is a chart of the whole network, with the depth of each stretch and the wat
 
 To pass a lock, raise the near sluice, wait for the level, and open the gate. Walk on until the
 barge is in, and go back to shut the gate. Then do the same at the far end. If you wait for another
-boat, one lockful does for both, and its crew tip you. If a stretch is too shallow, raise both
-sluices of the lock above it to let water down. The Summit and the Colliery have only their springs.
+boat, one lockful does for both, and its crew tip you. A crew who see you close behind keep a berth
+for you for 12 minutes. If a stretch is too shallow, raise both sluices of the lock above it to let
+water down. The Summit and the Colliery have only their springs.
 
 ## What's proved
 These hold for every command, on any day and at any minute of it.
@@ -48,6 +49,8 @@ These hold for every command, on any day and at any minute of it.
 - None moves from or into water that's shallower than it draws, and a chamber never holds three.
 - Another crew neither set a lock for their boat nor enter it, unless the stretch beyond is deep
   enough at that moment. Once they're in the chamber they may carry on.
+- While a crew hold a chamber for you, no other crew are in it, and none works its lock. The hold
+  starts when you're told of it, and only the barge's coming in ends it before its time is up.
 
 **You**
 - You walk a step at a time, and the rope never stretches. The barge moves only as you walk with it
@@ -66,7 +69,8 @@ These hold for every command, on any day and at any minute of it.
 ## Where the proofs stop
 - They take the map's word for which water lies where and where each spillway leads, and share with
   the code how a depth, a distance and a fare are worked out. They also take its figures for a full
-  stretch, each draught, the rope's length and a chamber's two berths. Those are tested.
+  stretch, each draught, the rope's length, a chamber's two berths and a hold's 12 minutes. Those
+  are tested.
 - They say when water and boats may move. That they do move, and how fast, is tested.
 - Who thanks you is proved one crew's turn at a time: a tip is owed if the barge stays beside them
   from when their way in is open until their way out is. It then stays owed, and they pay as they
@@ -77,12 +81,15 @@ These hold for every command, on any day and at any minute of it.
 
 ## What's only tested
 - That the map fits together, and a sluice does bring its gate level.
-- That crews allow for their own lockful, hold a gate for you, get through locks, and don't jam the
-  canal.
+- That crews allow for their own lockful and all that are due, and wait for a boat in another
+  chamber that they'd strand. So if you work no gear they strand no boat, apart from the short waits
+  that NOTES.md gives, and never wait on each other for good.
+- When a crew hold a gate for you, and that the barge can then get in.
 - When a wait ends, and how the purse is added up.
 - The balance, with scripted players. One that minds the water wins a little over half of its days.
   Always taking heavy cargo wins about a third, middling about a quarter, and light none. The test
-  plays 500 days that the game wasn't tuned on. On the 20 that it was, minding the water wins 16.
+  plays 500 days that the game wasn't tuned on. On the 20 that it was, minding the water wins 15.
+  On each of days 0 to 519 it earns at least half the debt.
 - The screen and the keys, including the pay, the purse and the water's account as they're shown.
 - That a sluice does what its advice says, and that a key on offer isn't refused.
 

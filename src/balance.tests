@@ -78,7 +78,7 @@ test "on the days that it was tuned on, minding the water wins most, and no fixe
   }
 }
 
-// Of days 0 to 4,999, these won 56%, none, 22% and 34%. The ranges leave room for the luck of 500
+// Of days 0 to 4,999, these won 56%, none, 23% and 35%. The ranges leave room for the luck of 500
 // days, and don't overlap, so they also say which habit is best.
 table percent_won(habit: Habit) -> (Int, Int) {
   :careful           => (50, 62)
