@@ -49,8 +49,8 @@ These hold for every command, on any day and at any minute of it.
 - None moves from or into water that's shallower than it draws, and a chamber never holds three.
 - Another crew neither set a lock for their boat nor enter it, unless the stretch beyond is deep
   enough at that moment. Once they're in the chamber they may carry on.
-- While a crew hold a chamber for you, no other crew are in it, and none works its lock. The hold
-  starts when you're told of it, and only the barge's coming in ends it before its time is up.
+- While a crew hold a chamber for you, no other crew are in it, and none works its lock. Only the
+  barge's coming in ends the hold before its time is up.
 
 **You**
 - You walk a step at a time, and the rope never stretches. The barge moves only as you walk with it
@@ -84,7 +84,7 @@ These hold for every command, on any day and at any minute of it.
 - That crews allow for their own lockful and all that are due, and wait for a boat in another
   chamber that they'd strand. So if you work no gear they strand no boat, apart from the short waits
   that NOTES.md gives, and never wait on each other for good.
-- When a crew hold a gate for you, and that the barge can then get in.
+- When a crew hold a gate for you, that you're told of it, and that the barge can then get in.
 - When a wait ends, and how the purse is added up.
 - The balance, with scripted players. One that minds the water wins a little over half of its days.
   Always taking heavy cargo wins about a third, middling about a quarter, and light none. The test
