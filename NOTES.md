@@ -1,11 +1,6 @@
 # Notes
 
 ## Open questions about the spec
-- Should a due lockful allow for its chamber sinking? It's what the chamber lacks now, as asked. But
-  while she keeps a crew from shutting their bottom gate, a lockful from the stretch below lowers
-  that chamber too. If a third crew have meanwhile taken the last water to spare above, the boat can
-  lack two units and wait 26 minutes for the Summit's spring, against rule 8. Allowing for it would
-  hold back crews whom the rule for due lockfuls lets go, so that rule stands.
 - It gives no goal. A game is one day, and she wins by earning what she owes on the barge by dusk.
 - It doesn't say how finely levels are compared. A level is a whole number of marks on a gauge, and
   two levels are equal when they read the same.
@@ -22,9 +17,13 @@
    it, or her barge is in it.
 7. A cargo is paid for once, in full, and only at the wharf that it's bound for.
 8. If she works no gear, no crew's lockful leaves another boat stuck in a chamber, and crews never
-   wait on each other for good. A unit left in a culvert may still cost a boat a short wait, and so
-   may the case in the first open question.
+   wait on each other for good. A unit left in a culvert may still cost a boat a short wait. So may a
+   chamber that sinks with the stretch below while she keeps its crew from shutting their bottom
+   gate: the boat can lack two units, and wait 26 minutes for the Summit's spring.
 9. A berth that's held for her is free for the barge until the hold ends.
+10. A journey does only what the player's keys could, minute for minute, and never loads or dumps.
+11. Without the player's `y`, a journey neither sets nor enters a lock that fails the rule for water.
+12. On a journey she never goes in circles, wherever she, the barge and the gear were left.
 
 ## Other rules
 - Each action takes a minute. One that's refused takes none, and changes nothing.
@@ -51,6 +50,8 @@
 - A crew who lack the water wait outside, and the screen names the stretch that holds them back: the
   one beyond, if both do. Once in a chamber they carry on. Boats may still ground in a stretch, and
   her own lockfuls may strand one.
+- The debt is 170 shillings. With journeys, and `y` to each question, minding the water wins about
+  half of all days, and no fixed choice of cargo wins over 35%.
 - Crews don't spare a stretch just because the barge is aground in it, and not every day need be
   winnable. A careful player does earn half the debt on each of days 0 to 519.
 - A crew hold a chamber for up to 12 minutes if the barge is within nine steps behind them, in the
@@ -70,3 +71,33 @@
   too shallow for the barge.
 - While the window is too small, the game stands still and takes none of its keys.
 - Play goes on until dusk even once the debt is covered. Nothing is saved.
+
+## Journeys
+- `g` lists the wharves: 1 Millbrook, 2 Quarry, 3 Woolpack, 4 Colliery and 5 Saltby, with ◆ at the
+  cargo's. Each has the locks from the barge, counting one that it's in, and when she'd arrive, at a
+  minute for each step from where she stands and 15 for each lock. Past 22:00 that's "after dusk".
+- A wharf's digit starts a journey there, and `g` one to the cargo's wharf, if she has a cargo. Any
+  other key just closes the list. None of this takes time.
+- A journey runs at `w`'s pace. She tows toward the wharf, and waits whenever the barge lacks the
+  water to follow.
+- If tied up, she first goes back within reach and casts off, unless the barge is up against a shut
+  gate on its way.
+- If the barge's next gate is shut, and she's at that lock or tied up, she opens it. She walks
+  straight to the first thing needed: shutting the other end's gate or sluice, raising this end's
+  sluice unless the water is level, or the gate, where she waits for the level. She ties up only
+  when a shut gate stops the rope, so not while the barge is aground.
+- She waits rather than step up to the barge's next lock while another boat is in its chamber, unless
+  her way in is open and a berth is free. That's from either side, but not once the barge is in it.
+- With the barge alone in a chamber, she waits at the gate behind it, rather than shut it, while
+  another boat is coming for that gate. That boat must be in that stretch, within nine steps of the
+  chamber, afloat, not loading, and have the water to take the lock.
+- As she's about to step up to the barge's next lock, and each minute that she's at it with the barge
+  outside, she applies the crews' rule for water to the barge. She counts the barge among the boats
+  that the stretch above must float. While she has to wait short of the lock, she doesn't apply it.
+- If that rule fails, time stops and the player is asked. After `y` she doesn't ask about that lock
+  again on this journey. Any other key just ends the journey.
+- The screen says where she's going, or what she's waiting for. News shows as usual, and doesn't
+  stop her.
+- A journey ends when she's at the wharf with the barge, or at dusk. It also ends, saying why, when
+  two boats fill the chamber and stop the rope, or after 30 minutes of waiting in a row, whatever
+  for. Any key ends it, and then does what it usually does.

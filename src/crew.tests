@@ -179,7 +179,7 @@ test "a crew don't set a lock until the boat that they'd strand is out" {
   expect canal.lock(:top).top is :sluice_up
 }
 
-// The rule for due lockfuls doesn't foresee this. It's the first open question in NOTES.md.
+// The rule for due lockfuls doesn't foresee this. Rule 8 in NOTES.md allows the wait.
 test "a due lockful can grow by two units, if its chamber sinks with the stretch below" {
   var canal = one_lockful_to_spare()
   while canal.stretch(:summit).water < 77 { canal.pass_minute(13) }
