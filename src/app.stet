@@ -10,8 +10,9 @@ pub const longest_wait = 30
 
 const notice_minutes = 8
 
-// `waiting` has how many more minutes may pass before the wait ends by itself.
-pub type Mode = playing | waiting(Size) | help | confirming(Question)
+// `waiting` has how many more minutes may pass before the wait ends by itself. `choosing` is
+// the list of wharves.
+pub type Mode = playing | waiting(Size) | help | confirming(Question) | choosing
 
 pub type Question = jettison | quit
 

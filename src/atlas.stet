@@ -104,6 +104,11 @@ pub fn Site.end_toward(self, spot: Spot) -> End {
   if @chamber().toward(spot) == @spot(:top, :gate) { :top } else { :bottom }
 }
 
+// Whether its chamber is on the way from one spot to another, or is one of the two.
+pub fn Site.is_between(self, from: Spot, to: Spot) -> Bool {
+  from.distance(@chamber()) + @chamber().distance(to) == from.distance(to)
+}
+
 // One gate or sluice.
 pub data Post { site: Site, end: End, gear: Gear }
 

@@ -57,3 +57,13 @@ test "a spillway goes round a lock out of its stretch, or to the river if there'
   below = Site.all.filter(site => site.upper == stretch).map(site => site.lower)
   expect stretch.spills_to() == if stretch is :summit { :short } else { below.first() }
 }
+
+test "a lock is between two spots just if its chamber is on their route" {
+  spots = Line.all.flat_map(line => List.filled_by(Size(line.length), at => Spot { line, at }))
+  for from in spots {
+    for wharf in Wharf.all {
+      route = from.route(wharf.spot())
+      expect Site.all.all(site => site.is_between(from, wharf.spot()) == route.has(site.chamber()))
+    }
+  }
+}

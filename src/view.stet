@@ -59,6 +59,7 @@ fn press(edit app: App, key: Key) {
     :help => if key is :char('q') { app.mode = :confirming(:quit) }
     :confirming(:quit) => if key is :char('y') { ui.quit() }
     :confirming(:jettison) => if key is :char('y') { app.play(:jettison) }
+    :choosing => {}
     :playing | :waiting(_) if app.game.is_over() => press_at_dusk(edit app, key)
     :playing | :waiting(_) => press_in_play(edit app, key)
   }
@@ -67,6 +68,7 @@ fn press(edit app: App, key: Key) {
 fn press_in_play(edit app: App, key: Key) {
   match key {
     :char('w') => app.mode = :waiting(longest_wait)
+    :char('g') => app.mode = :choosing
     :char('?') => app.mode = :help
     :char('q') => app.mode = :confirming(:quit)
     :char('x') if app.game.can_jettison() => app.mode = :confirming(:jettison)
@@ -81,6 +83,7 @@ fn press_at_dusk(edit app: App, key: Key) {
 
 fn towpath(app: App) {
   header(app.game)
+  if app.mode is :choosing { wharf_list(app.game) }
   ui.canvas((edit frame) => scene.draw(edit frame, app.game))
   ui.canvas(height: :fixed(chart.rows), (edit frame) => chart.draw(edit frame, app.game))
   notice(app)
@@ -102,12 +105,19 @@ fn notice(app: App) {
     :confirming(:quit) => ui.label(" Quit, and lose the day's work? (y/n)", style: asking)
     :confirming(:jettison) => ui.label(" Tip the cargo overboard, unpaid? (y/n)", style: asking)
     :waiting(_) => ui.label(" You wait…")
-    :playing | :help => ui.row(() => {
+    :playing | :help | :choosing => ui.row(() => {
       style = Style { color: if app.is_refusal { :red } else { :green } }
       ui.label(" ")
       ui.text(app.notice, style, width: :fill)
     })
   }
+}
+
+// It lies over the scenery, so that the chart's depths can still be read.
+fn wharf_list(day: Game) {
+  ui.overlay(:below, () => ui.panel("Go to a wharf", padding: (1, 0), () => {
+    for line in words.destinations(day) { ui.label(line) }
+  }))
 }
 
 fn help() {

@@ -1,9 +1,10 @@
 // What the game says to the player.
-import ./atlas { Post, Site, Spot, Stretch }
+import ./atlas { Post, Site, Spot, Stretch, Wharf }
 import ./boat { Obstacle }
 import ./cargo { Job, Weight }
 import ./crew { Crew }
 import ./game { Event, Game, Refusal }
+import ./journey
 import ./lock { End, Jam }
 
 const dawn = 4 * 60
@@ -15,7 +16,7 @@ pub fn clock(minute: Int) -> Text {
   "{((dawn + minute) / 60).zero_pad(2)}:{(minute % 60).zero_pad(2)}"
 }
 
-pub const keys = "←→ walk  ↑↓ turn  Space work  r rope  w wait  1-3 load  x dump  ? help  q quit"
+pub const keys = "←→↑↓ walk  g go  Space work  r rope  w wait  1-3 load  x dump  ? help  q quit"
 
 pub fn help() -> Text {
   """
@@ -38,9 +39,25 @@ pub fn help() -> Text {
     ↑ ↓ or k j   turn at a junction      x       dump the cargo, to float free
     Space        work a gate or sluice   w       wait until something happens
     r            tie up, or cast off     .       wait one minute
+    g            go to a wharf, working the locks on the way. Any key stops you.
 
     Time passes only when you act or wait. Press any key to go on.
     """
+}
+
+// The wharves in the order that they're listed and numbered, which is left to right on the chart.
+pub const wharves = [Wharf.millbrook, :quarry, :woolpack, :colliery, :saltby]
+
+// Returns a line for each wharf that she could go to.
+pub fn destinations(day: Game) -> List<Text> {
+  List.filled_by(wharves.size, i => {
+    wharf = wharves[i]
+    mark = if day.cargo?.to == wharf { "◆" } else { " " }
+    locks = journey.locks_to(day, wharf).with_noun("lock", "locks")
+    arrival = journey.arrival(day, wharf)
+    time = if arrival > game.day_length { "after dusk" } else { clock(arrival) }
+    "{mark} {i + 1} {wharf.title.pad_end(11)}{locks.pad_end(9)}{time}"
+  })
 }
 
 // Returns how the day ended.
