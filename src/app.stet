@@ -2,6 +2,7 @@
 import ./atlas { Stretch }
 import ./crew { Vessel }
 import ./game { Command, Game }
+import ./journey { Halt, Journey }
 import ./lock { End }
 import ./words
 
@@ -11,8 +12,15 @@ pub const longest_wait = 30
 const notice_minutes = 8
 
 // `waiting` has how many more minutes may pass before the wait ends by itself. `choosing` is
-// the list of wharves.
-pub type Mode = playing | waiting(Size) | help | confirming(Question) | choosing
+// the list of wharves, and `halted` is ordinary play that still shows why a journey ended.
+pub type Mode =
+  | playing
+  | waiting(Size)
+  | help
+  | confirming(Question)
+  | choosing
+  | traveling(Journey)
+  | halted(Halt)
 
 pub type Question = jettison | quit
 
@@ -52,6 +60,23 @@ pub fn App.keep_waiting(edit self) {
   @play(:wait)
   is_done = minutes <= 1 or @game.is_over() or not @game.news.is_empty() or outlook(@game) != before
   @mode = if is_done { :playing } else { :waiting(minutes - 1) }
+}
+
+// Starts a journey or goes on with it, unless it's at an end. This takes no time.
+pub fn App.travel(edit self, take journey: Journey) {
+  @mode = match journey.next_step(@game) {
+    :walk(_) | :work | :rope | :wait(_) => :traveling(journey)
+    :finish => :playing
+    :halt(halt) => :halted(halt)
+  }
+}
+
+// Lets one minute of a journey pass.
+pub fn App.keep_traveling(edit self) {
+  :traveling(so_far) = @mode else return
+  var journey = so_far
+  if journey.advance(@game) is some(command) { @play(command) }
+  @travel(journey)
 }
 
 // What she might be waiting for, apart from news.

@@ -229,7 +229,7 @@ fn Crew.may_take(self, gate: Post, canal: Canal, others: [Crew]) -> Bool {
 }
 
 // Returns what to work next so that a shut gate will open, or none while its sluice is running.
-fn next_job(gate: Post, canal: Canal) -> (End, Gear)? {
+pub fn next_job(gate: Post, canal: Canal) -> (End, Gear)? {
   here = canal.lock(gate.site)
   match here.setting(gate.end.other()) {
     :gate_open => (gate.end.other(), :gate)

@@ -121,6 +121,16 @@ pub fn Game.mooring(self) -> Wharf? {
   if @can_reach_barge() { @walker.wharf() } else { none }
 }
 
+// Returns what would hold her back, if she walked this way.
+pub fn Game.obstacle(self, direction: Direction) -> Obstacle? {
+  var trial = copy self
+  trial.walk(direction) catch refusal {
+    if refusal is :held_back(obstacle) { return obstacle }
+  }
+
+  none
+}
+
 // Carries out a command, and lets a minute pass.
 pub fn Game.play(edit self, command: Command) {
   claim if fails { self == old self } else { @minute == old @minute + 1 }

@@ -1,9 +1,92 @@
 // A journey, on which she takes the barge to a wharf by herself.
-import ./atlas { Site, Wharf }
-import ./game { Game }
+//
+// It only chooses commands. Each choice is made afresh from how things stand, so she can set out
+// from wherever she, the barge and the gear were left.
+import ./atlas { Direction, Post, Site, Spot, Water, Wharf }
+import ./crew
+import ./game { Command, Game }
+
+// She gives up after this many minutes of waiting in a row.
+pub const patience = 30
 
 // About how long a lock takes, on top of walking past it.
 const minutes_per_lock = 15
+
+// What she's waiting for.
+pub type Delay = water(Water) | level(Site)
+
+// Why a journey ends short of its wharf, before dusk.
+pub type Halt = waited(Delay) | chamber_full
+
+// What she does next. The first four take a minute, and the rest take none.
+pub type Step = walk(Direction) | work | rope | wait(Delay) | finish | halt(Halt)
+
+// `delay` is what she spent the last minute waiting for, and `waited` how long she has stood still.
+pub type Journey { pub readonly goal: Wharf, delay: Delay? = none, waited: Size = 0 }
+
+pub fn Journey.new(goal: Wharf) -> Journey { Journey { goal } }
+
+pub fn Journey.next_step(self, day: Game) -> Step {
+  if day.is_over() or day.mooring() == @goal { return :finish }
+  if @delay is some(delay) and @waited >= patience { return :halt(:waited(delay)) }
+  make_for(day, @goal.spot())
+}
+
+// Returns the command for her next minute, if she's going on, and notes whether it's a wait.
+pub fn Journey.advance(edit self, day: Game) -> Command? {
+  step = @next_step(day)
+  (@delay, @waited) = if step is :wait(delay) { (delay, @waited + 1) } else { (none, 0) }
+  match step {
+    :walk(direction) => :walk(direction)
+    :work => :work
+    :rope => :rope
+    :wait(_) => :wait
+    :finish | :halt(_) => none
+  }
+}
+
+fn make_for(day: Game, goal: Spot) -> Step {
+  if next_gate(day.barge.spot, goal) is some(gate)
+      and not day.canal.lock(gate.site).is_open(gate.end) {
+    is_up_against = day.barge.spot.toward(goal) == gate.site.spot(gate.end, :gate)
+    must_open = if day.is_towing { day.walker.site() == gate.site } else { is_up_against }
+    if must_open { return open(day, gate) }
+  }
+
+  if day.is_towing { return walk_toward(day, goal) }
+  if day.can_reach_barge() { :rope } else { walk_toward(day, day.barge.spot) }
+}
+
+// Returns the first gate that the barge has to pass, whether that leads into a chamber or out of
+// it.
+fn next_gate(barge: Spot, goal: Spot) -> Post? {
+  ahead = Site.all.filter(site => site.is_between(barge, goal))
+  site = try ahead.min_by(each => barge.distance(each.chamber()))
+  exit = site.end_toward(goal)
+  Post { site, end: if barge == site.chamber() { exit } else { exit.other() }, gear: :gate }
+}
+
+fn open(day: Game, gate: Post) -> Step {
+  job = crew.next_job(gate, day.canal)
+  (end, gear) = job else (gate.end, :gate)
+  spot = gate.site.spot(end, gear)
+  if day.walker != spot { return walk_toward(day, spot) }
+  if job is none { :wait(:level(gate.site)) } else { :work }
+}
+
+// Takes a step toward `spot`, or deals with whatever stops the rope.
+fn walk_toward(day: Game, spot: Spot) -> Step {
+  next = day.walker.toward(spot)
+  direction = Direction.all.first_where(way => day.walker.step(way) == next)
+    else panic("the towpath has a gap")
+  obstacle = day.obstacle(direction) else return :walk(direction)
+  match obstacle {
+    :aground => :wait(:water(day.barge.spot.water()))
+    :too_shallow(water) => :wait(:water(water))
+    :gate_shut => :rope
+    :chamber_full => :halt(:chamber_full)
+  }
+}
 
 // Returns how many locks the barge has to pass, counting one that it's in.
 pub fn locks_to(day: Game, goal: Wharf) -> Int {

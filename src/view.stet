@@ -2,8 +2,10 @@
 import extra/term_ui as ui
 import extra/tui { Key, Style }
 import ./app { App, longest_wait }
+import ./atlas { Wharf }
 import ./chart
 import ./game { Command, Game }
+import ./journey { Journey }
 import ./scene
 import ./words
 
@@ -50,19 +52,27 @@ fn play(edit app: App) {
   })
 
   if app.mode is :waiting(_) and ui.every("wait", minute_of_waiting) { app.keep_waiting() }
+  if app.mode is :traveling(_) and ui.every("journey", minute_of_waiting) { app.keep_traveling() }
   if app.mode is :help { help() } else { towpath(app) }
 }
 
 fn press(edit app: App, key: Key) {
-  // Any key ends a wait, and then does what it usually does.
+  // Any key ends a wait or a journey, and then does what it usually does.
   match replace(edit app.mode, :playing) {
     :help => if key is :char('q') { app.mode = :confirming(:quit) }
     :confirming(:quit) => if key is :char('y') { ui.quit() }
     :confirming(:jettison) => if key is :char('y') { app.play(:jettison) }
-    :choosing => {}
-    :playing | :waiting(_) if app.game.is_over() => press_at_dusk(edit app, key)
-    :playing | :waiting(_) => press_in_play(edit app, key)
+    :choosing => if chosen_wharf(app.game, key) is some(goal) { app.travel(Journey.new(goal)) }
+    :playing | :waiting(_) | :traveling(_) | :halted(_) => {
+      if app.game.is_over() { press_at_dusk(edit app, key) } else { press_in_play(edit app, key) }
+    }
   }
+}
+
+fn chosen_wharf(day: Game, key: Key) -> Wharf? {
+  :char(letter) = key else return none
+  if letter == 'g' { return day.cargo?.to }
+  words.wharves.get(Int(try letter.to_digit(10)) - 1)
 }
 
 fn press_in_play(edit app: App, key: Key) {
@@ -91,11 +101,21 @@ fn towpath(app: App) {
     for line in words.surroundings(app.game).first_items(info_rows) { ui.label(" {line}") }
   })
 
-  ui.label(" {words.keys}", style: Style { dim: true })
+  footer(app)
   if app.game.is_over() {
     ui.dialog("dusk", "Dusk", width: :fixed(64), () => {
       for line in words.reckoning(app.game, app.seed) { ui.label(line) }
     })
+  }
+}
+
+// A journey takes the key line's row, which leaves the news and the scenery all of theirs.
+fn footer(app: App) {
+  if app.mode is :traveling(journey) {
+    progress = words.progress(journey.goal, journey.next_step(app.game))
+    ui.label(" {progress}", style: Style { color: :cyan, bold: true })
+  } else {
+    ui.label(" {words.keys}", style: Style { dim: true })
   }
 }
 
@@ -105,18 +125,30 @@ fn notice(app: App) {
     :confirming(:quit) => ui.label(" Quit, and lose the day's work? (y/n)", style: asking)
     :confirming(:jettison) => ui.label(" Tip the cargo overboard, unpaid? (y/n)", style: asking)
     :waiting(_) => ui.label(" You wait…")
-    :playing | :help | :choosing => ui.row(() => {
-      style = Style { color: if app.is_refusal { :red } else { :green } }
-      ui.label(" ")
-      ui.text(app.notice, style, width: :fill)
-    })
+    :halted(halt) => {
+      paragraph(words.halt(halt), Style { color: :red })
+      news(app)
+    }
+    :playing | :help | :choosing | :traveling(_) => news(app)
   }
+}
+
+fn news(app: App) {
+  paragraph(app.notice, Style { color: if app.is_refusal { :red } else { :green } })
+}
+
+fn paragraph(text: Str, style: Style) {
+  ui.row(() => {
+    ui.label(" ")
+    ui.text(text, style, width: :fill)
+  })
 }
 
 // It lies over the scenery, so that the chart's depths can still be read.
 fn wharf_list(day: Game) {
   ui.overlay(:below, () => ui.panel("Go to a wharf", padding: (1, 0), () => {
     for line in words.destinations(day) { ui.label(line) }
+    ui.label(words.how_to_choose(day), style: Style { dim: true })
   }))
 }
 

@@ -4,6 +4,7 @@ import ./atlas { Direction, Spot, Water, Wharf }
 import ./crew { Vessel }
 import ./lock { End }
 import ./walking
+import ./cargo
 
 const left = "\x1b[D"
 const right = "\x1b[C"
@@ -403,4 +404,128 @@ test "any other key just closes the list" {
 
 test "the help and the key line name g" {
   expect shows(day_after(1, "?"), "g go to a wharf") and shows(day_after(1, ""), "g go Space work")
+}
+
+// Lets a journey run until it ends or asks, or else until the given time.
+fn App.run_until(edit self, time: Str = "22:00") {
+  while @mode is :traveling(_) and words.clock(@game.minute) < time { @keep_traveling() }
+}
+
+fn App.has_arrived(self, wharf: Wharf, time: Str, purse: Int) -> Bool {
+  @mode is :playing
+    and @game.mooring() == wharf
+    and shows(self, "{time} Towing")
+    and shows(self, "Purse {purse}/")
+}
+
+// A Game has no `==`, since it holds random number generators.
+fn expect_same(a: App, b: App) {
+  (x, y) = (a.game, b.game)
+  expect (x.minute, x.walker, x.barge, x.is_towing) == (y.minute, y.walker, y.barge, y.is_towing)
+  expect (x.cargo, x.fares, x.locks_shared) == (y.cargo, y.fares, y.locks_shared)
+  expect x.canal == y.canal and x.traffic.crews == y.traffic.crews
+  expect x.news == y.news and a.notice == b.notice
+  for wharf in Wharf.all {
+    expect cargo.Weight.all.all(each => x.market.offer(wharf, each) == y.market.offer(wharf, each))
+  }
+}
+
+test "on day 31, a journey to Woolpack leaves the day just as her own keys would" {
+  var app = day_after(31, "3gg")
+  expect shows(app, "04:01") and shows(app, "You make for Woolpack.")
+  expect shows(app, "You load granite for Woolpack.")
+
+  app.run_until()
+  expect app.has_arrived(:woolpack, "04:33", 10) and shows(app, "You deliver the granite")
+  expect_same(app, day_after(31, "3llljllllllll l. llhh lll h. llll"))
+}
+
+test "on day 31, she goes back for a barge that she has left tied up" {
+  var app = day_after(31, "rlllllg3")
+  app.run_until("04:11")
+  expect app.game.walker == Wharf.quarry.spot() and shows(app, "04:11 Tied up")
+
+  app.run_until("04:12")
+  expect shows(app, "04:12 Towing")
+
+  app.run_until()
+  expect app.has_arrived(:woolpack, "04:44", 0)
+}
+
+test "on day 5, she ties up to drop the far sluice of Pit Lock" {
+  var app = day_after(5, "1gg")
+  app.run_until("05:03")
+  expect shows(app, "05:03 Towing") and app.game.canal.lock(:pit).top is :sluice_up
+
+  app.run_until("05:04")
+  expect shows(app, "05:04 Tied up")
+
+  app.run_until("05:15")
+  expect shows(app, "05:15 Tied up")
+
+  app.run_until("05:16")
+  expect shows(app, "05:16 Towing") and app.game.canal.lock(:pit).is_open(:bottom)
+
+  app.run_until()
+  expect app.has_arrived(:colliery, "05:33", 8)
+}
+
+test "each digit starts a journey to the wharf that's listed beside it" {
+  (digit, title) = each((1, "Millbrook"), (3, "Woolpack"), (4, "Colliery"), (5, "Saltby"))
+  expect screen_after("1g{digit}").contains("You make for {title}.")
+  expect screen_after("lg2").contains("You make for Quarry.")
+}
+
+test "a journey to the wharf that she's at is over at once, even if she's tied up" {
+  keys = each("", "r")
+  expect screen_after(keys + "g2", 3) == screen_after(keys)
+}
+
+test "a journey runs at the pace of a wait" {
+  expect screen_after("w", 5).contains("04:05") and screen_after("g3", 5).contains("04:05")
+}
+
+test "any key ends a journey, and then does what it usually does" {
+  key = each("l", "h", " ", "r", "1", ".", "?", "q", "g", "y", "w")
+  expect screen_after("g3" + key, 3) == screen_after(key, 3)
+}
+
+test "the screen says that she's waiting for the level" {
+  var app = day_after(31, "3gg")
+  app.run_until("04:15")
+  expect shows(app, "Bound for Woolpack, you wait for Fell Lock to come level.")
+}
+
+test "a journey ends at dusk" {
+  var app = day_after(31, ".".repeat(18 * 60 - 5) + "g5")
+  app.run_until()
+  expect app.mode is :playing and shows(app, "That was day 31.")
+}
+
+test "aground, she waits for 30 minutes, and then says why the journey ends" {
+  var app = day_after(1, "3r" + "h".repeat(8) + " llll llll" + "g3")
+  while not app.game.barge.is_aground(app.game.canal) { app.keep_traveling() }
+  app.keep_traveling()
+  expect shows(app, "Bound for Woolpack, you wait for water in Summit.")
+
+  var minutes = 0, walker = app.game.walker
+  press(edit app, :char('g'))
+  press(edit app, :char('3'))
+  while app.mode is :traveling(_) {
+    app.keep_traveling()
+    minutes += 1
+  }
+
+  expect minutes == 30 and app.game.walker == walker
+  expect shows(app, "After 30 minutes, the journey ends for want of water in Summit.")
+
+  press(edit app, :char('.'))
+  expect not shows(app, "the journey ends")
+}
+
+test "on day 31, a journey ends when two boats fill the chamber and stop the rope" {
+  var app = day_after(31, to_held_lock + ".".repeat(12) + "lllg5")
+  app.run_until()
+  expect app.crews_in_top_lock().size == 2 and app.game.walker == atlas.Site.top.chamber()
+  expect shows(app, "The journey ends. Two boats fill the chamber.")
 }

@@ -1,10 +1,10 @@
 // What the game says to the player.
-import ./atlas { Post, Site, Spot, Stretch, Wharf }
+import ./atlas { Post, Site, Spot, Stretch, Water, Wharf }
 import ./boat { Obstacle }
 import ./cargo { Job, Weight }
 import ./crew { Crew }
 import ./game { Event, Game, Refusal }
-import ./journey
+import ./journey { Delay, Halt, Step }
 import ./lock { End, Jam }
 
 const dawn = 4 * 60
@@ -58,6 +58,40 @@ pub fn destinations(day: Game) -> List<Text> {
     time = if arrival > game.day_length { "after dusk" } else { clock(arrival) }
     "{mark} {i + 1} {wharf.title.pad_end(11)}{locks.pad_end(9)}{time}"
   })
+}
+
+pub fn how_to_choose(day: Game) -> Str {
+  if day.cargo is none { "Press a number." } else { "Press a number, or g for ◆." }
+}
+
+// Returns where she's going, and what she's waiting for if she is.
+pub fn progress(goal: Wharf, step: Step) -> Text {
+  :wait(delay) = step else return "You make for {goal.title}. Any key stops you."
+  "Bound for {goal.title}, you wait for {awaited(delay)}."
+}
+
+pub fn halt(reason: Halt) -> Text {
+  patience = "{journey.patience} minutes"
+  match reason {
+    :waited(:water(water)) =>
+      "After {patience}, the journey ends for want of water in {title(water)}."
+    :waited(delay) => "The journey ends, after {patience} of waiting for {awaited(delay)}."
+    :chamber_full => "The journey ends. {held_back(:chamber_full)}"
+  }
+}
+
+fn awaited(delay: Delay) -> Text {
+  match delay {
+    :water(water) => "water in {title(water)}"
+    :level(site) => "{site.title} to come level"
+  }
+}
+
+fn title(water: Water) -> Str {
+  match water {
+    :stretch(stretch) => stretch.title
+    :chamber(site) => site.title
+  }
 }
 
 // Returns how the day ended.
