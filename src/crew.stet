@@ -39,6 +39,8 @@ pub fn Crew.heading(self) -> Int {
 
 pub fn Crew.is_in(self, site: Site) -> Bool { @boat.spot == site.chamber() }
 
+pub fn Crew.is_loading(self) -> Bool { @pause > 0 and @boat.spot.wharf() is not none }
+
 // Returns the stretch that has too little water for them to take the lock at `gate`, if any. That's
 // the one beyond if it wouldn't float them, or else the one above if they'd strand a boat in
 // another chamber.

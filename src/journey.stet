@@ -3,17 +3,22 @@
 // It only chooses commands. Each choice is made afresh from how things stand, so she can set out
 // from wherever she, the barge and the gear were left.
 import ./atlas { Direction, Post, Site, Spot, Water, Wharf }
-import ./crew
+import ./boat
+import ./crew { Crew, Vessel }
 import ./game { Command, Game }
 
 // She gives up after this many minutes of waiting in a row.
 pub const patience = 30
 
+// She keeps a gate open for a boat that's this many steps from the chamber, or fewer.
+const sharing_distance = 9
+
 // About how long a lock takes, on top of walking past it.
 const minutes_per_lock = 15
 
-// What she's waiting for.
-pub type Delay = water(Water) | level(Site)
+// What she's waiting for. A boat that's `ahead` is in her next chamber, and one that's `behind` is
+// coming to share the barge's.
+pub type Delay = water(Water) | level(Site) | ahead(Vessel, Site) | behind(Vessel, Site)
 
 // Why a journey ends short of its wharf, before dusk.
 pub type Halt = waited(Delay) | chamber_full
@@ -29,7 +34,20 @@ pub fn Journey.new(goal: Wharf) -> Journey { Journey { goal } }
 pub fn Journey.next_step(self, day: Game) -> Step {
   if day.is_over() or day.mooring() == @goal { return :finish }
   if @delay is some(delay) and @waited >= patience { return :halt(:waited(delay)) }
-  make_for(day, @goal.spot())
+  next = next_gate(day.barge.spot, @goal.spot())
+  step = make_for(day, @goal.spot(), next)
+  gate = next else return step
+  if day.barge.spot == gate.site.chamber() { return step }
+
+  // Crews can't work a lock while she's at it, so she keeps back until they're through.
+  is_stepping_up = day.walker.site() != gate.site
+    and step is :walk(direction)
+    and day.walker.step(direction)?.site() == gate.site
+  if is_stepping_up and boat_ahead(day, gate) is some(vessel) {
+    return :wait(:ahead(vessel, gate.site))
+  }
+
+  step
 }
 
 // Returns the command for her next minute, if she's going on, and notes whether it's a wait.
@@ -45,9 +63,8 @@ pub fn Journey.advance(edit self, day: Game) -> Command? {
   }
 }
 
-fn make_for(day: Game, goal: Spot) -> Step {
-  if next_gate(day.barge.spot, goal) is some(gate)
-      and not day.canal.lock(gate.site).is_open(gate.end) {
+fn make_for(day: Game, goal: Spot, next: Post?) -> Step {
+  if next is some(gate) and not day.canal.lock(gate.site).is_open(gate.end) {
     is_up_against = day.barge.spot.toward(goal) == gate.site.spot(gate.end, :gate)
     must_open = if day.is_towing { day.walker.site() == gate.site } else { is_up_against }
     if must_open { return open(day, gate) }
@@ -71,7 +88,40 @@ fn open(day: Game, gate: Post) -> Step {
   (end, gear) = job else (gate.end, :gate)
   spot = gate.site.spot(end, gear)
   if day.walker != spot { return walk_toward(day, spot) }
-  if job is none { :wait(:level(gate.site)) } else { :work }
+  if job is none { return :wait(:level(gate.site)) }
+  if (end, gear) == (gate.end.other(), :gate)
+      and boat_behind(day, Post { ..gate, end }) is some(vessel) {
+    return :wait(:behind(vessel, gate.site))
+  }
+
+  :work
+}
+
+// Returns a boat that's in the chamber, unless the barge could go straight in beside it.
+fn boat_ahead(day: Game, gate: Post) -> Vessel? {
+  inside = day.traffic.crews.filter(each => each.is_in(gate.site))
+  can_join = day.canal.lock(gate.site).is_open(gate.end) and inside.size < boat.berths
+  if can_join { none } else { inside.first()?.vessel }
+}
+
+// Returns a boat that's coming to this gate, if the barge is alone in the chamber.
+fn boat_behind(day: Game, gate: Post) -> Vessel? {
+  crews = day.traffic.crews
+  is_alone = day.barge.spot == gate.site.chamber() and not crews.any(each => each.is_in(gate.site))
+  if is_alone {
+    crews.first_where(each => is_coming(day, each, gate))?.vessel
+  } else {
+    none
+  }
+}
+
+fn is_coming(day: Game, each: Crew, gate: Post) -> Bool {
+  each.boat.spot.water() == :stretch(gate.site.outside(gate.end))
+    and gate.site.is_between(each.boat.spot, each.goal.spot())
+    and each.boat.spot.distance(gate.site.chamber()) <= sharing_distance
+    and not each.boat.is_aground(day.canal)
+    and not each.is_loading()
+    and each.shortage_at(gate, day.canal, day.traffic.crews) is none
 }
 
 // Takes a step toward `spot`, or deals with whatever stops the rope.

@@ -529,3 +529,46 @@ test "on day 31, a journey ends when two boats fill the chamber and stop the rop
   expect app.crews_in_top_lock().size == 2 and app.game.walker == atlas.Site.top.chamber()
   expect shows(app, "The journey ends. Two boats fill the chamber.")
 }
+
+test "on day 0, she keeps back from Bottom Lock while the Otter is in it" {
+  var app = day_after(0, "1gg")
+  short_of_it = Spot { line: :main, at: 52 }
+  for time in ["04:57", "04:58", "04:59", "05:00", "05:01"] {
+    app.run_until(time)
+    expect app.game.walker == short_of_it and app.water_under(:otter) == :chamber(:bottom)
+    expect shows(app, "Bound for Saltby, you wait for the Otter to clear Bottom Lock.")
+  }
+
+  app.run_until("05:02")
+  expect app.game.walker == short_of_it
+
+  app.run_until("05:03")
+  expect app.game.walker == atlas.Site.bottom.spot(:top, :sluice)
+
+  app.run_until()
+  expect app.has_arrived(:saltby, "05:21", 8)
+}
+
+test "on day 75, she keeps Pit Lock open for the Otter, and is tipped" {
+  var app = day_after(75, "1gg")
+  for time in ["05:07", "05:08"] {
+    app.run_until(time)
+    expect app.game.walker == atlas.Site.pit.spot(:bottom, :gate)
+    expect shows(app, "you wait for the Otter to share Pit Lock.")
+  }
+
+  app.run_until("05:09")
+  expect shows(app, "The Otter slides in beside you.") and shows(app, "You make for Colliery.")
+
+  app.run_until("05:17")
+  expect app.game.news == [:met(:thanks(:otter))] and shows(app, "crew toss you 3 shillings.")
+
+  app.run_until()
+  expect app.has_arrived(:colliery, "05:22", 11)
+}
+
+test "on day 31, she goes straight into a chamber that's held for her" {
+  var app = day_after(31, to_held_lock + "g5")
+  app.run_until("05:28")
+  expect_same(app, day_after(31, to_held_lock + "llllll" + "hh lll h. "))
+}

@@ -84,6 +84,8 @@ fn awaited(delay: Delay) -> Text {
   match delay {
     :water(water) => "water in {title(water)}"
     :level(site) => "{site.title} to come level"
+    :ahead(vessel, site) => "the {vessel.title} to clear {site.title}"
+    :behind(vessel, site) => "the {vessel.title} to share {site.title}"
   }
 }
 
