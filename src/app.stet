@@ -2,7 +2,7 @@
 import ./atlas { Stretch }
 import ./crew { Vessel }
 import ./game { Command, Game }
-import ./journey { Halt, Journey }
+import ./journey { Halt, Journey, Shortage }
 import ./lock { End }
 import ./words
 
@@ -22,7 +22,7 @@ pub type Mode =
   | traveling(Journey)
   | halted(Halt)
 
-pub type Question = jettison | quit
+pub type Question = jettison | quit | go_on(Journey, Shortage)
 
 pub data App {
   seed: u32,
@@ -62,10 +62,11 @@ pub fn App.keep_waiting(edit self) {
   @mode = if is_done { :playing } else { :waiting(minutes - 1) }
 }
 
-// Starts a journey or goes on with it, unless it's at an end. This takes no time.
+// Starts a journey or goes on with it, unless it has to end or ask. This takes no time.
 pub fn App.travel(edit self, take journey: Journey) {
   @mode = match journey.next_step(@game) {
     :walk(_) | :work | :rope | :wait(_) => :traveling(journey)
+    :ask(shortage) => :confirming(:go_on(journey, shortage))
     :finish => :playing
     :halt(halt) => :halted(halt)
   }

@@ -41,29 +41,42 @@ pub fn Crew.is_in(self, site: Site) -> Bool { @boat.spot == site.chamber() }
 
 pub fn Crew.is_loading(self) -> Bool { @pause > 0 and @boat.spot.wharf() is not none }
 
-// Returns the stretch that has too little water for them to take the lock at `gate`, if any. That's
-// the one beyond if it wouldn't float them, or else the one above if they'd strand a boat in
-// another chamber.
 pub fn Crew.shortage_at(self, gate: Post, canal: Canal, crews: [Crew]) -> Stretch? {
   claim if result is none {
     canal.stretch(gate.site.outside(gate.end.other())).depth() >= @boat.draught
   }
 
+  shortage_for(@boat.draught, gate, canal, crews)
+}
+
+// Returns the stretch that has too little water for a boat to take the lock at `gate`, if any.
+// That's the one beyond if it wouldn't float the boat, or else the one above if it would strand a
+// boat in another chamber, or be left shallower than `keep_above`.
+pub fn shortage_for(
+  draught: Size,
+  gate: Post,
+  canal: Canal,
+  crews: [Crew],
+  keep_above: Size = 0,
+) -> Stretch? {
+  claim if result is none {
+    canal.stretch(gate.site.outside(gate.end.other())).depth() >= draught
+  }
+
   beyond = gate.site.outside(gate.end.other())
-  if depth_after_lockfuls(beyond, gate, canal, crews) < @boat.draught { return beyond }
+  if depth_after_lockfuls(beyond, gate, canal, crews) < draught { return beyond }
 
   // Going down from a chamber that's already level draws nothing.
   if gate.end is :top and canal.is_level(gate.site, :top) { return none }
 
   above = gate.site.upper
+  left = depth_after_lockfuls(above, gate, canal, crews)
   would_strand = crews.any(other => {
     exit = other.way_out() else return false
-    exit.site != gate.site
-      and exit.site.outside(exit.end) == above
-      and depth_after_lockfuls(above, gate, canal, crews) < other.boat.draught
+    exit.site != gate.site and exit.site.outside(exit.end) == above and left < other.boat.draught
   })
 
-  if would_strand { above } else { none }
+  if would_strand or left < keep_above { above } else { none }
 }
 
 // Returns the gate that they'll leave by, if they're in a chamber.

@@ -2,7 +2,7 @@
 //
 // It only chooses commands. Each choice is made afresh from how things stand, so she can set out
 // from wherever she, the barge and the gear were left.
-import ./atlas { Direction, Post, Site, Spot, Water, Wharf }
+import ./atlas { Direction, Post, Site, Spot, Stretch, Water, Wharf }
 import ./boat
 import ./crew { Crew, Vessel }
 import ./game { Command, Game }
@@ -23,13 +23,26 @@ pub type Delay = water(Water) | level(Site) | ahead(Vessel, Site) | behind(Vesse
 // Why a journey ends short of its wharf, before dusk.
 pub type Halt = waited(Delay) | chamber_full
 
+// A stretch that has too little water for the barge to take a lock.
+pub data Shortage { stretch: Stretch, site: Site }
+
 // What she does next. The first four take a minute, and the rest take none.
-pub type Step = walk(Direction) | work | rope | wait(Delay) | finish | halt(Halt)
+pub type Step = walk(Direction) | work | rope | wait(Delay) | ask(Shortage) | finish | halt(Halt)
 
 // `delay` is what she spent the last minute waiting for, and `waited` how long she has stood still.
-pub type Journey { pub readonly goal: Wharf, delay: Delay? = none, waited: Size = 0 }
+// `allowed` has the locks that the player has told her to take, however little water there is.
+pub type Journey {
+  pub readonly goal: Wharf,
+  pub readonly allowed: List<Site> = [],
+  delay: Delay? = none,
+  waited: Size = 0,
+}
 
 pub fn Journey.new(goal: Wharf) -> Journey { Journey { goal } }
+
+pub fn Journey.allowing(self, site: Site) -> Journey {
+  Journey { ..self, allowed: @allowed + [site] }
+}
 
 pub fn Journey.next_step(self, day: Game) -> Step {
   if day.is_over() or day.mooring() == @goal { return :finish }
@@ -47,6 +60,11 @@ pub fn Journey.next_step(self, day: Game) -> Step {
     return :wait(:ahead(vessel, gate.site))
   }
 
+  must_check = (is_stepping_up or day.walker.site() == gate.site) and not @allowed.has(gate.site)
+  if must_check and shortage(day, gate) is some(stretch) {
+    return :ask(Shortage { stretch, site: gate.site })
+  }
+
   step
 }
 
@@ -59,7 +77,7 @@ pub fn Journey.advance(edit self, day: Game) -> Command? {
     :work => :work
     :rope => :rope
     :wait(_) => :wait
-    :finish | :halt(_) => none
+    :ask(_) | :finish | :halt(_) => none
   }
 }
 
@@ -95,6 +113,12 @@ fn open(day: Game, gate: Post) -> Step {
   }
 
   :work
+}
+
+// It's the crews' rule, except that she won't ground the barge above the lock by filling it.
+fn shortage(day: Game, gate: Post) -> Stretch? {
+  draught = day.barge.draught
+  crew.shortage_for(draught, gate, day.canal, day.traffic.crews, keep_above: draught)
 }
 
 // Returns a boat that's in the chamber, unless the barge could go straight in beside it.

@@ -40,3 +40,21 @@ test "a boat that's aground isn't coming, and nor is one that lacks the water fo
     expect is_coming(day, on_main(:dabchick, 19, :millbrook), crag_top)
   }
 }
+
+test "going down, she won't ground the barge by filling the lock, though a crew would" {
+  var day = Game.new(1)
+  day.play(:load(:heavy))
+  walking.go(edit day, Site.crag.spot(:top, :sluice))
+  while day.canal.stretch(:summit).water >= 70 {
+    walking.tie_up_and_open(edit day, :crag, :top)
+    walking.tie_up_and_open(edit day, :crag, :bottom)
+  }
+
+  expect not day.barge.is_aground(day.canal)
+  expect on_main(:goliath, 18, :millbrook).shortage_at(crag_top, day.canal, []) is none
+  expect Journey.new(:millbrook).next_step(day) == :ask(Shortage { stretch: :summit, site: :crag })
+
+  // Once the chamber is level, going down draws nothing more.
+  walking.tie_up_and_open(edit day, :crag, :top)
+  expect day.barge.is_aground(day.canal) and shortage(day, crag_top) is none
+}

@@ -62,6 +62,9 @@ fn press(edit app: App, key: Key) {
     :help => if key is :char('q') { app.mode = :confirming(:quit) }
     :confirming(:quit) => if key is :char('y') { ui.quit() }
     :confirming(:jettison) => if key is :char('y') { app.play(:jettison) }
+    :confirming(:go_on(journey, shortage)) => if key is :char('y') {
+      app.travel(journey.allowing(shortage.site))
+    }
     :choosing => if chosen_wharf(app.game, key) is some(goal) { app.travel(Journey.new(goal)) }
     :playing | :waiting(_) | :traveling(_) | :halted(_) => {
       if app.game.is_over() { press_at_dusk(edit app, key) } else { press_in_play(edit app, key) }
@@ -124,6 +127,10 @@ fn notice(app: App) {
   match app.mode {
     :confirming(:quit) => ui.label(" Quit, and lose the day's work? (y/n)", style: asking)
     :confirming(:jettison) => ui.label(" Tip the cargo overboard, unpaid? (y/n)", style: asking)
+    :confirming(:go_on(_, shortage)) => {
+      ui.label(" {words.go_on(shortage)}", style: asking)
+      news(app)
+    }
     :waiting(_) => ui.label(" You wait…")
     :halted(halt) => {
       paragraph(words.halt(halt), Style { color: :red })

@@ -526,6 +526,10 @@ test "aground, she waits for 30 minutes, and then says why the journey ends" {
 test "on day 31, a journey ends when two boats fill the chamber and stop the rope" {
   var app = day_after(31, to_held_lock + ".".repeat(12) + "lllg5")
   app.run_until()
+  expect shows(app, "Too little water in Summit for Top Lock.")
+
+  app.type_keys("y")
+  app.run_until()
   expect app.crews_in_top_lock().size == 2 and app.game.walker == atlas.Site.top.chamber()
   expect shows(app, "The journey ends. Two boats fill the chamber.")
 }
@@ -571,4 +575,77 @@ test "on day 31, she goes straight into a chamber that's held for her" {
   var app = day_after(31, to_held_lock + "g5")
   app.run_until("05:28")
   expect_same(app, day_after(31, to_held_lock + "llllll" + "hh lll h. "))
+}
+
+fn App.type_keys(edit self, keys: Str) {
+  for key in keys.chars { press(edit self, :char(key)) }
+}
+
+const pit_lock_question = "Too little water in Colliery for Pit Lock. Go on? (y/n)"
+
+fn asked_about_pit_lock() -> App {
+  var app = day_after(42, "3gg")
+  app.run_until()
+  expect shows(app, "05:00 Towing") and shows(app, pit_lock_question)
+  expect app.game.walker == Spot { line: :colliery, at: 4 }
+
+  app
+}
+
+test "on day 42, any key but y just ends the journey, and a new one asks again" {
+  var app = asked_about_pit_lock()
+  app.type_keys(each("n", "l", ".", "g", "q", "w", "Y"))
+  expect app.mode is :playing and shows(app, "05:00 Towing") and not shows(app, "Go on?")
+
+  app.type_keys("gg")
+  expect shows(app, "05:00 Towing") and shows(app, pit_lock_question)
+}
+
+test "on day 42, time stops while she's asking" {
+  var app = asked_about_pit_lock(), session = ui.Session.new((80, 24))
+  for _ in 0..3 {
+    expect render(edit session, edit app).contains("05:00")
+    session.advance(minute_of_waiting)
+  }
+}
+
+test "on day 42, after y she takes Pit Lock, and waits in it for water" {
+  var app = asked_about_pit_lock()
+  app.type_keys("y")
+  for minute in 15..30 {
+    app.run_until("05:{minute}")
+    expect app.game.barge.spot.water() == :chamber(:pit)
+    expect shows(app, "Bound for Colliery, you wait for water in Colliery.")
+  }
+
+  app.run_until("05:30")
+  expect shows(app, "You make for Colliery.")
+
+  app.run_until()
+  expect app.has_arrived(:colliery, "05:34", 26)
+}
+
+test "on day 1, she asks about each lock in turn, and gives up in Crag Lock for want of water" {
+  var app = day_after(1, "3gg")
+  app.run_until()
+  expect app.has_arrived(:millbrook, "04:47", 15)
+
+  app.type_keys("3gg")
+  app.run_until()
+  expect shows(app, "04:51 Towing") and shows(app, "Too little water in Alder for Mill Lock.")
+
+  app.type_keys("y")
+  app.run_until()
+  expect shows(app, "05:10 Towing") and shows(app, "Too little water in Summit for Crag Lock.")
+
+  app.type_keys("y")
+  app.run_until("05:24")
+  expect shows(app, "You make for")
+
+  app.run_until("05:25")
+  expect shows(app, "you wait for water in Summit.")
+
+  app.run_until()
+  expect shows(app, "05:55 Towing") and shows(app, "the journey ends for want of water in Summit.")
+  expect app.game.barge.spot.water() == :chamber(:crag) and shows(app, "Purse 15/")
 }

@@ -4,7 +4,7 @@ import ./boat { Obstacle }
 import ./cargo { Job, Weight }
 import ./crew { Crew }
 import ./game { Event, Game, Refusal }
-import ./journey { Delay, Halt, Step }
+import ./journey { Delay, Halt, Shortage, Step }
 import ./lock { End, Jam }
 
 const dawn = 4 * 60
@@ -68,6 +68,10 @@ pub fn how_to_choose(day: Game) -> Str {
 pub fn progress(goal: Wharf, step: Step) -> Text {
   :wait(delay) = step else return "You make for {goal.title}. Any key stops you."
   "Bound for {goal.title}, you wait for {awaited(delay)}."
+}
+
+pub fn go_on(shortage: Shortage) -> Text {
+  "Too little water in {shortage.stretch.title} for {shortage.site.title}. Go on? (y/n)"
 }
 
 pub fn halt(reason: Halt) -> Text {
