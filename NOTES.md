@@ -1,6 +1,10 @@
 # Notes
 
 ## Open questions about the spec
+- May she raise a sluice though the water is level? A level can change every minute, as when both
+  sluices of another lock are up, and the rule for opening a gate would then have her pace between
+  it and its sluice. Rule 12 comes first: she passes the sluice by once, and if she has to come
+  back to it, she raises it whatever the level. That costs a minute.
 - It gives no goal. A game is one day, and she wins by earning what she owes on the barge by dusk.
 - It doesn't say how finely levels are compared. A level is a whole number of marks on a gauge, and
   two levels are equal when they read the same.

@@ -1,7 +1,7 @@
 // A journey, on which she takes the barge to a wharf by herself.
 //
-// It only chooses commands. Each choice is made afresh from how things stand, so she can set out
-// from wherever she, the barge and the gear were left.
+// It only chooses commands. She has no plan, but goes by how things stand each minute, so she can
+// set out from wherever she, the barge and the gear were left.
 import ./atlas { Direction, Post, Site, Spot, Stretch, Water, Wharf }
 import ./boat
 import ./crew { Crew, Vessel }
@@ -29,13 +29,12 @@ pub data Shortage { stretch: Stretch, site: Site }
 // What she does next. The first four take a minute, and the rest take none.
 pub type Step = walk(Direction) | work | rope | wait(Delay) | ask(Shortage) | finish | halt(Halt)
 
-// `delay` is what she spent the last minute waiting for, and `waited` how long she has stood still.
 // `allowed` has the locks that the player has told her to take, however little water there is.
+// `steps` has what she has done so far.
 pub type Journey {
   pub readonly goal: Wharf,
   pub readonly allowed: List<Site> = [],
-  delay: Delay? = none,
-  waited: Size = 0,
+  steps: List<Step> = [],
 }
 
 pub fn Journey.new(goal: Wharf) -> Journey { Journey { goal } }
@@ -46,9 +45,9 @@ pub fn Journey.allowing(self, site: Site) -> Journey {
 
 pub fn Journey.next_step(self, day: Game) -> Step {
   if day.is_over() or day.mooring() == @goal { return :finish }
-  if @delay is some(delay) and @waited >= patience { return :halt(:waited(delay)) }
+  if @overlong_wait() is some(delay) { return :halt(:waited(delay)) }
   next = next_gate(day.barge.spot, @goal.spot())
-  step = make_for(day, @goal.spot(), next)
+  step = @make_for(day, next)
   gate = next else return step
   if day.barge.spot == gate.site.chamber() { return step }
 
@@ -68,10 +67,10 @@ pub fn Journey.next_step(self, day: Game) -> Step {
   step
 }
 
-// Returns the command for her next minute, if she's going on, and notes whether it's a wait.
+// Returns the command for her next minute, if she's going on, and remembers the step.
 pub fn Journey.advance(edit self, day: Game) -> Command? {
   step = @next_step(day)
-  (@delay, @waited) = if step is :wait(delay) { (delay, @waited + 1) } else { (none, 0) }
+  @steps.push(step)
   match step {
     :walk(direction) => :walk(direction)
     :work => :work
@@ -81,11 +80,22 @@ pub fn Journey.advance(edit self, day: Game) -> Command? {
   }
 }
 
-fn make_for(day: Game, goal: Spot, next: Post?) -> Step {
+// Returns what she last waited for, if her patience has run out.
+fn Journey.overlong_wait(self) -> Delay? {
+  some(:wait(delay)) = @steps.last() else return none
+  if @steps.last_items(patience).count(step => step is :wait(_)) == patience { delay } else { none }
+}
+
+fn Journey.has_turned_back(self) -> Bool {
+  @steps.last_items(2) is [:walk(there), :walk(back)] and there != back
+}
+
+fn Journey.make_for(self, day: Game, next: Post?) -> Step {
+  goal = @goal.spot()
   if next is some(gate) and not day.canal.lock(gate.site).is_open(gate.end) {
     is_up_against = day.barge.spot.toward(goal) == gate.site.spot(gate.end, :gate)
     must_open = if day.is_towing { day.walker.site() == gate.site } else { is_up_against }
-    if must_open { return open(day, gate) }
+    if must_open { return @open(day, gate) }
   }
 
   if day.is_towing { return walk_toward(day, goal) }
@@ -101,7 +111,11 @@ fn next_gate(barge: Spot, goal: Spot) -> Post? {
   Post { site, end: if barge == site.chamber() { exit } else { exit.other() }, gear: :gate }
 }
 
-fn open(day: Game, gate: Post) -> Step {
+fn Journey.open(self, day: Game, gate: Post) -> Step {
+  // A level can change every minute, and would have her pace between the gate and its sluice. So if
+  // she has had to come back to the sluice, she raises it even if the water is level again.
+  if day.walker == gate.site.spot(gate.end, :sluice) and @has_turned_back() { return :work }
+
   job = crew.next_job(gate, day.canal)
   (end, gear) = job else (gate.end, :gate)
   spot = gate.site.spot(end, gear)

@@ -1,5 +1,7 @@
+import random { Rng }
 import ./boat { Boat }
-import ./lock { End }
+import ./cargo { Weight }
+import ./lock { End, Gear, Setting }
 import ./walking
 
 const crag_top = Post { site: :crag, end: :top, gear: :gate }
@@ -57,4 +59,96 @@ test "going down, she won't ground the barge by filling the lock, though a crew 
   // Once the chamber is level, going down draws nothing more.
   walking.tie_up_and_open(edit day, :crag, :top)
   expect day.barge.is_aground(day.canal) and shortage(day, crag_top) is none
+}
+
+// Runs a journey for so many minutes at most, with `y` to each question. A refusal fails the test.
+// Returns the day as it stood after each minute in which she didn't wait.
+fn travel(edit day: Game, goal: Wharf, minutes: Size) -> List<Game> {
+  var journey = Journey.new(goal), moves: List<Game> = [day]
+  for _ in 0..minutes {
+    if journey.next_step(day) is :ask(shortage) { journey = journey.allowing(shortage.site) }
+    command = journey.advance(day) else break
+    expect day.play(command) succeeds
+    if command is not :wait { moves.push(day) }
+  }
+
+  moves
+}
+
+// Takes the barge partway to some wharf, and then wanders about and meddles with the gear.
+fn make_mischief(edit day: Game, edit rng: Rng) {
+  day.play(:load(Weight.all[rng.below(3)])) catch _ {}
+  goal = day.cargo?.to else Wharf.all[rng.below(5)]
+  _ = travel(edit day, goal, rng.below(70))
+  if day.is_towing and rng.below(3) > 0 { day.play(:rope) }
+  nearest = Site.all.sorted_by(site => site.chamber().distance(day.barge.spot))
+  for _ in 0..rng.below(4) {
+    site = nearest[rng.below(3)]
+    gear = [Gear.gate, :sluice, :sluice][rng.below(3)]
+    for end in End.all {
+      if day.canal.lock(site).is_open(end) { walking.work(edit day, site, end, :gate) }
+    }
+
+    for end in End.all {
+      if rng.below(5) > 0 {
+        walking.work(edit day, site, end, gear) catch :jammed(_) {}
+      }
+    }
+  }
+
+  direction = Direction.all[rng.below(3)]
+  for _ in 0..rng.below(6) { day.play(:walk(direction)) }
+}
+
+// Returns a day at several moments, at each of which things have been left in a different muddle.
+fn muddles(seed: u32) -> List<Game> {
+  var day = Game.new(seed), rng = random.new(seed), days = List<Game>()
+  while not day.is_over() {
+    make_mischief(edit day, edit rng) catch _ {}
+    days.push(day)
+  }
+
+  days
+}
+
+// Where she and the barge are, and how the lock that she's at is set.
+data Position { walker: Spot, barge: Spot, is_towing: Bool, gear: List<Setting> }
+
+fn position(day: Game) -> Position {
+  gear = if day.walker.site() is some(site) {
+    End.all.map(end => day.canal.lock(site).setting(end))
+  } else {
+    []
+  }
+
+  Position { walker: day.walker, barge: day.barge.spot, is_towing: day.is_towing, gear }
+}
+
+// She may be in one position twice, if the water changed just as she reached a gate or its sluice.
+// Any other repeat is a circle.
+fn check_no_circles(take day: Game, goal: Wharf) {
+  positions = travel(edit day, goal, game.day_length).map(each => position(each))
+  for i, here in positions {
+    repeats = positions[..i].count(earlier => earlier == here)
+    expect repeats == 0
+      or (repeats == 1 and positions[i - 2] == here and here.walker.post() is not none)
+    if i > 0 {
+      expect here.barge.distance(goal.spot()) <= positions[i - 1].barge.distance(goal.spot())
+    }
+  }
+}
+
+test "wherever things were left, she's never refused, never goes in circles and never tows backward" (
+  seed: u32,
+) {
+  for day in muddles(seed) {
+    for goal in Wharf.all { check_no_circles(day, goal) }
+  }
+}
+
+// With both sluices of a lock up, a unit can slosh to and fro, and move a level every minute.
+test "she doesn't pace between a gate and its sluice while a level flickers" {
+  for day in muddles(each(u32(286), u32(2739), u32(3898))) {
+    for goal in Wharf.all { check_no_circles(day, goal) }
+  }
 }
