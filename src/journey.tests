@@ -149,6 +149,175 @@ test "wherever things were left, she's never refused, never goes in circles and 
 // With both sluices of a lock up, a unit can slosh to and fro, and move a level every minute.
 test "she doesn't pace between a gate and its sluice while a level flickers" {
   for day in muddles(each(u32(286), u32(2739), u32(3898))) {
-    for goal in Wharf.all { check_no_circles(day, goal) }
+    for goal in Wharf.all {
+      check_no_circles(day, goal)
+      check_against_model(day, goal)
+    }
+  }
+}
+
+// A plain model of a journey, from the rules in NOTES.md. It follows routes spot by spot, tries
+// each step on a copy of the day, and shares nothing with the journey's or the crews' code.
+type Choice = command(Command) | ask(Stretch, Site) | end
+
+data Model { goal: Spot, allowed: List<Site> = [], waits: Int = 0, stood_at: List<Spot> = [] }
+
+fn gate_on_way(from: Spot, to: Spot) -> Post? {
+  from.route(to).filter_map(spot => spot.post()).first_where(post => post.gear is :gate)
+}
+
+fn crews_in(day: Game, site: Site) -> List<Crew> {
+  day.traffic.crews.filter(each => each.boat.spot == site.chamber())
+}
+
+fn way_out(each: Crew) -> Post? { gate_on_way(each.boat.spot, each.goal.spot()) }
+
+fn depth_left(day: Game, stretch: Stretch, gate: Post) -> Int {
+  var left = day.canal.stretch(stretch)
+  for site in Site.all.filter(each => each.upper == stretch) {
+    here = day.canal.lock(site)
+    is_due = (here.top is :sluice_up and here.bottom is :shut)
+      or crews_in(day, site).any(each => way_out(each)?.end == :top)
+    is_shared = site == gate.site and (gate.end is :top or here.bottom is :gate_open)
+    if is_due and not is_shared { left = left.after_filling(here.chamber) }
+  }
+
+  if stretch == gate.site.upper {
+    left = left.after_filling(day.canal.before_lockful(gate.site, gate.end))
+  }
+
+  left.depth()
+}
+
+// `own` has the draught of a boat that counts itself among those that the stretch above must float.
+fn too_low(day: Game, gate: Post, draught: Int, own: [Int]) -> Stretch? {
+  (above, beyond) = (gate.site.upper, gate.site.outside(gate.end.other()))
+  if depth_left(day, beyond, gate) < draught { return beyond }
+  if gate.end is :top and day.canal.is_level(gate.site, :top) { return none }
+  var draughts = copy own
+  for site in Site.all.filter(each => each != gate.site) {
+    for each in crews_in(day, site) {
+      if way_out(each) is some(exit) and site.outside(exit.end) == above {
+        draughts.push(each.boat.draught)
+      }
+    }
+  }
+
+  if draughts.any(each => depth_left(day, above, gate) < each) { above } else { none }
+}
+
+fn would_share(day: Game, gate: Post) -> Bool {
+  chamber = gate.site.chamber()
+  day.barge.spot == chamber and crews_in(day, gate.site) == [] and day.traffic.crews.any(each => {
+    is_loading = each.pause > 0 and Wharf.all.any(wharf => wharf.spot() == each.boat.spot)
+    way_out(each) == gate
+      and each.boat.spot.water() is :stretch(_)
+      and each.boat.spot.route(chamber).size <= 10
+      and not each.boat.is_aground(day.canal)
+      and not is_loading
+      and too_low(day, gate, each.boat.draught, []) is none
+  })
+}
+
+fn try_walking(take day: Game, to: Spot) -> Choice {
+  next = day.walker.route(to)[1]
+  way = Direction.all.first_where(each => day.walker.step(each) == next) else panic("no way")
+  day.play(:walk(way)) catch refusal {
+    return match refusal {
+      :held_back(:gate_shut) => :command(:rope)
+      :held_back(:chamber_full) => :end
+      else => :command(:wait)
+    }
+  }
+
+  :command(:walk(way))
+}
+
+fn Model.open(self, day: Game, gate: Post) -> Choice {
+  here = day.canal.lock(gate.site)
+  is_level = day.canal.is_level(gate.site, gate.end)
+  sluice = gate.site.spot(gate.end, :sluice)
+  has_come_back =
+    day.walker == sluice and @stood_at.last_items(2) == [sluice, gate.site.spot(gate.end, :gate)]
+  needed = match here.setting(gate.end.other()) {
+    :gate_open => Post { ..gate, end: gate.end.other() }
+    :sluice_up => Post { ..gate, end: gate.end.other(), gear: :sluice }
+    :shut if here.setting(gate.end) is :shut and (has_come_back or not is_level) => Post {
+      ..gate,
+      gear: :sluice,
+    }
+    :shut => gate
+  }
+
+  if day.walker.post() != needed {
+    return try_walking(day, gate.site.spot(needed.end, needed.gear))
+  }
+
+  must_wait = if needed == gate {
+    not is_level
+  } else {
+    needed.gear is :gate and would_share(day, needed)
+  }
+
+  :command(if must_wait { :wait } else { :work })
+}
+
+fn Model.choose(self, day: Game) -> Choice {
+  is_in_reach = day.walker.route(day.barge.spot).size <= 3
+  if day.is_over() or (day.walker == @goal and is_in_reach) or @waits == 30 { return :end }
+  next = gate_on_way(day.barge.spot, @goal)
+  is_shut = next is some(gate) and day.canal.lock(gate.site).setting(gate.end) is not :gate_open
+  is_up_against = is_shut and day.barge.spot.route(@goal)[1].post() == next
+  choice = match next {
+    _ if not day.is_towing and not is_up_against => {
+      if is_in_reach { Choice.command(:rope) } else { try_walking(day, day.barge.spot) }
+    }
+    some(gate) if is_shut and (day.walker.site() == gate.site or not day.is_towing) =>
+      @open(day, gate)
+    _ => try_walking(day, @goal)
+  }
+
+  gate = next else return choice
+  chamber = gate.site.chamber()
+  if day.barge.spot == chamber { return choice }
+  if day.walker.distance(chamber) > 2 {
+    :command(:walk(way)) = choice else return choice
+    if day.walker.step(way)?.distance(chamber) != 2 { return choice }
+    boats = crews_in(day, gate.site).size
+    if boats == 2 or (boats == 1 and is_shut) { return :command(:wait) }
+  }
+
+  draught = day.barge.draught
+  stretch = too_low(day, gate, draught, [draught]) else return choice
+  if @allowed.has(gate.site) { choice } else { :ask(stretch, gate.site) }
+}
+
+fn check_against_model(take day: Game, goal: Wharf) {
+  var journey = Journey.new(goal), model = Model { goal: goal.spot() }
+  loop {
+    match model.choose(day) {
+      :command(command) => {
+        expect journey.advance(day) == command
+        model.waits = if command is :wait { model.waits + 1 } else { 0 }
+        model.stood_at.push(day.walker)
+        day.play(command)
+      }
+      :ask(stretch, site) => {
+        expect journey.next_step(day) == :ask(Shortage { stretch, site })
+        journey = journey.allowing(site)
+        model.allowed.push(site)
+      }
+      :end => {
+        expect journey.next_step(day) is :finish | :halt(_)
+        expect (journey.next_step(day) is :finish) == (day.is_over() or day.mooring() == goal)
+        return
+      }
+    }
+  }
+}
+
+test "wherever things were left, a journey follows the rules minute for minute" (seed: u32) {
+  for day in muddles(seed) {
+    for goal in Wharf.all { check_against_model(day, goal) }
   }
 }
