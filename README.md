@@ -1,7 +1,7 @@
 # The Towpath Walker
 
 A game for the terminal. You lead a barge on foot through a hilltop canal, and have until dusk to
-earn the 160 shillings that you owe on it. Heavy cargo pays best but needs deep water, every lock
+earn the 170 shillings that you owe on it. Heavy cargo pays best but needs deep water, every lock
 that you fill drains the stretch above it, and the springs are slow.
 
     stet build

@@ -2,11 +2,14 @@
 import ./atlas { Wharf }
 import ./cargo { Job, Weight }
 import ./game { Game }
+import ./journey { Journey }
 import ./walking
 import ./words
 
 // `careful` takes the heaviest job that the water on its route will bear.
 type Habit = always(Weight) | careful
+
+type Travel = by_journey | by_hand
 
 fn will_float(day: Game, job: Job) -> Bool {
   job.from.spot().route(job.to.spot()).all(spot => {
@@ -33,10 +36,7 @@ fn deliver(edit day: Game, wharf: Wharf, edit minutes_dry: Int) {
   while day.cargo is not none {
     walking.tow(edit day, wharf.spot()) catch refusal {
       match refusal {
-        :held_back(:chamber_full) => {
-          gate = day.barge.spot.toward(wharf.spot()).post() else panic("no gate is in the way")
-          walking.tie_up_and_open(edit day, gate.site, gate.end.other())
-        }
+        :held_back(:chamber_full) => clear_chamber(edit day, wharf)
         :held_back(:aground | :too_shallow(_)) => {
           day.play(:wait)
           minutes_dry += 1
@@ -48,23 +48,56 @@ fn deliver(edit day: Game, wharf: Wharf, edit minutes_dry: Int) {
   }
 }
 
-fn play_day(seed: u32, habit: Habit) -> Game { play_and_time(seed, habit).0 }
+// Sends her to the wharf, with `y` to each question, and sends her again if she stops short.
+fn send(edit day: Game, wharf: Wharf, edit minutes_dry: Int) {
+  var trip = Journey.new(wharf)
+  loop {
+    match trip.next_step(day) {
+      :finish => return
+      :ask(shortage) => trip = trip.allowing(shortage.site)
+      :halt(halt) => {
+        if halt is :chamber_full { clear_chamber(edit day, wharf) }
+        trip = Journey.new(wharf)
+      }
+      step => {
+        if step is :wait(:water(_)) { minutes_dry += 1 }
+        day.play(trip.advance(day) else panic("she has nothing to do"))
+      }
+    }
+  }
+}
+
+fn clear_chamber(edit day: Game, wharf: Wharf) {
+  gate = day.barge.spot.toward(wharf.spot()).post() else panic("no gate is in the way")
+  walking.tie_up_and_open(edit day, gate.site, gate.end.other())
+}
+
+fn play_day(seed: u32, habit: Habit, travel: Travel = :by_journey) -> Game {
+  play_and_time(seed, habit, travel).0
+}
 
 // Also returns how many minutes she spent waiting for water.
-fn play_and_time(seed: u32, habit: Habit) -> (Game, Int) {
+fn play_and_time(seed: u32, habit: Habit, travel: Travel) -> (Game, Int) {
   var day = Game.new(seed), minutes_dry = 0
   while not day.is_over() {
     wharf = day.mooring() else panic("she isn't at a wharf")
     weight = choose(day, wharf, habit)
     job = day.market.offer(wharf, weight)
     day.play(:load(weight))
-    deliver(edit day, job.to, edit minutes_dry) catch refusal { expect refusal is :day_over }
+    {
+      match travel {
+        :by_journey => send(edit day, job.to, edit minutes_dry)
+        :by_hand => deliver(edit day, job.to, edit minutes_dry)
+      }
+    } catch refusal {
+      expect refusal is :day_over
+    }
   }
 
   (day, minutes_dry)
 }
 
-// The balance was tuned on days 0 to 19, which flatter it.
+// The balance was first tuned on days 0 to 19.
 const tuning_days = 20
 
 fn wins(habit: Habit, first: Size, days: Size) -> Int {
@@ -78,16 +111,16 @@ test "on the days that it was tuned on, minding the water wins most, and no fixe
   }
 }
 
-// Of days 0 to 4,999, these won 56%, none, 23% and 35%. The ranges leave room for the luck of 500
-// days, and don't overlap, so they also say which habit is best.
+// Of days 0 to 4,999, these won 53%, none, 27% and 29%. The ranges leave room for the luck of 500
+// days, and allow no fixed habit over 35%.
 table percent_won(habit: Habit) -> (Int, Int) {
-  :careful           => (50, 62)
+  :careful           => (47, 59)
   :always(:light)    => (0, 0)
-  :always(:middling) => (16, 28)
-  :always(:heavy)    => (29, 41)
+  :always(:middling) => (21, 33)
+  :always(:heavy)    => (23, 35)
 }
 
-test "on 500 other days, minding the water wins a little over half, and no fixed habit comes close" {
+test "on 500 other days, minding the water wins about half, and no fixed habit comes close" {
   set_time_limit(120s)
   habit = each(Habit.careful, :always(:light), :always(:middling), :always(:heavy))
   (least, most) = percent_won(habit)
@@ -95,19 +128,20 @@ test "on 500 other days, minding the water wins a little over half, and no fixed
 }
 
 test "on any day, only want of water keeps a careful boatwoman from moving" (seed: u32) {
-  (day, minutes_dry) = play_and_time(seed, :careful)
+  (day, minutes_dry) = play_and_time(seed, :careful, each(Travel.all))
   expect day.purse() >= game.debt / 2 or minutes_dry >= game.day_length / 3
 }
 
 // The test above would excuse a canal that had dried out. This one excuses nothing.
 test "on each of days 0 to 519, a careful boatwoman earns half the debt" {
   set_time_limit(120s)
+  travel = each(Travel.all)
   days = List.filled_by(520, i => u32(i))
-  expect days.filter(seed => play_day(seed, :careful).purse() < game.debt / 2) == []
+  expect days.filter(seed => play_day(seed, :careful, travel).purse() < game.debt / 2) == []
 }
 
 test "on a rare day, the other boats keep the summit too shallow for her heavy cargo for hours" {
-  (day, minutes_dry) = play_and_time(each(u32(6973), u32(15135)), :careful)
+  (day, minutes_dry) = play_and_time(each(u32(6973), u32(15135)), :careful, each(Travel.all))
   expect day.purse() < game.debt / 2 and minutes_dry >= game.day_length / 3
 }
 
@@ -117,5 +151,5 @@ test "the reckoning after a day that's won says what's left over" {
       .first_where(each => play_day(each, :careful).has_paid_off()))
     else panic("no day was won")
   day = play_day(seed, :careful)
-  expect words.reckoning(day, seed)[0].starts_with("The barge is yours, with {day.purse() - 160} ")
+  expect words.reckoning(day, seed)[0].starts_with("The barge is yours, with {day.purse() - 170} ")
 }

@@ -14,7 +14,7 @@ pub const rope_length = 2
 pub const day_length = 18 * 60
 
 // What she has to earn by dusk to keep the barge, in shillings.
-pub const debt = 160
+pub const debt = 170
 
 const empty_draught = 1
 

@@ -141,9 +141,9 @@ test "a chamber never holds more than two boats" (seed: u32, site: Site) {
   }
 }
 
-test "the purse is her fares and three shillings a tip, and 160 is just enough" {
-  expect Game { ..Game.new(1), fares: 151, locks_shared: 3 }.has_paid_off()
-  expect not Game { ..Game.new(1), fares: 150, locks_shared: 3 }.has_paid_off()
+test "the purse is her fares and three shillings a tip, and 170 is just enough" {
+  expect Game { ..Game.new(1), fares: 161, locks_shared: 3 }.has_paid_off()
+  expect not Game { ..Game.new(1), fares: 160, locks_shared: 3 }.has_paid_off()
 }
 
 test "play goes on once the debt is covered, and cargo that's aboard at dusk pays nothing" {

@@ -39,8 +39,9 @@ pub type Journey {
 
 pub fn Journey.new(goal: Wharf) -> Journey { Journey { goal } }
 
-pub fn Journey.allowing(self, site: Site) -> Journey {
-  Journey { ..self, allowed: @allowed + [site] }
+pub fn Journey.allowing(take self, site: Site) -> Journey {
+  @allowed.push(site)
+  self
 }
 
 pub fn Journey.next_step(self, day: Game) -> Step {

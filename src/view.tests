@@ -96,7 +96,7 @@ test "news stays up for a few steps" {
 
 test "the help fits, and the key that closes it does nothing else" {
   screen = screen_after("?")
-  expect screen.contains("Earn 160 shillings by dusk at 22:00") and screen.contains("Press any key")
+  expect screen.contains("Earn 170 shillings by dusk at 22:00") and screen.contains("Press any key")
   expect not screen.contains("…") and screen_after("?l").contains("04:00")
 }
 
@@ -117,7 +117,7 @@ test "dusk brings the reckoning, and n starts the next day" {
   var app = App { ..App.new(1), mode: :playing }, session = ui.Session.new((80, 24))
   while not app.game.is_over() { app.play(:wait) }
   session.send_keys(right + " w")
-  expect render(edit session, edit app).contains("You're 160 shillings short")
+  expect render(edit session, edit app).contains("You're 170 shillings short")
 
   session.send_keys("n")
   expect render(edit session, edit app).contains("04:00") and app.seed == 2
@@ -148,7 +148,7 @@ test "gear that can't move yet says what's in the way" {
 test "the purse on the screen has both her fares and her tips" {
   day = walking.after_a_tip_and_a_fare()
   var app = App { seed: 1, game: day, mode: :playing }, session = ui.Session.new((80, 24))
-  expect render(edit session, edit app).contains("Purse {day.fares + 3 * day.locks_shared}/160s")
+  expect render(edit session, edit app).contains("Purse {day.fares + 3 * day.locks_shared}/170s")
 }
 
 test "a delivery doesn't cut off the news that a crew are holding a lock" {
@@ -415,7 +415,7 @@ fn App.has_arrived(self, wharf: Wharf, time: Str, purse: Int) -> Bool {
   @mode is :playing
     and @game.mooring() == wharf
     and shows(self, "{time} Towing")
-    and shows(self, "Purse {purse}/")
+    and shows(self, "Purse {purse}/170s")
 }
 
 // A Game has no `==`, since it holds random number generators.

@@ -11,7 +11,7 @@ test "the reckoning counts her tips toward the debt, and lists them apart from h
   spilled = 245 - (day.canal.held() - day.canal.at_dawn)
   expect spilled != 245 and (day.fares, day.locks_shared) == (13, 2)
   expect reckoning(day, 1) == [
-    "You're 141 shillings short, and the barge goes back.",
+    "You're 151 shillings short, and the barge goes back.",
     "",
     "Deliveries paid 13 shillings.",
     "You shared 2 locks, for 6 shillings.",

@@ -36,7 +36,7 @@ fn main() {
 
   // The rest of the day, a minute at a time.
   terminal.add(".".repeat(18 * 60).bytes)
-  wait_for(terminal, edit screen, "160 shillings short")
+  wait_for(terminal, edit screen, "170 shillings short")
   terminal.add("q".bytes)
 
   // Read to the end, since it can't end while the terminal's buffer is full.
