@@ -1,5 +1,5 @@
 // The state of the interface around a game.
-import ./atlas { Stretch }
+import ./atlas { Site, Stretch }
 import ./crew { Vessel }
 import ./game { Command, Game }
 import ./journey { Halt, Journey, Shortage }
@@ -64,6 +64,8 @@ pub fn App.keep_waiting(edit self) {
 
 // Starts a journey or goes on with it, unless it has to end or ask. This takes no time.
 pub fn App.travel(edit self, take journey: Journey) {
+  claim identical(@game, old @game)
+
   @mode = match journey.next_step(@game) {
     :walk(_) | :work | :rope | :wait(_) => :traveling(journey)
     :ask(shortage) => :confirming(:go_on(journey, shortage))
@@ -74,9 +76,49 @@ pub fn App.travel(edit self, take journey: Journey) {
 
 // Lets one minute of a journey pass.
 pub fn App.keep_traveling(edit self) {
+  // **Only what a key could.** A Game changes by `play` alone, and this gives it one command at
+  // most.
+  claim Game.play.calls.size <= 1
+  claim before Game.play(_, command) { command is :walk(_) | :work | :rope | :wait }
+
+  // No cargo comes aboard, and none leaves unless it's paid for.
+  claim @game.cargo == old @game.cargo
+    or (old @game.cargo is some(job)
+      and @game.cargo is none
+      and @game.fares == old @game.fares + job.pay)
+
+  // **The water.** Without the player's leave, she neither enters nor sets a lock that fails the
+  // rule.
+  claim every site: Site {
+    if old @mode is :traveling(trip) and old @game.barge.spot != site.chamber() {
+      is_set = @game.walker.site() == site and crew.is_worked(site, old @game.canal, @game.canal)
+      if is_set or @game.barge.spot == site.chamber() { trip.may_take(site, old @game) }
+    }
+  }
+
+  // So she never takes the barge, unbidden, into a lock whose far side is too shallow for it.
+  claim every site: Site {
+    every end: End {
+      if old @mode is :traveling(trip)
+          and old @game.barge.spot == site.spot(end, :sluice)
+          and @game.barge.spot == site.chamber() {
+        trip.allowed.has(site)
+          or (old @game).canal.stretch(site.outside(end.other())).depth() >= old @game.barge.draught
+      }
+    }
+  }
+
   :traveling(so_far) = @mode else return
   var journey = so_far
-  if journey.advance(@game) is some(command) { @play(command) }
+  if journey.advance(@game) is some(command) {
+    @play(command)
+    prove every site: Site {
+      if @game.walker.site() == site and crew.is_worked(site, old @game.canal, @game.canal) {
+        command is :work and @game.walker == old @game.walker
+      }
+    }
+  }
+
   @travel(journey)
 }
 

@@ -1,4 +1,4 @@
-import ./atlas { Site, Spot }
+import ./atlas { Spot }
 import ./cargo { Weight }
 import ./walking
 

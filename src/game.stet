@@ -141,6 +141,13 @@ pub fn Game.play(edit self, command: Command) {
       and (@is_towing != old @is_towing) == (command is :rope)
   }
 
+  // The barge enters a chamber only as she tows it on from beside that chamber.
+  claim every site: Site {
+    if @barge.spot == site.chamber() and old @barge.spot != site.chamber() {
+      command is :walk(direction) and (old self).draws_in(direction, site)
+    }
+  }
+
   // **The water's minute.** Whatever she and the crews do, they only set gates and sluices. The
   // water then has exactly one minute, in which it runs only downhill.
   claim if succeeds {
@@ -270,6 +277,14 @@ pub fn Game.play(edit self, command: Command) {
   @news = news
 }
 
+// Whether walking this way would draw the barge into this chamber, if nothing stopped it.
+pub spec fn Game.draws_in(self, direction: Direction, site: Site) -> Bool {
+  @is_towing and @walker == site.chamber() and any end: End {
+    @barge.spot == site.spot(end, :sluice)
+      and @walker.step(direction) == site.spot(end.other(), :gate)
+  }
+}
+
 // Whether this end of a lock has changed since `earlier`, by the very gear that she's standing at.
 spec fn Game.has_worked(self, site: Site, end: End, earlier: Canal) -> Bool {
   any gear: Gear {
@@ -293,6 +308,12 @@ spec fn Game.is_moored_at(self, wharf: Wharf) -> Bool {
 
 // A taut rope draws the barge after her, or holds her back if the barge can't follow.
 fn Game.walk(edit self, direction: Direction) {
+  claim every site: Site {
+    if @barge.spot == site.chamber() and old @barge.spot != site.chamber() {
+      (old self).draws_in(direction, site)
+    }
+  }
+
   next = @walker.step(direction) else fail Refusal.no_path
   if @is_towing and next.distance(@barge.spot) > rope_length {
     @barge.move(next, @canal, @traffic.spots()) catch obstacle { fail Refusal.held_back(obstacle) }

@@ -6,6 +6,7 @@ import ./atlas { Direction, Post, Site, Spot, Stretch, Water, Wharf }
 import ./boat
 import ./crew { Crew, Vessel }
 import ./game { Command, Game }
+import ./lock { End }
 
 // She gives up after this many minutes of waiting in a row.
 pub const patience = 30
@@ -44,7 +45,24 @@ pub fn Journey.allowing(take self, site: Site) -> Journey {
   self
 }
 
+// Whether the barge may take this lock from the side that it's on: either the player has said so,
+// or the lock passes the rule for water.
+pub spec fn Journey.may_take(self, site: Site, day: Game) -> Bool {
+  @allowed.has(site)
+    or shortage(day, Post { site, end: site.end_toward(day.barge.spot), gear: :gate }) is none
+}
+
 pub fn Journey.next_step(self, day: Game) -> Step {
+  claim every site: Site {
+    if result is :work and day.walker.site() == site and day.barge.spot != site.chamber() {
+      @may_take(site, day)
+    }
+  }
+
+  claim every site: Site {
+    if result is :walk(direction) and day.draws_in(direction, site) { @may_take(site, day) }
+  }
+
   if day.is_over() or day.mooring() == @goal { return :finish }
   if @overlong_wait() is some(delay) { return :halt(:waited(delay)) }
   next = next_gate(day.barge.spot, @goal.spot())
@@ -70,6 +88,14 @@ pub fn Journey.next_step(self, day: Game) -> Step {
 
 // Returns the command for her next minute, if she's going on, and remembers the step.
 pub fn Journey.advance(edit self, day: Game) -> Command? {
+  claim @goal == old @goal and @allowed == old @allowed
+  claim result is none | some(:walk(_) | :work | :rope | :wait)
+  claim every site: Site {
+    sets = result is some(:work) and day.walker.site() == site and day.barge.spot != site.chamber()
+    enters = result is some(:walk(direction)) and day.draws_in(direction, site)
+    if sets or enters { (old self).may_take(site, day) }
+  }
+
   step = @next_step(day)
   @steps.push(step)
   match step {
@@ -92,6 +118,13 @@ fn Journey.has_turned_back(self) -> Bool {
 }
 
 fn Journey.make_for(self, day: Game, next: Post?) -> Step {
+  claim if result is :work { next is some(gate) and day.walker.site() == gate.site }
+  claim every site: Site {
+    if result is :walk(direction) and day.draws_in(direction, site) {
+      next?.site == site or site.end_toward(@goal.spot()) != site.end_toward(day.barge.spot)
+    }
+  }
+
   goal = @goal.spot()
   if next is some(gate) and not day.canal.lock(gate.site).is_open(gate.end) {
     is_up_against = day.barge.spot.toward(goal) == gate.site.spot(gate.end, :gate)
@@ -106,6 +139,23 @@ fn Journey.make_for(self, day: Game, next: Post?) -> Step {
 // Returns the first gate that the barge has to pass, whether that leads into a chamber or out of
 // it.
 fn next_gate(barge: Spot, goal: Spot) -> Post? {
+  claim if result is some(gate)
+      and barge.is_on_map()
+      and goal.wharf() is not none
+      and barge != gate.site.chamber() {
+    gate == Post { site: gate.site, end: gate.site.end_toward(barge), gear: :gate }
+  }
+
+  claim every site: Site {
+    every end: End {
+      if goal.wharf() is not none
+          and barge == site.spot(end, :sluice)
+          and site.end_toward(goal) != end {
+        result == Post { site, end, gear: :gate }
+      }
+    }
+  }
+
   ahead = Site.all.filter(site => site.is_between(barge, goal))
   site = try ahead.min_by(each => barge.distance(each.chamber()))
   exit = site.end_toward(goal)
@@ -165,6 +215,9 @@ fn is_coming(day: Game, each: Crew, gate: Post) -> Bool {
 
 // Takes a step toward `spot`, or deals with whatever stops the rope.
 fn walk_toward(day: Game, spot: Spot) -> Step {
+  claim result is not :work
+  claim if result is :walk(direction) { day.walker.step(direction) == day.walker.toward(spot) }
+
   next = day.walker.toward(spot)
   direction = Direction.all.first_where(way => day.walker.step(way) == next)
     else panic("the towpath has a gap")

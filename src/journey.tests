@@ -1,7 +1,7 @@
 import random { Rng }
 import ./boat { Boat }
 import ./cargo { Weight }
-import ./lock { End, Gear, Setting }
+import ./lock { Gear, Setting }
 import ./walking
 
 const crag_top = Post { site: :crag, end: :top, gear: :gate }

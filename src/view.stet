@@ -57,6 +57,12 @@ fn play(edit app: App) {
 }
 
 fn press(edit app: App, key: Key) {
+  // Only `y` lets her take a lock that fails the rule for water, and only the one that she asked
+  // about.
+  claim before Journey.allowing(_, site) {
+    key is :char('y') and old app.mode is :confirming(:go_on(_, shortage)) and shortage.site == site
+  }
+
   // Any key ends a wait or a journey, and then does what it usually does.
   match replace(edit app.mode, :playing) {
     :help => if key is :char('q') { app.mode = :confirming(:quit) }
