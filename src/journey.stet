@@ -156,6 +156,19 @@ fn next_gate(barge: Spot, goal: Spot) -> Post? {
     }
   }
 
+  // A lock that the barge is up against is on its way, and nearer than any other.
+  prove every site: Site {
+    every end: End {
+      if goal.wharf() is not none
+          and barge == site.spot(end, :sluice)
+          and site.end_toward(goal) != end {
+        site.is_between(barge, goal)
+          and barge.distance(site.chamber()) == 2
+          and every other: Site { other == site or barge.distance(other.chamber()) > 2 }
+      }
+    }
+  }
+
   ahead = Site.all.filter(site => site.is_between(barge, goal))
   site = try ahead.min_by(each => barge.distance(each.chamber()))
   exit = site.end_toward(goal)
@@ -182,6 +195,10 @@ fn Journey.open(self, day: Game, gate: Post) -> Step {
 
 // It's the crews' rule, except that she won't ground the barge above the lock by filling it.
 fn shortage(day: Game, gate: Post) -> Stretch? {
+  claim if result is none {
+    day.canal.stretch(gate.site.outside(gate.end.other())).depth() >= day.barge.draught
+  }
+
   draught = day.barge.draught
   crew.shortage_for(draught, gate, day.canal, day.traffic.crews, keep_above: draught)
 }
