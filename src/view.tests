@@ -203,7 +203,7 @@ test "nothing happens while the window is too small, and play goes on once it is
   is_narrow: Bool,
 ) {
   var app = App.new(1), session = ui.Session.new((80, 24))
-  session.send_keys(close_help + each("", "w", "?", "q", "1x"))
+  session.send_keys(close_help + each("", "w", "?", "q", "1x", "g", "g3"))
   screen = render(edit session, edit app)
 
   session.resize(if is_narrow { (79, 24) } else { (80, 23) })
@@ -648,4 +648,51 @@ test "on day 1, she asks about each lock in turn, and gives up in Crag Lock for 
   app.run_until()
   expect shows(app, "05:55 Towing") and shows(app, "the journey ends for want of water in Summit.")
   expect app.game.barge.spot.water() == :chamber(:crag) and shows(app, "Purse 15/")
+}
+
+test "whatever keys come between its minutes, a journey panics at nothing and cuts nothing off" (
+  seed: u32,
+) {
+  keys = ["gg", "gg", "g1", "g4", "g5", "y", "y", "y", "g", "3", "r", " ", "ll", "hh"]
+  var app = day_after(seed, ""), session = ui.Session.new((80, 24)), rng = random.new(seed)
+  while not app.game.is_over() {
+    app.type_keys(keys[rng.below(keys.size)])
+    for _ in 0..rng.below(60) { app.keep_traveling() }
+    expect not render(edit session, edit app).contains("…")
+  }
+}
+
+test "any journey leaves the day and its news as some key would have, minute for minute" (
+  seed: u32,
+  digit: u8,
+) {
+  var app = day_after(seed, "3g{digit % 5 + 1}")
+  var by_hand = day_after(seed, "3")
+  while app.mode is :traveling(_) {
+    app.keep_traveling()
+    by_hand = "hlj r.".chars
+        .map(key => {
+          var trial = by_hand
+          press(edit trial, :char(key))
+          trial
+        })
+        .first_where(
+          each => each.game.minute == app.game.minute
+            and each.game.walker == app.game.walker
+            and each.game.is_towing == app.game.is_towing
+            and each.game.canal == app.game.canal
+        )
+      else panic("no key does that")
+    expect_same(app, by_hand)
+    if app.mode is :confirming(_) { app.type_keys("y") }
+  }
+}
+
+test "all that a journey says is shown whole" (
+  goal: Wharf,
+  delay: journey.Delay,
+  reason: journey.Halt,
+) {
+  expect words.progress(goal, :wait(delay)).char_count() < 80
+  expect shows(App { ..App.new(1), mode: :halted(reason) }, words.halt(reason))
 }

@@ -1,6 +1,7 @@
 // Types into the built program, PROGRAM, on a terminal of its own, and checks what it draws.
 //
-// It sits out a whole day. The screens are tested with a ui.Session, in src/view.tests.
+// It makes one journey, and sits out the rest of the day. The screens are tested with a ui.Session,
+// in src/view.tests.
 import exec
 import net
 import settings
@@ -33,6 +34,12 @@ fn main() {
   wait_for(terminal, edit screen, "04:00")
   terminal.add(".".bytes)
   wait_for(terminal, edit screen, "04:01")
+
+  // Ten steps out, and back by the real timer. There's no lock on the way, so any day will do.
+  terminal.add(("l".repeat(10) + "g").bytes)
+  wait_for(terminal, edit screen, "Go to a wharf")
+  terminal.add("2".bytes)
+  wait_for(terminal, edit screen, "04:21")
 
   // The rest of the day, a minute at a time.
   terminal.add(".".repeat(18 * 60).bytes)
