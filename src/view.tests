@@ -601,6 +601,14 @@ test "on day 42, any key but y just ends the journey, and a new one asks again" 
   expect shows(app, "05:00 Towing") and shows(app, pit_lock_question)
 }
 
+test "on day 42, y holds only for that journey" {
+  var app = asked_about_pit_lock()
+  app.type_keys("y")
+  app.run_until("05:02")
+  app.type_keys("gg")
+  expect shows(app, "05:02 Towing") and shows(app, pit_lock_question)
+}
+
 test "on day 42, time stops while she's asking" {
   var app = asked_about_pit_lock(), session = ui.Session.new((80, 24))
   for _ in 0..3 {
