@@ -21,12 +21,13 @@
    it, or her barge is in it.
 7. A cargo is paid for once, in full, and only at the wharf that it's bound for.
 8. If she works no gear, no crew's lockful leaves another boat stuck in a chamber, and crews never
-   wait on each other for good. A unit left in a culvert may still cost a boat a short wait. So may a
-   chamber that sinks with the stretch below while she keeps its crew from shutting their bottom
+   wait on each other for good. A unit left in a culvert may still cost a boat a short wait. So may
+   a chamber that sinks with the stretch below while she keeps its crew from shutting their bottom
    gate: the boat can lack two units, and wait 26 minutes for the Summit's spring.
 9. A berth that's held for her is free for the barge until the hold ends.
 10. A journey does only what the player's keys could, minute for minute, and never loads or dumps.
-11. Without the player's `y`, a journey neither sets nor enters a lock that fails the rule for water.
+11. Without the player's `y`, a journey neither sets nor enters a lock that fails the rule for
+    water. Like a crew, she carries on once the barge is in the chamber.
 12. On a journey she never goes in circles, wherever she, the barge and the gear were left.
 
 ## Other rules
@@ -90,14 +91,16 @@
   straight to the first thing needed: shutting the other end's gate or sluice, raising this end's
   sluice unless the water is level, or the gate, where she waits for the level. She ties up only
   when a shut gate stops the rope, so not while the barge is aground.
-- She waits rather than step up to the barge's next lock while another boat is in its chamber, unless
-  her way in is open and a berth is free. That's from either side, but not once the barge is in it.
+- She waits rather than step up to the barge's next lock while another boat is in its chamber,
+  unless her way in is open and a berth is free. That's from either side, but not once the barge is
+  in it.
 - With the barge alone in a chamber, she waits at the gate behind it, rather than shut it, while
   another boat is coming for that gate. That boat must be in that stretch, within nine steps of the
   chamber, afloat, not loading, and have the water to take the lock.
-- As she's about to step up to the barge's next lock, and each minute that she's at it with the barge
-  outside, she applies the crews' rule for water to the barge. She counts the barge among the boats
-  that the stretch above must float. While she has to wait short of the lock, she doesn't apply it.
+- As she's about to step up to the barge's next lock, and each minute that she's at it with the
+  barge outside, she applies the crews' rule for water to the barge. She counts the barge among the
+  boats that the stretch above must float. While she has to wait short of the lock, she doesn't
+  apply it.
 - If that rule fails, time stops and the player is asked. After `y` she doesn't ask about that lock
   again on this journey. Any other key just ends the journey.
 - The screen says where she's going, or what she's waiting for. News shows as usual, and doesn't

@@ -16,6 +16,7 @@ that is a chart of the whole network, with the depth of each stretch and the wat
 | ← → or h l | Walk |
 | ↑ ↓ or k j | Turn at a junction |
 | Space or Enter | Work the gate or sluice that you're standing at |
+| g | Go to a wharf. Its number picks it, and g again picks the cargo's |
 | r | Tie up, or cast off |
 | 1 2 3 | Load a job at a wharf |
 | x | Dump the cargo, to float free |
@@ -30,8 +31,12 @@ boat, one lockful does for both, and its crew tip you. A crew who see you close 
 for you for 12 minutes. If a stretch is too shallow, raise both sluices of the lock above it to let
 water down. The Summit and the Colliery have only their springs.
 
+On a journey (`g`) she does all that walking and gear for you, a minute at a time, and waits for a
+boat that could share her lock. She stops to ask before a lock that has too little water. Cargo, and
+letting water down, are left to you. Any key ends a journey.
+
 ## What's proved
-These hold for every command, on any day and at any minute of it.
+These hold for every command, from a key or a journey, on any day and at any minute of it.
 
 **The water**
 - The canal always holds what it held at dawn, plus what the springs gave, less what went to the
@@ -54,7 +59,7 @@ These hold for every command, on any day and at any minute of it.
 
 **You**
 - You walk a step at a time, and the rope never stretches. The barge moves only as you walk with it
-  in tow, and it's tied up or cast off only when you say so.
+  in tow, and it's tied up or cast off only by the command for that.
 - At a lock that you or your barge is at, nothing moves but the one gate or sluice that you stand at
   and work. Any other lock is worked only for a crew who are at it.
 - A command that's refused changes nothing, and any other takes one minute.
@@ -66,6 +71,15 @@ These hold for every command, on any day and at any minute of it.
   then, or when you dump it.
 - You're tipped once for each crew that thanks you.
 
+**Journeys**
+- Each minute of a journey gives the game one command at most: to walk, work gear, handle the rope
+  or wait. No cargo comes aboard, and none leaves unless it's paid for.
+- With the barge outside a lock, she neither works its gear nor takes the barge in unless it passes
+  the rule for water, or the journey has leave to take that lock. A key gives that leave only if
+  it's `y`, and only for the lock that she asked about.
+- So without leave, she never takes the barge into a lock whose far side is too shallow for it at
+  that moment.
+
 ## Where the proofs stop
 - They take the map's word for which water lies where and where each spillway leads, and share with
   the code how a depth, a distance and a fare are worked out. They also take its figures for a full
@@ -75,6 +89,8 @@ These hold for every command, on any day and at any minute of it.
 - Who thanks you is proved one crew's turn at a time: a tip is owed if the barge stays beside them
   from when their way in is open until their way out is. It then stays owed, and they pay as they
   leave. That those turns add up to the right tip over a whole passage is tested.
+- The claim on the rule for water shares its sums with the code. That they allow for lockfuls, other
+  boats and the barge is tested, and so is that each journey starts with no leave.
 - They cover the game's state, and not what the screen says of it.
 - They're about commands that finish. Indexes and overflow are checked at run time where the
   compiler couldn't rule them out, and a key that failed such a check would change nothing.
@@ -86,10 +102,12 @@ These hold for every command, on any day and at any minute of it.
   that NOTES.md gives, and never wait on each other for good.
 - When a crew hold a gate for you, that you're told of it, and that the barge can then get in.
 - When a wait ends, and how the purse is added up.
-- The balance, with scripted players. One that minds the water wins a little over half of its days.
-  Always taking heavy cargo wins about a third, middling about a quarter, and light none. The test
-  plays 500 days that the game wasn't tuned on. On the 20 that it was, minding the water wins 15.
-  On each of days 0 to 519 it earns at least half the debt.
+- That a journey follows its rules minute for minute, ends when it should, is never refused and
+  never goes in circles. It's compared with a plain model, from generated muddles of barge and gear.
+- The balance, with scripted players who use journeys and answer `y`. Of 5,000 days, one that minds
+  the water wins 53%. Always taking heavy cargo wins 29%, middling 27%, and light none. The test
+  plays 500 of those days. On each of days 0 to 519, minding the water earns at least half the debt,
+  by journey or by hand.
 - The screen and the keys, including the pay, the purse and the water's account as they're shown.
 - That a sluice does what its advice says, and that a key on offer isn't refused.
 
@@ -101,5 +119,6 @@ These hold for every command, on any day and at any minute of it.
 | atlas | The map |
 | boat, crew, traffic | How any boat moves, how a crew work a lock, and the other boats together |
 | cargo, game | The jobs, and the rules of a day |
+| journey | What she does next on her way to a wharf |
 | app, view, words | The interface's state, its layout and keys, and its text |
 | picture, scenery, scene, chart | The drawing |
