@@ -110,10 +110,6 @@ pub fn App.keep_traveling(edit self) {
 
   :traveling(so_far) = @mode else return
   var journey = so_far
-  prove every site: Site {
-    every end: End { site.end_toward(site.spot(end, :sluice)) == end }
-  }
-
   if journey.advance(@game) is some(command) {
     @play(command)
     prove every site: Site {

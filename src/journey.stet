@@ -96,6 +96,17 @@ pub fn Journey.advance(edit self, day: Game) -> Command? {
     if sets or enters { (old self).may_take(site, day) }
   }
 
+  claim every site: Site {
+    every end: End {
+      if result is some(:walk(direction))
+          and day.draws_in(direction, site)
+          and day.barge.spot == site.spot(end, :sluice) {
+        @allowed.has(site)
+          or day.canal.stretch(site.outside(end.other())).depth() >= day.barge.draught
+      }
+    }
+  }
+
   step = @next_step(day)
   @steps.push(step)
   match step {
