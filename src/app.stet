@@ -110,14 +110,7 @@ pub fn App.keep_traveling(edit self) {
 
   :traveling(so_far) = @mode else return
   var journey = so_far
-  if journey.advance(@game) is some(command) {
-    @play(command)
-    prove every site: Site {
-      if @game.walker.site() == site and crew.is_worked(site, old @game.canal, @game.canal) {
-        command is :work and @game.walker == old @game.walker
-      }
-    }
-  }
+  if journey.advance(@game) is some(command) { @play(command) }
 
   @travel(journey)
 }
