@@ -1,10 +1,9 @@
 # Notes
 
 ## Open questions about the spec
-- May she raise a sluice though the water is level? A level can change every minute, as when both
-  sluices of another lock are up, and the rule for opening a gate would then have her pace between
-  it and its sluice. Rule 12 comes first: she passes the sluice by once, and if she has to come
-  back to it, she raises it whatever the level. That costs a minute.
+- When is the lock-keeper's "first chance"? Rule 6 lets nobody else work a lock while she's at it or
+  her barge is in it, so he waits until neither is so. She can then still let water down for as long
+  as she stands by. But if she leaves the barge in a chamber with both sluices up, he never comes.
 - It gives no goal. A game is one day, and she wins by earning what she owes on the barge by dusk.
 - It doesn't say how finely levels are compared. A level is a whole number of marks on a gauge, and
   two levels are equal when they read the same.
@@ -29,6 +28,9 @@
 11. Without the player's `y`, a journey neither sets nor enters a lock that fails the rule for
     water. Like a crew, she carries on once the barge is in the chamber.
 12. On a journey she never goes in circles, wherever she, the barge and the gear were left.
+13. The lock-keeper touches no gate, no sluice that's up alone, and no pair that has been up for
+    less than ten minutes.
+14. He makes no difference to a day on which no lock ever has both sluices up.
 
 ## Other rules
 - Each action takes a minute. One that's refused takes none, and changes nothing.
@@ -40,6 +42,13 @@
 - Each end of a lock can hold one unit in its culvert. The account includes it.
 - The advice at a sluice says what raising it would do if no other gear moved meanwhile. Its cost
   is what the lock will have taken when it comes level.
+- Once both sluices of a lock have been up for ten minutes in a row, the lock-keeper drops them both,
+  in the first minute that rule 6 allows. If the clock reads 04:11 when the second has gone up, he's
+  due at 04:21. He costs nothing, takes none of her time, and isn't drawn.
+- Each lock has its own count, which starts afresh when either sluice drops. It runs on while she's
+  at the lock, so if he's overdue he acts in the minute that she steps away.
+- Within a minute he acts after her and the crews, and before the water runs. She's told however far
+  away she is, and that's news like any other.
 - The rope is two steps long. If the barge can't follow, she can't go on until she ties up.
 - Boats pass each other anywhere, but a chamber holds two.
 - A lockful is *due* at a lock while a crew are in its chamber going up, or its top sluice is up and
@@ -91,6 +100,8 @@
   straight to the first thing needed: shutting the other end's gate or sluice, raising this end's
   sluice unless the water is level, or the gate, where she waits for the level. She ties up only
   when a shut gate stops the rope, so not while the barge is aground.
+- If she has had to come back to a sluice, she raises it even if the water is level, which costs a
+  minute. A level can change every minute, and she would otherwise pace between it and its gate.
 - She waits rather than step up to the barge's next lock while another boat is in its chamber,
   unless her way in is open and a berth is free. That's from either side, but not once the barge is
   in it.
