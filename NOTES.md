@@ -42,9 +42,9 @@
 - Each end of a lock can hold one unit in its culvert. The account includes it.
 - The advice at a sluice says what raising it would do if no other gear moved meanwhile. Its cost
   is what the lock will have taken when it comes level.
-- Once both sluices of a lock have been up for ten minutes in a row, the lock-keeper drops them both,
-  in the first minute that rule 6 allows. If the clock reads 04:11 when the second has gone up, he's
-  due at 04:21. He costs nothing, takes none of her time, and isn't drawn.
+- Once both sluices of a lock have been up for ten minutes in a row, the lock-keeper drops them
+  both, in the first minute that rule 6 allows. If the clock reads 04:11 when the second has gone
+  up, he's due at 04:21. He costs nothing, takes none of her time, and isn't drawn.
 - Each lock has its own count, which starts afresh when either sluice drops. It runs on while she's
   at the lock, so if he's overdue he acts in the minute that she steps away.
 - Within a minute he acts after her and the crews, and before the water runs. She's told however far

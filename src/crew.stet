@@ -18,7 +18,7 @@ pub data Crew { vessel: Vessel, boat: Boat, goal: Wharf, pause: Size = 0, is_hol
 // Where the boatwoman and her barge are.
 pub data Boatwoman { walker: Spot, barge: Spot }
 
-// Crews leave a lock to her while she's at it, or her barge is in it.
+// Crews and the lock-keeper leave a lock to her while she's at it, or her barge is in it.
 pub fn Boatwoman.has_lock(self, site: Site) -> Bool {
   @walker.site() == site or @barge == site.chamber()
 }

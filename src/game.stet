@@ -5,6 +5,7 @@ import ./boat { Boat, Obstacle }
 import ./canal { Canal }
 import ./cargo { Job, Market, Weight }
 import ./crew { Boatwoman }
+import ./keeper { Keeper }
 import ./lock { End, Gear, Jam }
 import ./traffic { Encounter, Traffic }
 
@@ -44,6 +45,7 @@ pub type Event =
   | grounded
   | refloated
   | met(Encounter)
+  | sluices_dropped(Site)
 
 pub type Game {
   pub readonly canal: Canal,
@@ -53,6 +55,7 @@ pub type Game {
   pub readonly market: Market,
   pub readonly cargo: Job? = none,
   pub readonly traffic: Traffic,
+  keeper: Keeper = Keeper.new(),
   // What her deliveries have paid, in shillings.
   pub readonly fares: Size = 0,
   pub readonly locks_shared: Size = 0,
@@ -259,6 +262,8 @@ pub fn Game.play(edit self, command: Command) {
   prove every site: Site {
     if crew.is_worked(site, set_by_her, @canal) { (old @traffic).has_right_to(site, old @canal) }
   }
+
+  for site in @keeper.pass_minute(edit @canal, @boatwoman()) { news.push(:sluices_dropped(site)) }
 
   @minute += 1
   @canal.pass_minute(@minute)

@@ -54,6 +54,8 @@ pub fn Lock.setting(self, end: End) -> Setting {
 
 pub fn Lock.is_open(self, end: End) -> Bool { @setting(end) is :gate_open }
 
+pub fn Lock.has_both_sluices_up(self) -> Bool { @top is :sluice_up and @bottom is :sluice_up }
+
 pub fn Lock.water(self) -> Int { @chamber.water + @top_culvert + @bottom_culvert }
 
 // Opens a gate or a sluice that's shut, or shuts one that's open. `outside` is the stretch at that

@@ -1,8 +1,8 @@
 // A Session runs the view with no terminal.
 import random
-import ./atlas { Direction, Spot, Water, Wharf }
+import ./atlas { Direction, Site, Spot, Water, Wharf }
 import ./crew { Vessel }
-import ./lock { End }
+import ./lock { End, Setting }
 import ./walking
 import ./cargo
 
@@ -177,8 +177,9 @@ fn shows(take app: App, text: Str) -> Bool {
   screen.words().list().join(" ").contains(text) and not screen.contains("…")
 }
 
-// A minute has room for her cargo, one thing from each of the four crews, and a grounding.
-type News = List<game.Event> where it.size <= 6
+// A minute has room for her cargo, one thing from each of the four crews, a grounding, and two
+// locks for the lock-keeper: one that has just come due, and one that she has just left.
+type News = List<game.Event> where it.size <= 8
 
 test "all of a minute's news is shown" (news: News) {
   notice = news.map(event => words.event(event)).join(" ")
@@ -246,7 +247,7 @@ test "wherever she wanders, a key that she's offered isn't refused" (seed: u32, 
   var day = Game.new(seed), rng = random.new(seed)
   if is_drained {
     day.play(:rope)
-    for site in [atlas.Site.mill, :crag] {
+    for site in [Site.mill, :crag] {
       for end in End.all {
         walking.work(edit day, site, end, :sluice) catch :jammed(_) {}
       }
@@ -530,7 +531,7 @@ test "on day 31, a journey ends when two boats fill the chamber and stop the rop
 
   app.type_keys("y")
   app.run_until()
-  expect app.crews_in_top_lock().size == 2 and app.game.walker == atlas.Site.top.chamber()
+  expect app.crews_in_top_lock().size == 2 and app.game.walker == Site.top.chamber()
   expect shows(app, "The journey ends. Two boats fill the chamber.")
 }
 
@@ -547,7 +548,7 @@ test "on day 0, she keeps back from Bottom Lock while the Otter is in it" {
   expect app.game.walker == short_of_it
 
   app.run_until("05:03")
-  expect app.game.walker == atlas.Site.bottom.spot(:top, :sluice)
+  expect app.game.walker == Site.bottom.spot(:top, :sluice)
 
   app.run_until()
   expect app.has_arrived(:saltby, "05:21", 8)
@@ -557,7 +558,7 @@ test "on day 75, she keeps Pit Lock open for the Otter, and is tipped" {
   var app = day_after(75, "1gg")
   for time in ["05:07", "05:08"] {
     app.run_until(time)
-    expect app.game.walker == atlas.Site.pit.spot(:bottom, :gate)
+    expect app.game.walker == Site.pit.spot(:bottom, :gate)
     expect shows(app, "you wait for the Otter to share Pit Lock.")
   }
 
@@ -703,4 +704,104 @@ test "all that a journey says is shown whole" (
 ) {
   expect words.progress(goal, :wait(delay)).char_count() < 80
   expect shows(App { ..App.new(1), mode: :halted(reason) }, words.halt(reason))
+}
+
+// Returns a day as it stands after these keys, once any wait that they end with is over.
+fn day_after_wait(seed: u32, keys: Str) -> App {
+  var app = day_after(seed, keys)
+  while app.mode is :waiting(_) { app.keep_waiting() }
+  app
+}
+
+// Returns how a lock's top and bottom are set.
+fn App.ends(self, site: Site) -> (Setting, Setting) {
+  (@game.canal.lock(site).top, @game.canal.lock(site).bottom)
+}
+
+// She ties up, and raises the top sluice of Crag Lock and then the bottom one, where she stays.
+const raise_both_at_crag = "rhhhh hhhh "
+
+const keeper_at_crag = "The lock-keeper drops the sluices at Crag Lock."
+
+test "on day 31, the lock-keeper drops both sluices after ten minutes, which ends a wait" {
+  raised = day_after(31, raise_both_at_crag)
+  expect shows(raised, "04:11") and raised.ends(:crag) == (:sluice_up, :sluice_up)
+
+  app = day_after_wait(31, raise_both_at_crag + "hw")
+  expect shows(app, "04:21") and shows(app, keeper_at_crag) and app.ends(:crag) == (:shut, :shut)
+  expect shows(app, "Summit 3") and shows(app, "Water 466 = 485 + springs 3 - spilled 22")
+  expect shows(app, "Purse 0/")
+}
+
+test "on day 31, he leaves a sluice that's up alone" {
+  app = day_after_wait(31, "rhhhh lw")
+  expect shows(app, "04:37") and app.notice == "" and app.ends(:crag) == (:sluice_up, :shut)
+}
+
+test "on day 31, his count starts afresh when she drops a sluice" {
+  dropped = day_after(31, raise_both_at_crag + "... ")
+  expect shows(dropped, "04:15") and dropped.ends(:crag) == (:sluice_up, :shut)
+
+  app = day_after_wait(31, raise_both_at_crag + "...  hw")
+  expect shows(app, "04:26") and shows(app, keeper_at_crag) and app.ends(:crag) == (:shut, :shut)
+  expect shows(app, "Water 459 = 485 + springs 4 - spilled 30")
+}
+
+test "on day 31, he keeps a count for each lock" {
+  keys = raise_both_at_crag + "hhhh hhhh "
+  first = day_after(31, keys)
+  expect shows(first, "04:21") and shows(first, keeper_at_crag)
+  expect first.ends(:crag) == (:shut, :shut) and first.ends(:mill) == (:sluice_up, :sluice_up)
+
+  app = day_after_wait(31, keys + "hw")
+  expect shows(app, "04:31") and shows(app, "The lock-keeper drops the sluices at Mill Lock.")
+  expect app.ends(:mill) == (:shut, :shut) and shows(app, "Alder 2") and shows(app, "Summit 3")
+}
+
+test "on day 31, news of him doesn't stop a journey" {
+  var app = day_after(31, "rhhhhhhhh llll g3")
+  expect shows(app, "04:15") and app.ends(:crag) == (:sluice_up, :sluice_up)
+
+  app.run_until("04:24")
+  expect not shows(app, keeper_at_crag)
+
+  app.run_until("04:25")
+  expect shows(app, keeper_at_crag) and shows(app, "You make for Woolpack.")
+
+  app.run_until()
+  expect app.has_arrived(:woolpack, "04:50", 0)
+}
+
+test "on day 13, he never comes, since the Kestrel's crew drop a sluice first" {
+  keys = ".".repeat(20) + raise_both_at_crag
+  var app = day_after(13, keys)
+  expect shows(app, "04:31") and app.ends(:crag) == (:sluice_up, :sluice_up)
+
+  app.type_keys("h")
+  app.wait_until("04:36")
+  expect app.ends(:crag) == (:sluice_up, :sluice_up)
+
+  app.wait_until("04:37")
+  expect app.ends(:crag) == (:sluice_up, :shut)
+
+  waited = day_after_wait(13, keys + "hw")
+  expect shows(waited, "04:43") and waited.notice == "The Kestrel is holding Crag Lock for you."
+}
+
+test "on day 31, he waits while she's at the lock, and acts in the minute that she steps away" {
+  var app = day_after(31, raise_both_at_crag + ".".repeat(10) + "llll")
+  expect shows(app, "04:25") and app.notice == "" and app.ends(:crag) == (:sluice_up, :sluice_up)
+
+  app.type_keys("l")
+  expect shows(app, "04:26") and shows(app, keeper_at_crag) and app.ends(:crag) == (:shut, :shut)
+}
+
+test "on day 31, he leaves a lock alone while the barge is in it, though she has walked off" {
+  var app = day_after(31, "llljllllllll l. lllrhhh h llll ll")
+  expect app.game.barge.spot == Site.fell.chamber() and app.game.walker.site() is none
+
+  for _ in 0..60 {
+    app.type_keys(".")
+    expect app.ends(:fell) == (:sluice_up, :sluice_up)
+  }
 }

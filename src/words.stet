@@ -143,6 +143,7 @@ pub fn event(news: Event) -> Text {
     :met(:holds_gate(vessel, site)) => "The {vessel.title} is holding {site.title} for you."
     :met(:joins(vessel)) => "The {vessel.title} slides in beside you."
     :met(:thanks(vessel)) => "The {vessel.title}'s crew toss you {shillings(game.tip)}."
+    :sluices_dropped(site) => "The lock-keeper drops the sluices at {site.title}."
   }
 }
 

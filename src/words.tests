@@ -101,16 +101,30 @@ test "the cost of filling a lock allows for what its last lockful left in it" {
   expect advice.contains("spends {day.canal.lock(:crag).water() - held} units")
 }
 
+// Lets water down for half an hour. She stands by, so that the lock-keeper leaves the lock to her.
+fn let_down(edit day: Game, site: Site) {
+  walking.go(edit day, site.chamber())
+  for end in End.all {
+    if day.canal.lock(site).is_open(end) { walking.work(edit day, site, end, :gate) }
+  }
+
+  for end in End.all {
+    if day.canal.lock(site).setting(end) is :shut { walking.work(edit day, site, end, :sluice) }
+  }
+
+  for _ in 0..30 { day.play(:wait) }
+  for end in End.all { walking.work(edit day, site, end, :sluice) }
+}
+
 test "a sluice says so if its stretch is too dry to fill the chamber" {
   var day = Game.new(1)
   day.play(:rope)
-  for site in [Site.bottom, :middle] {
-    for end in End.all { walking.work(edit day, site, end, :sluice) }
+
+  // Each round takes more of Short into Nether, and Nether must be left low for the chamber to be.
+  for _ in 0..4 {
+    for site in [Site.bottom, :middle] { let_down(edit day, site) }
   }
 
-  while day.canal.stretch(:short).water > 0 { day.play(:wait) }
-  for _ in 0..10 { day.play(:wait) }
-  for end in End.all { walking.work(edit day, :middle, end, :sluice) }
   expect advice_at(edit day, :middle, :top).ends_with("Short has too little to fill the chamber.")
 }
 
