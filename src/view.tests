@@ -805,3 +805,9 @@ test "on day 31, he leaves a lock alone while the barge is in it, though she has
     expect app.ends(:fell) == (:sluice_up, :sluice_up)
   }
 }
+
+test "the help tells of the lock-keeper, and all of it fits" {
+  app = day_after(1, "?")
+  expect shows(app, "After 10 minutes the lock-keeper")
+  for line in words.help().lines() { expect shows(app, line.words().list().join(" ")) }
+}

@@ -5,6 +5,7 @@ import ./cargo { Job, Weight }
 import ./crew { Crew }
 import ./game { Event, Game, Refusal }
 import ./journey { Delay, Halt, Shortage, Step }
+import ./keeper
 import ./lock { End, Jam }
 
 const dawn = 4 * 60
@@ -31,9 +32,9 @@ pub fn help() -> Text {
 
     Other crews leave a lock to you while you're at it. Wait and share a chamber,
     and one lockful does for two boats. They tip you {shillings(game.tip)} for it.
-
     If you run aground, wait for a spring, or tie up and raise both sluices of
-    the lock above, if any, to let water down. Remember to drop them again.
+    the lock above, if any, to let water down. After {keeper.patience} minutes the lock-keeper
+    drops them, but not while you're at that lock or the barge is in it.
 
     ← → or h l   walk                    1 2 3   load a job at a wharf ■
     ↑ ↓ or k j   turn at a junction      x       dump the cargo, to float free
