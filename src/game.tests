@@ -1,3 +1,4 @@
+import random
 import ./walking
 
 const woolpack = Wharf.woolpack.spot()
@@ -162,4 +163,91 @@ test "a job may be loaded even if it grounds the barge, which floats in water ju
   expect game.canal.stretch(:summit).depth() == 3 and game.barge.draught == draught
   expect game.news.has(:grounded) == (weight is :heavy)
   expect game.barge.is_aground(game.canal) == (weight is :heavy)
+}
+
+test "the lock-keeper drops two pairs in one minute, if she leaves one just as the other is due" {
+  var game = Game.new(31)
+  game.play(:rope)
+  walking.work(edit game, :middle, :bottom, :sluice)
+  for end in End.all { walking.work(edit game, :top, end, :sluice) }
+  walking.work(edit game, :middle, :top, :sluice)
+  due = game.minute + 10
+  walking.go(edit game, Site.top.spot(:bottom, :sluice))
+  while game.minute < due - 1 { game.play(:wait) }
+  game.play(:walk(:right))
+  expect game.news == [:sluices_dropped(:top), :sluices_dropped(:middle)]
+}
+
+// A plain model of the lock-keeper, which goes by the clock. `raised_at` has the minute at which
+// each pair's second sluice went up.
+data Watch { raised_at: Map<Site, Int> = Map() }
+
+fn ends(game: Game, site: Site) -> (lock.Setting, lock.Setting) {
+  (game.canal.lock(site).top, game.canal.lock(site).bottom)
+}
+
+// Plays a command, and compares its minute with one in which the lock-keeper can't be due.
+fn Watch.play(edit self, edit game: Game, command: Command) {
+  before = game
+  var unkept = Game { ..game, keeper: Keeper.new() }
+  unkept.play(command)
+  game.play(command)
+
+  var dropped = List<Event>()
+  for site in Site.all {
+    is_hers = game.walker.distance(site.chamber()) <= 2 or game.barge.spot == site.chamber()
+    if ends(unkept, site) != (:sluice_up, :sluice_up) {
+      _ = @raised_at.swap_remove(site)
+    } else if @raised_at.get_or_insert(site, game.minute) + 10 <= game.minute and not is_hers {
+      _ = @raised_at.swap_remove(site)
+      dropped.push(:sluices_dropped(site))
+      expect ends(game, site) == (:shut, :shut)
+      expect game.canal.lock(site).water() == before.canal.lock(site).water()
+      continue
+    }
+
+    expect ends(game, site) == ends(unkept, site)
+  }
+
+  expect game.news.filter(event => event is :sluices_dropped(_)) == dropped
+  expect game.traffic.crews == unkept.traffic.crews and game.purse() == unkept.purse()
+  if dropped.is_empty() {
+    expect game.canal == unkept.canal and game.news == unkept.news
+  }
+}
+
+// Walks to a gate or a sluice, and works it if it will move.
+fn Watch.work(edit self, edit game: Game, post: Post) {
+  goal = post.site.spot(post.end, post.gear)
+  while game.walker != goal {
+    way = Direction.all.first_where(each => game.walker.step(each) == game.walker.toward(goal))
+    @play(edit game, :walk(way else panic("the towpath has a gap")))
+  }
+
+  @play(edit game, :work) catch :jammed(_) {}
+}
+
+test "however she meddles with the gear, the lock-keeper does just what a plain model says" (
+  seed: u32,
+) {
+  var game = Game.new(seed), rng = random.new(seed), watch = Watch {}
+  if each(false, true) {
+    walking.tow(edit game, Site.fell.spot(:bottom, :sluice))
+    expect game.barge.spot == Site.fell.chamber()
+  }
+
+  game.play(:rope)
+  while game.minute < day_length - 150 {
+    site = Site.all.sorted_by(each => each.chamber().distance(game.walker))[rng.below(4)]
+    for end in End.all {
+      if game.canal.lock(site).is_open(end) {
+        watch.work(edit game, Post { site, end, gear: :gate })
+      }
+    }
+
+    for _ in 0..=rng.below(4) {
+      watch.work(edit game, Post { site, end: End.all[rng.below(2)], gear: :sluice })
+      for _ in 0..[0, 0, 3, 12][rng.below(4)] { watch.play(edit game, :wait) }
+    }
+  }
 }
