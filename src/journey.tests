@@ -156,6 +156,31 @@ test "she doesn't pace between a gate and its sluice while a level flickers" {
   }
 }
 
+// Whether in one minute she raised a sluice that had level water on its two sides.
+fn has_raised_level_sluice(before: Game, after: Game) -> Bool {
+  post = after.walker.post() else return false
+  after.minute == before.minute + 1
+    and before.canal.is_level(post.site, post.end)
+    and before.canal.lock(post.site).setting(post.end) is :shut
+    and after.canal.lock(post.site).setting(post.end) is :sluice_up
+}
+
+test "she raises a sluice that she has had to come back to, though the water is level" {
+  var raised = 0
+  for day in muddles(each(u32(2506), u32(8070), u32(10652))) {
+    for goal in Wharf.all {
+      check_against_model(day, goal)
+      var later = copy day
+      moves = travel(edit later, goal, game.day_length)
+      for i in 1..moves.size {
+        if has_raised_level_sluice(moves[i - 1], moves[i]) { raised += 1 }
+      }
+    }
+  }
+
+  expect raised > 0
+}
+
 // A plain model of a journey, from the rules in NOTES.md. It follows routes spot by spot, tries
 // each step on a copy of the day, and shares nothing with the journey's or the crews' code.
 type Choice = command(Command) | ask(Stretch, Site) | end
