@@ -159,6 +159,12 @@ pub fn Crew.act(edit self, edit canal: Canal, others: [Crew], her: Boatwoman) {
     }
   }
 
+  // They never raise a second sluice, so none can drop and go up again behind the lock-keeper's
+  // back.
+  claim every site: Site {
+    if is_worked(site, old canal, canal) { not canal.lock(site).has_both_sluices_up() }
+  }
+
   // They work it from outside only while no other crew is in it, and don't move in that minute.
   claim every site: Site {
     if is_worked(site, old canal, canal) {

@@ -95,6 +95,8 @@ pub type Game {
   claim if @is_towing { @walker.distance(@barge.spot) <= rope_length }
 
 pub fn Game.new(seed: u32) -> Game {
+  claim every site: Site { result.keeper.minutes_up(site) == 0 }
+
   start = Wharf.quarry.spot()
   Game {
     canal: Canal.new(),
@@ -151,8 +153,8 @@ pub fn Game.play(edit self, command: Command) {
     }
   }
 
-  // **The water's minute.** Whatever she and the crews do, they only set gates and sluices. The
-  // water then has exactly one minute, in which it runs only downhill.
+  // **The water's minute.** Whatever she, the crews and the lock-keeper do, they only set gates and
+  // sluices. The water then has exactly one minute, in which it runs only downhill.
   claim if succeeds {
     any set: Canal {
       set.has_same_water(old @canal) and @canal.is_minute_after(set, @minute)
@@ -179,10 +181,36 @@ pub fn Game.play(edit self, command: Command) {
   // **Equal levels.** A gate that's open now, and wasn't, had equal levels on its two sides.
   claim @canal.has_opened_level(old @canal)
 
-  // A lock that she isn't at is worked only for a boat that's in it, or has enough water beyond it.
+  // A lock that she isn't at is worked only for a boat that's in it, or has enough water beyond it,
+  // unless she's told that the lock-keeper has dropped its sluices.
   claim every site: Site {
     if crew.is_worked(site, old @canal, @canal) and @walker.site() != site {
-      (old @traffic).has_right_to(site, old @canal)
+      (old @traffic).has_right_to(site, old @canal) or @news.has(:sluices_dropped(site))
+    }
+  }
+
+  // **The lock-keeper** counts the minutes in a row that end with both of a lock's sluices up.
+  claim every site: Site {
+    is_up = @canal.lock(site).has_both_sluices_up()
+    if succeeds {
+      @keeper.minutes_up(site) == if is_up { (old @keeper).minutes_up(site) + 1 } else { 0 }
+    }
+  }
+
+  // He drops only a pair that has been up for ten, and no water passes it in that minute.
+  claim every site: Site {
+    if succeeds and @news.has(:sluices_dropped(site)) {
+      (old @keeper).minutes_up(site) >= 10
+        and @canal.lock(site).top is :shut
+        and @canal.lock(site).bottom is :shut
+        and @canal.lock(site).water() == (old @canal).lock(site).water()
+    }
+  }
+
+  // **No forgotten sluices.** A pair stays up for longer only where she or her barge is.
+  claim every site: Site {
+    if succeeds and @keeper.minutes_up(site) > 10 {
+      @walker.site() == site or @barge.spot == site.chamber()
     }
   }
 
@@ -254,6 +282,7 @@ pub fn Game.play(edit self, command: Command) {
 
   for encounter in @traffic.pass_minute(edit @canal, @boatwoman()) {
     invariant @locks_shared == old @locks_shared + news.count(event => event is :met(:thanks(_)))
+    invariant every event in news { event is not :sluices_dropped(_) }
 
     if encounter is :thanks(_) { @locks_shared += 1 }
     news.push(:met(encounter))
@@ -263,7 +292,15 @@ pub fn Game.play(edit self, command: Command) {
     if crew.is_worked(site, set_by_her, @canal) { (old @traffic).has_right_to(site, old @canal) }
   }
 
-  for site in @keeper.pass_minute(edit @canal, @boatwoman()) { news.push(:sluices_dropped(site)) }
+  dropped = @keeper.pass_minute(edit @canal, @boatwoman())
+  for told, site in dropped {
+    invariant @locks_shared == old @locks_shared + news.count(event => event is :met(:thanks(_)))
+    invariant every each: Site {
+      news.has(:sluices_dropped(each)) == dropped[..told].has(each)
+    }
+
+    news.push(:sluices_dropped(site))
+  }
 
   @minute += 1
   @canal.pass_minute(@minute)
