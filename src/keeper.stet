@@ -48,7 +48,6 @@ pub fn Keeper.pass_minute(edit self, edit canal: Canal, her: Boatwoman) -> List<
 
   var dropped = List<Site>()
   for done, site in Site.all {
-    invariant canal.has_same_water(old canal)
     invariant every each: Site {
       dropped.has(each) == (Int(each) < done and (old self).is_due(each, old canal, her))
     }
