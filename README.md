@@ -29,7 +29,8 @@ To pass a lock, raise the near sluice, wait for the level, and open the gate. Wa
 barge is in, and go back to shut the gate. Then do the same at the far end. If you wait for another
 boat, one lockful does for both, and its crew tip you. A crew who see you close behind keep a berth
 for you for 12 minutes. If a stretch is too shallow, raise both sluices of the lock above it to let
-water down. The Summit and the Colliery have only their springs.
+water down. After ten minutes the lock-keeper drops them, though he waits while you're at that lock
+or the barge is in it. The Summit and the Colliery have only their springs.
 
 On a journey (`g`) she does all that walking and gear for you, a minute at a time, and waits for a
 boat that could share her lock. She stops to ask before a lock that has too little water. Cargo, and
@@ -61,8 +62,15 @@ These hold for every command, from a key or a journey, on any day and at any min
 - You walk a step at a time, and the rope never stretches. The barge moves only as you walk with it
   in tow, and it's tied up or cast off only by the command for that.
 - At a lock that you or your barge is at, nothing moves but the one gate or sluice that you stand at
-  and work. Any other lock is worked only for a crew who are at it.
+  and work. Any other lock is worked only for a crew who are at it, or by the lock-keeper.
 - A command that's refused changes nothing, and any other takes one minute.
+
+**The lock-keeper**
+- He drops both sluices of a lock in the first minute when both have been up for ten in a row, you
+  aren't at it and the barge isn't in it. That's in the minute's news, and the lock ends that minute
+  with the water that it had.
+- He touches nothing else: no gate, no sluice that's up alone, and no pair that has been up for less
+  time. So while no lock has both sluices up, he leaves the canal just as it is.
 
 **The pay**
 - A cargo comes aboard only when you load what your wharf offers, which is a job to another wharf at
@@ -101,6 +109,8 @@ These hold for every command, from a key or a journey, on any day and at any min
   chamber that they'd strand. So if you work no gear they strand no boat, apart from the short waits
   that NOTES.md gives, and never wait on each other for good.
 - When a crew hold a gate for you, that you're told of it, and that the barge can then get in.
+- That the lock-keeper costs nothing, that his news ends a wait and doesn't stop a journey, and that
+  a minute in which he drops nothing goes just as it would without him.
 - When a wait ends, and how the purse is added up.
 - That a journey follows its rules minute for minute, ends when it should, is never refused and
   never goes in circles. It's compared with a plain model, from generated muddles of barge and gear.
@@ -118,6 +128,7 @@ These hold for every command, from a key or a journey, on any day and at any min
 | downhill, proofs/ | What the claims mean by downhill, and the longer proofs. Neither is built |
 | atlas | The map |
 | boat, crew, traffic | How any boat moves, how a crew work a lock, and the other boats together |
+| keeper | The lock-keeper, and his count for each lock |
 | cargo, game | The jobs, and the rules of a day |
 | journey | What she does next on her way to a wharf |
 | app, view, words | The interface's state, its layout and keys, and its text |
