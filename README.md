@@ -61,44 +61,46 @@ These hold for every command, from a key or a journey, on any day and at any min
 **You**
 - You walk a step at a time, and the rope never stretches. The barge moves only as you walk with it
   in tow, and it's tied up or cast off only by the command for that.
-- At a lock that you or your barge is at, nothing moves but the one gate or sluice that you stand at
-  and work. Any other lock is worked only for a crew who are at it, or by the lock-keeper.
+- While you're at a lock, or the barge is in its chamber, nobody else works it, and you work only
+  the gate or sluice that you stand at. This doesn't cover a barge that you've left outside.
+- Any other lock is worked only for a crew who are at it, or by the lock-keeper.
 - A command that's refused changes nothing, and any other takes one minute.
 
 **The lock-keeper**
-- He drops both sluices of a lock in the first minute when both have been up for ten in a row, you
-  aren't at it and the barge isn't in it. That's in the minute's news, and the lock ends that minute
-  with the water that it had.
+- Once both sluices of a lock have been up for ten minutes in a row, he drops them, as soon as you
+  aren't at that lock and the barge isn't in it. That's in the minute's news, and the lock ends that
+  minute with the water that it had.
 - He touches nothing else: no gate, no sluice that's up alone, and no pair that has been up for less
   time. So while no lock has both sluices up, he leaves the canal just as it is.
 
 **The pay**
 - A cargo comes aboard only when you load what your wharf offers, which is a job to another wharf at
   the fare for that journey. The jobs on offer change only when you load one.
-- Its pay is added once, in full, when you and the barge reach its wharf. It leaves the barge only
-  then, or when you dump it.
+- A cargo is paid for once, in full, when you and the barge reach its wharf. It leaves the barge
+  only then, or when you dump it.
 - You're tipped once for each crew that thanks you.
 
 **Journeys**
 - Each minute of a journey gives the game one command at most: to walk, work gear, handle the rope
   or wait. No cargo comes aboard, and none leaves unless it's paid for.
-- With the barge outside a lock, she neither works its gear nor takes the barge in unless it passes
-  the rule for water, or the journey has leave to take that lock. A key gives that leave only if
-  it's `y`, and only for the lock that she asked about.
-- So without leave, she never takes the barge into a lock whose far side is too shallow for it at
-  that moment.
+- A journey checks the water before each lock. If there's too little, it neither works that lock nor
+  takes the barge in, unless the lock has been allowed. Once the barge is in, it may carry on.
+- That check always fails if the stretch beyond is too shallow for the barge at that moment.
+- No key but `y` allows a lock, and then only the one that you were asked about. That a journey
+  never allows a lock by itself, or starts with one allowed, is only tested.
 
 ## Where the proofs stop
 - They take the map's word for which water lies where and where each spillway leads, and share with
   the code how a depth, a distance and a fare are worked out. They also take its figures for a full
   stretch, each draught, the rope's length, a chamber's two berths and a hold's 12 minutes. Those
   are tested.
-- They say when water and boats may move. That they do move, and how fast, is tested.
+- They say when water and boats may move. That they do move, and how fast, is tested. So is that
+  your commands are accepted when they should be.
 - Who thanks you is proved one crew's turn at a time: a tip is owed if the barge stays beside them
   from when their way in is open until their way out is. It then stays owed, and they pay as they
   leave. That those turns add up to the right tip over a whole passage is tested.
-- The claim on the rule for water shares its sums with the code. That they allow for lockfuls, other
-  boats and the barge is tested, and so is that each journey starts with no leave.
+- A journey's check of the water should also allow for what lockfuls will draw, so as not to ground
+  the barge or strand another boat. Those sums are only tested.
 - They cover the game's state, and not what the screen says of it.
 - They're about commands that finish. Indexes and overflow are checked at run time where the
   compiler couldn't rule them out, and a key that failed such a check would change nothing.
