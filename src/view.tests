@@ -811,3 +811,35 @@ test "the help tells of the lock-keeper, and all of it fits" {
   expect shows(app, "After 10 minutes the lock-keeper")
   for line in words.help().lines() { expect shows(app, line.words().list().join(" ")) }
 }
+
+// Types these keys, and leaves each wait and each journey to run.
+fn App.play_out(edit self, keys: Str) {
+  for key in keys.chars {
+    press(edit self, :char(key))
+    while @mode is :waiting(_) { @keep_waiting() }
+    @run_until()
+  }
+}
+
+fn day_played_out(seed: u32, keys: Str) -> App {
+  var app = day_after(seed, "")
+  app.play_out(keys)
+  app
+}
+
+test "on day 31, a job that's dumped is still on offer, and can be loaded again and delivered" {
+  var app = day_played_out(31, "3xy".repeat(5))
+  expect shows(app, "04:10 Towing: empty") and shows(app, "Press 3: granite to Woolpack 10s")
+
+  app.play_out("3gg")
+  expect app.has_arrived(:woolpack, "04:43", 10)
+}
+
+test "on day 13, a job that's delivered gives way to a new one" {
+  var app = day_played_out(13, "1gg")
+  expect app.game.mooring() == :millbrook and shows(app, "04:47 Towing: empty")
+  expect shows(app, "You deliver the whetstones")
+
+  app.play_out("g2")
+  expect shows(app, "05:27 Towing") and shows(app, "Press 1: whetstones to Woolpack 3s")
+}
