@@ -65,13 +65,18 @@ pub fn Market.offer(self, from: Wharf, weight: Weight) -> Job { @offers[slot(fro
 // Takes a job, and puts a new one in its place.
 pub fn Market.accept(edit self, from: Wharf, weight: Weight) -> Job {
   claim result == (old self).offer(from, weight)
-  claim every wharf: Wharf {
-    every other: Weight {
-      if (wharf, other) != (from, weight) { @offer(wharf, other) == (old self).offer(wharf, other) }
-    }
-  }
+  claim @has_same_offers_but(from, weight, old self)
 
   replace(edit @offers[slot(from, weight)], draw_job(edit @rng, from, weight))
+}
+
+// Whether every job but this one is as it was `earlier`.
+pub spec fn Market.has_same_offers_but(self, from: Wharf, weight: Weight, earlier: Market) -> Bool {
+  every wharf: Wharf {
+    every other: Weight {
+      if (wharf, other) != (from, weight) { @offer(wharf, other) == earlier.offer(wharf, other) }
+    }
+  }
 }
 
 fn slot(from: Wharf, weight: Weight) -> Int { Int(from) * Weight.all.size + Int(weight) }

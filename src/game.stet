@@ -243,6 +243,13 @@ pub fn Game.play(edit self, command: Command) {
     (@cargo == old @cargo or @cargo is none) and @market == old @market
   }
 
+  // **The offers.** Only a delivery changes what a wharf offers, and it changes only that job.
+  claim if succeeds and old @cargo is some(job) and @cargo is none and command is not :jettison {
+    @market.has_same_offers_but(job.from, job.weight, old @market)
+  } else {
+    @market == old @market
+  }
+
   if @is_over() { fail Refusal.day_over }
   var news = List<Event>()
   was_aground = @barge.is_aground(@canal)

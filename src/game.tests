@@ -84,6 +84,44 @@ test "a cargo is paid for once, when the barge reaches its wharf" (seed: u32) {
   expect game.fares == job.pay
 }
 
+// A plain model of the wharves' offers, which has where each job goes. A day's number settles the
+// order in which destinations come up.
+data Board { rng: random.Rng, bound_for: Map<(Wharf, Weight), Wharf> = Map() }
+
+fn Board.post(edit self, from: Wharf, weight: Weight) {
+  others = Wharf.all.filter(wharf => wharf != from)
+  @bound_for[(from, weight)] = @rng.choice(others) else panic("there's only one wharf")
+}
+
+fn Board.check(self, game: Game) {
+  for (from, weight), to in @bound_for { expect game.market.offer(from, weight).to == to }
+}
+
+test "whatever she dumps, each delivery brings the day's next job, and nothing else brings one" (
+  seed: u32,
+  errands: List<(Weight, Bool)>,
+) {
+  var game = Game.new(seed), board = Board { rng: random.stream(seed, 0) }
+  for from in Wharf.all {
+    for weight in Weight.all { board.post(from, weight) }
+  }
+
+  for (weight, dumps) in errands {
+    from = game.mooring() else panic("she isn't at a wharf")
+    game.play(:load(weight)) catch :day_over { return }
+    board.check(game)
+    if dumps {
+      game.play(:jettison) catch :day_over { return }
+    } else {
+      // She may be stopped short, as for want of water.
+      walking.tow(edit game, game.market.offer(from, weight).to.spot()) catch _ { return }
+      board.post(from, weight)
+    }
+
+    board.check(game)
+  }
+}
+
 test "walking to the wharf without the barge delivers nothing" {
   var game = Game.new(1)
   job = game.market.offer(:quarry, :light)
