@@ -31,6 +31,9 @@
 13. The lock-keeper touches no gate, no sluice that's up alone, and no pair that has been up for
     less than ten minutes.
 14. He makes no difference to a day on which no lock ever has both sluices up.
+15. Only a delivery changes what a wharf offers, and it changes only that job.
+16. A day's number and her deliveries settle which jobs she's shown. A day on which nothing is
+    dumped shows the jobs that it always has.
 
 ## Other rules
 - Each action takes a minute. One that's refused takes none, and changes nothing.
@@ -77,8 +80,8 @@
   open until their way out was. Nothing that she does after that loses the tip.
 - Crews leave gates open behind them, and drop a sluice that she left up if they need that lock.
 - The barge carries one job. It's unloaded as soon as she reaches its wharf with the barge.
-- Every wharf offers one job of each weight. A job changes only when it's taken, and may be loaded
-  even if it grounds the barge.
+- Every wharf offers one job of each weight. A job stays on offer until it's delivered, so one
+  that's dumped can be loaded again at its wharf. It may be loaded even if it grounds the barge.
 - Cargo that's dumped, or still aboard at dusk, pays nothing.
 - `w` waits for half an hour at most. It stops at any news, when a raised sluice comes level or
   stops being so, when a boat comes or goes at her lock, or when a stretch becomes deep enough or

@@ -75,7 +75,9 @@ These hold for every command, from a key or a journey, on any day and at any min
 
 **The pay**
 - A cargo comes aboard only when you load what your wharf offers, which is a job to another wharf at
-  the fare for that journey. The jobs on offer change only when you load one.
+  the fare for that journey.
+- Only a delivery changes what a wharf offers, and it changes only that job. So a job that you dump
+  is still on offer.
 - A cargo is paid for once, in full, when you and the barge reach its wharf. It leaves the barge
   only then, or when you dump it.
 - You're tipped once for each crew that thanks you.
@@ -113,6 +115,7 @@ These hold for every command, from a key or a journey, on any day and at any min
 - When a crew hold a gate for you, that you're told of it, and that the barge can then get in.
 - That the lock-keeper costs nothing, that his news ends a wait and doesn't stop a journey, and that
   a minute in which he drops nothing goes just as it would without him.
+- That a delivery does bring a new job, and which one it is.
 - When a wait ends, and how the purse is added up.
 - That a journey follows its rules minute for minute, ends when it should, is never refused and
   never goes in circles. It's compared with a plain model, from generated muddles of barge and gear.

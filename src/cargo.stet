@@ -62,12 +62,11 @@ pub fn Market.new(take rng: Rng) -> Market {
 
 pub fn Market.offer(self, from: Wharf, weight: Weight) -> Job { @offers[slot(from, weight)] }
 
-// Takes a job, and puts a new one in its place.
-pub fn Market.accept(edit self, from: Wharf, weight: Weight) -> Job {
-  claim result == (old self).offer(from, weight)
+// Puts a new job in the place of one that has been delivered.
+pub fn Market.renew(edit self, from: Wharf, weight: Weight) {
   claim @has_same_offers_but(from, weight, old self)
 
-  replace(edit @offers[slot(from, weight)], draw_job(edit @rng, from, weight))
+  @offers[slot(from, weight)] = draw_job(edit @rng, from, weight)
 }
 
 // Whether every job but this one is as it was `earlier`.
@@ -113,11 +112,13 @@ test "heavier cargo always pays more" {
 
 test "a wharf always offers each weight, to somewhere else" (
   seed: u32,
-  taken: List<(Wharf, Weight)>,
+  delivered: List<(Wharf, Weight)>,
 ) {
   var market = Market.new(random.new(seed))
-  for (from, weight) in taken {
-    job = market.accept(from, weight)
+  for (from, weight) in delivered {
+    job = market.offer(from, weight)
     expect job.from == from and job.weight == weight and job.to != from
+
+    market.renew(from, weight)
   }
 }

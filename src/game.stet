@@ -240,7 +240,7 @@ pub fn Game.play(edit self, command: Command) {
       @is_moored_at(wharf) and @cargo == (old @market).offer(wharf, weight)
     }
   } else {
-    (@cargo == old @cargo or @cargo is none) and @market == old @market
+    @cargo == old @cargo or @cargo is none
   }
 
   // **The offers.** Only a delivery changes what a wharf offers, and it changes only that job.
@@ -269,10 +269,17 @@ pub fn Game.play(edit self, command: Command) {
   if command is not :load(_) and @cargo is some(job) and @mooring() == job.to {
     news.push(:delivered(job))
     @fares += job.pay
+    @market.renew(job.from, job.weight)
     @stow(none)
   }
 
   // These steps part her own move from what follows it, which keeps the proofs above quick.
+  prove if old @cargo is some(job) and command is not :jettison and @is_moored_at(job.to) {
+    @fares == old @fares + job.pay and @cargo is none
+  } else {
+    @fares == old @fares
+  }
+
   spec set_by_her = @canal
   prove if command is :work { @walker == old @walker } else { @canal == old @canal }
   prove @canal.has_same_water(old @canal) by { cases command is :work }
@@ -390,7 +397,7 @@ fn Game.load(edit self, weight: Weight) -> Job {
   wharf = @walker.wharf() else fail Refusal.no_wharf
   if not @can_reach_barge() { fail Refusal.barge_out_of_reach }
   if @cargo is not none { fail Refusal.already_laden }
-  job = @market.accept(wharf, weight)
+  job = @market.offer(wharf, weight)
   @stow(job)
   job
 }
