@@ -843,3 +843,27 @@ test "on day 13, a job that's delivered gives way to a new one" {
   app.play_out("g2")
   expect shows(app, "05:27 Towing") and shows(app, "Press 1: whetstones to Woolpack 3s")
 }
+
+// She loads granite, raises both sluices of Crag Lock, and takes up the rope again.
+const draining_the_summit = "3hhhh hhrhh llr"
+
+test "on day 31, a journey ends at once rather than wait for water that she's letting drain" {
+  var app = day_played_out(31, draining_the_summit + "...g1")
+  expect shows(app, "Too little water in Summit for Crag Lock. Go on? (y/n)")
+
+  app.play_out("y")
+  expect shows(app, "04:18 Towing") and shows(app, "Summit 3")
+  expect app.ends(:crag) == (:sluice_up, :sluice_up)
+  expect shows(app, "The journey ends. Both sluices are up at Crag Lock.")
+}
+
+test "on day 31, she still waits at a lock that's letting water down to the barge" {
+  var app = day_played_out(31, "3hhhh h. hhhlll hhh l. hhhhhr hhhh lllllllll lll hhhh rg2")
+  app.type_keys("y")
+  expect shows(app, "04:55 Towing") and app.ends(:crag) == (:sluice_up, :sluice_up)
+  expect app.game.walker.site() == :crag
+  expect shows(app, "Bound for Quarry, you wait for water in Alder.")
+
+  app.run_until("04:57")
+  expect shows(app, "04:57 Towing") and shows(app, "The barge floats again.")
+}
