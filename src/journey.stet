@@ -63,6 +63,11 @@ pub fn Journey.next_step(self, day: Game) -> Step {
     if result is :walk(direction) and day.draws_in(direction, site) { @may_take(site, day) }
   }
 
+  // She never stands at a lock that's draining a stretch, waiting for that stretch to fill.
+  claim if result is :wait(:water(:stretch(stretch))) and day.walker.site() is some(site) {
+    site.upper != stretch or not day.canal.lock(site).has_both_sluices_up()
+  }
+
   if day.is_over() or day.mooring() == @goal { return :finish }
   if @overlong_wait() is some(delay) { return :halt(:waited(delay)) }
   next = next_gate(day.barge.spot, @goal.spot())

@@ -244,6 +244,17 @@ fn would_share(day: Game, gate: Post) -> Bool {
   })
 }
 
+fn wait_for_water(day: Game, water: Water) -> Choice {
+  is_draining = Site.all.any(site => {
+    here = day.canal.lock(site)
+    water == :stretch(site.upper)
+      and day.walker.distance(site.chamber()) <= 2
+      and (here.top, here.bottom) == (:sluice_up, :sluice_up)
+  })
+
+  if is_draining { :end } else { :command(:wait) }
+}
+
 fn try_walking(take day: Game, to: Spot) -> Choice {
   next = day.walker.route(to)[1]
   way = Direction.all.first_where(each => day.walker.step(each) == next) else panic("no way")
@@ -251,7 +262,8 @@ fn try_walking(take day: Game, to: Spot) -> Choice {
     return match refusal {
       :held_back(:gate_shut) => :command(:rope)
       :held_back(:chamber_full) => :end
-      else => :command(:wait)
+      :held_back(:too_shallow(water)) => wait_for_water(day, water)
+      else => wait_for_water(day, day.barge.spot.water())
     }
   }
 
@@ -344,5 +356,36 @@ fn check_against_model(take day: Game, goal: Wharf) {
 test "wherever things were left, a journey follows the rules minute for minute" (seed: u32) {
   for day in muddles(seed) {
     for goal in Wharf.all { check_against_model(day, goal) }
+  }
+}
+
+// Ties up, raises both sluices of a lock, and comes back for the rope.
+fn raise_both_sluices(edit day: Game, site: Site) {
+  moored_at = day.walker
+  day.play(:rope)
+  for end in End.all {
+    if day.canal.lock(site).is_open(end) { walking.work(edit day, site, end, :gate) }
+  }
+
+  for end in End.all {
+    if day.canal.lock(site).setting(end) is :shut { walking.work(edit day, site, end, :sluice) }
+  }
+
+  walking.go(edit day, moored_at)
+  day.play(:rope)
+}
+
+test "above, in or below a lock with both sluices up, a journey follows the rules" (seed: u32) {
+  for site in Site.all {
+    for end in End.all {
+      var day = Game.new(seed)
+      day.play(:load(:heavy))
+      walking.tow(edit day, site.spot(end, :sluice)) catch _ {}
+      raise_both_sluices(edit day, site)
+      for _ in 0..3 {
+        for goal in Wharf.all { check_against_model(day, goal) }
+        for _ in 0..10 { day.play(:wait) }
+      }
+    }
   }
 }
