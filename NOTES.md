@@ -1,9 +1,6 @@
 # Notes
 
 ## Open questions about the spec
-- When is the lock-keeper's "first chance"? Rule 6 lets nobody else work a lock while she's at it or
-  her barge is in it, so he waits until neither is so. She can then still let water down for as long
-  as she stands by. But if she leaves the barge in a chamber with both sluices up, he never comes.
 - It gives no goal. A game is one day, and she wins by earning what she owes on the barge by dusk.
 - It doesn't say how finely levels are compared. A level is a whole number of marks on a gauge, and
   two levels are equal when they read the same.
@@ -49,7 +46,8 @@
   both, in the first minute that rule 6 allows. If the clock reads 04:11 when the second has gone
   up, he's due at 04:21. He costs nothing, takes none of her time, and isn't drawn.
 - Each lock has its own count, which starts afresh when either sluice drops. It runs on while she's
-  at the lock, so if he's overdue he acts in the minute that she steps away.
+  at the lock or the barge is in it, even all day. If he's overdue, he acts in the first minute that
+  neither is so.
 - Within a minute he acts after her and the crews, and before the water runs. She's told however far
   away she is, and that's news like any other.
 - The rope is two steps long. If the barge can't follow, she can't go on until she ties up.
@@ -117,6 +115,9 @@
   apply it.
 - If that rule fails, time stops and the player is asked. After `y` she doesn't ask about that lock
   again on this journey. Any other key just ends the journey.
+- Where she would wait for water in a stretch, while she's at a lock below it with both sluices up,
+  the journey ends instead and says so. That takes no time, and comes after any question about
+  water. She still waits at a lock that's letting water down to the stretch, and for a chamber.
 - The screen says where she's going, or what she's waiting for. News shows as usual, and doesn't
   stop her.
 - A journey ends when she's at the wharf with the barge, or at dusk. It also ends, saying why, when

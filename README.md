@@ -33,8 +33,9 @@ water down. After ten minutes the lock-keeper drops them, though he waits while 
 or the barge is in it. The Summit and the Colliery have only their springs.
 
 On a journey (`g`) she does all that walking and gear for you, a minute at a time, and waits for a
-boat that could share her lock. She stops to ask before a lock that has too little water. Cargo, and
-letting water down, are left to you. Any key ends a journey.
+boat that could share her lock. She stops to ask before a lock that has too little water, and ends
+the journey rather than wait for water at a lock that's draining it away. Cargo, and letting water
+down, are left to you. Any key ends a journey.
 
 ## What's proved
 These hold for every command, from a key or a journey, on any day and at any minute of it.
@@ -88,6 +89,8 @@ These hold for every command, from a key or a journey, on any day and at any min
 - A journey checks the water before each lock. If there's too little, it neither works that lock nor
   takes the barge in, unless the lock has been allowed. Once the barge is in, it may carry on.
 - That check always fails if the stretch beyond is too shallow for the barge at that moment.
+- A journey never waits for water in a stretch while you're at a lock below it with both sluices
+  up. That it then ends and says why, and still waits anywhere else, is only tested.
 - No key but `y` allows a lock, and then only the one that you were asked about. That a journey
   never allows a lock by itself, or starts with one allowed, is only tested.
 

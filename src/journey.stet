@@ -22,7 +22,7 @@ const minutes_per_lock = 15
 pub type Delay = water(Water) | level(Site) | ahead(Vessel, Site) | behind(Vessel, Site)
 
 // Why a journey ends short of its wharf, before dusk.
-pub type Halt = waited(Delay) | chamber_full
+pub type Halt = waited(Delay) | chamber_full | sluices_up(Site)
 
 // A stretch that has too little water for the barge to take a lock.
 pub data Shortage { stretch: Stretch, site: Site }
@@ -256,11 +256,22 @@ fn walk_toward(day: Game, spot: Spot) -> Step {
     else panic("the towpath has a gap")
   obstacle = day.obstacle(direction) else return :walk(direction)
   match obstacle {
-    :aground => :wait(:water(day.barge.spot.water()))
-    :too_shallow(water) => :wait(:water(water))
+    :aground => wait_unless_draining(day, day.barge.spot.water())
+    :too_shallow(water) => wait_unless_draining(day, water)
     :gate_shut => :rope
     :chamber_full => :halt(:chamber_full)
   }
+}
+
+// She won't wait at a lock that's draining the water, where she'd keep the lock-keeper away.
+fn wait_unless_draining(day: Game, water: Water) -> Step {
+  if day.walker.site() is some(site)
+      and water == :stretch(site.upper)
+      and day.canal.lock(site).has_both_sluices_up() {
+    return :halt(:sluices_up(site))
+  }
+
+  :wait(:water(water))
 }
 
 // Returns how many locks the barge has to pass, counting one that it's in.

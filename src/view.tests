@@ -852,7 +852,7 @@ test "on day 31, a journey ends at once rather than wait for water that she's le
   expect shows(app, "Too little water in Summit for Crag Lock. Go on? (y/n)")
 
   app.play_out("y")
-  expect shows(app, "04:18 Towing") and shows(app, "Summit 3")
+  expect shows(app, "04:18 Towing") and shows(app, "Summit!3")
   expect app.ends(:crag) == (:sluice_up, :sluice_up)
   expect shows(app, "The journey ends. Both sluices are up at Crag Lock.")
 }

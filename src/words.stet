@@ -82,6 +82,7 @@ pub fn halt(reason: Halt) -> Text {
       "After {patience}, the journey ends for want of water in {title(water)}."
     :waited(delay) => "The journey ends, after {patience} of waiting for {awaited(delay)}."
     :chamber_full => "The journey ends. {held_back(:chamber_full)}"
+    :sluices_up(site) => "The journey ends. Both sluices are up at {site.title}."
   }
 }
 
