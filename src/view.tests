@@ -867,3 +867,22 @@ test "on day 31, she still waits at a lock that's letting water down to the barg
   app.run_until("04:57")
   expect shows(app, "04:57 Towing") and shows(app, "The barge floats again.")
 }
+
+test "on day 0, she isn't advised to dump the cargo in a dry stretch, though she still may" {
+  round = "hhhh hhhh wwllllllll llll w"
+  var app = day_played_out(0, "1rhhhh hhhh ww" + [round, round, round].join("hhhh") + "ll")
+  expect shows(app, "06:48") and shows(app, "Summit!0")
+  expect shows(app, "Aground. Wait for water (w).")
+
+  app.play_out("xy")
+  expect shows(app, "You tip the whetstones overboard.") and app.game.cargo is none
+}
+
+test "on day 31, she's advised to dump the cargo in a stretch that just floats the empty barge" {
+  var app = day_played_out(31, draining_the_summit + ".".repeat(33))
+  expect shows(app, "04:48") and shows(app, "Summit!1")
+  expect shows(app, "Aground. Wait for water (w), or dump the cargo (x).")
+
+  app.play_out("xy")
+  expect shows(app, "The barge floats again.")
+}
