@@ -101,8 +101,7 @@ test "the cost of filling a lock allows for what its last lockful left in it" {
   expect advice.contains("spends {day.canal.lock(:crag).water() - held} units")
 }
 
-// Lets water down for half an hour. She stands by, so that the lock-keeper leaves the lock to her.
-fn let_down(edit day: Game, site: Site) {
+fn raise_both_sluices(edit day: Game, site: Site) {
   walking.go(edit day, site.chamber())
   for end in End.all {
     if day.canal.lock(site).is_open(end) { walking.work(edit day, site, end, :gate) }
@@ -111,7 +110,11 @@ fn let_down(edit day: Game, site: Site) {
   for end in End.all {
     if day.canal.lock(site).setting(end) is :shut { walking.work(edit day, site, end, :sluice) }
   }
+}
 
+// Lets water down for half an hour. She stands by, so that the lock-keeper leaves the lock to her.
+fn let_down(edit day: Game, site: Site) {
+  raise_both_sluices(edit day, site)
   for _ in 0..30 { day.play(:wait) }
   for end in End.all { walking.work(edit day, site, end, :sluice) }
 }
@@ -188,6 +191,42 @@ test "aground on the summit, she isn't told to let water down from above" {
 
   walking.go(edit day, Wharf.quarry.spot())
   expect surroundings(day).has("Aground. Wait for water (w), or dump the cargo (x).")
+}
+
+// Takes the advice on a copy of the day, to see what comes of it.
+fn check_advice_to_dump(day: Game) {
+  var emptied = copy day
+  emptied.play(:jettison)
+  would_help = day.barge.is_aground(day.canal)
+    and day.canal.basin(day.barge.spot.water()).depth() >= 1
+    and emptied.news.has(:refloated)
+  expect surroundings(day).any(line => line.contains("dump")) == would_help
+}
+
+test "as a stretch runs dry, she's advised to dump the cargo just while that floats the barge" (
+  seed: u32,
+  weight: Weight,
+) {
+  // A stretch drains right out only if the next one down has been let down first.
+  (site, next_down) =
+    each((Site.crag, Site.mill), (Site.top, Site.middle), (Site.middle, Site.bottom))
+  berth = site.spot(:top, :sluice)
+  var day = Game.new(seed), is_dry = false
+  day.play(:load(weight))
+  walking.tow(edit day, berth) catch :held_back(_) { return }
+  day.play(:rope)
+  for _ in 0..6 {
+    let_down(edit day, next_down)
+    raise_both_sluices(edit day, site)
+    walking.go(edit day, berth)
+    for _ in 0..30 {
+      check_advice_to_dump(day)
+      is_dry = is_dry or day.canal.stretch(site.upper).depth() == 0
+      day.play(:wait)
+    }
+  }
+
+  expect is_dry
 }
 
 test "she's told to let water down to a stretch just if some lock can do that" {
