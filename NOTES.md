@@ -31,6 +31,7 @@
 15. Only a delivery changes what a wharf offers, and it changes only that job.
 16. A day's number and her deliveries settle which jobs she's shown. A day on which nothing is
     dumped shows the jobs that it always has.
+17. Whenever she's advised to dump the cargo, the empty barge would float there.
 
 ## Other rules
 - Each action takes a minute. One that's refused takes none, and changes nothing.
@@ -81,6 +82,8 @@
 - Every wharf offers one job of each weight. A job stays on offer until it's delivered, so one
   that's dumped can be loaded again at its wharf. It may be loaded even if it grounds the barge.
 - Cargo that's dumped, or still aboard at dusk, pays nothing.
+- Dumping takes a minute, so it isn't advised in the last minute before the water runs dry, nor
+  while it is. `x` works whatever the advice.
 - `w` waits for half an hour at most. It stops at any news, when a raised sluice comes level or
   stops being so, when a boat comes or goes at her lock, or when a stretch becomes deep enough or
   too shallow for the barge.

@@ -127,7 +127,8 @@ These hold for every command, from a key or a journey, on any day and at any min
   plays 500 of those days. On each of days 0 to 519, minding the water earns at least half the debt,
   by journey or by hand.
 - The screen and the keys, including the pay, the purse and the water's account as they're shown.
-- That a sluice does what its advice says, and that a key on offer isn't refused.
+- That a sluice does what its advice says, that a key on offer isn't refused, and that you're
+  advised to dump the cargo only where the barge then floats.
 
 ## The code
 | In src/ | What it has |

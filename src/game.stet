@@ -119,6 +119,14 @@ pub fn Game.can_reach_barge(self) -> Bool { @walker.distance(@barge.spot) <= rop
 
 pub fn Game.can_jettison(self) -> Bool { @cargo is not none and @can_reach_barge() }
 
+// Whether there's water for the empty barge where it lies, and still would be after the minute that
+// it takes to dump the cargo.
+pub fn Game.would_float_empty(self) -> Bool {
+  var later = copy self
+  later.play(:wait) catch _ {}  // At dusk there's no next minute.
+  [@canal, later.canal].all(canal => canal.basin(@barge.spot.water()).depth() >= empty_draught)
+}
+
 // Returns the wharf that she's at, if the barge is there with her.
 pub fn Game.mooring(self) -> Wharf? {
   claim every wharf: Wharf { (result == wharf) == @is_moored_at(wharf) }

@@ -194,7 +194,7 @@ fn ways_afloat(day: Game) -> Str {
     :chamber(_) => true
   }
 
-  match (can_let_down, day.can_jettison()) {
+  match (can_let_down, day.can_jettison() and day.would_float_empty()) {
     (true, true) => "Wait for water (w), let some down from above, or dump the cargo (x)"
     (true, false) => "Wait for water (w), or let some down from above"
     (false, true) => "Wait for water (w), or dump the cargo (x)"
