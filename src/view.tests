@@ -886,3 +886,33 @@ test "on day 31, she's advised to dump the cargo in a stretch that just floats t
   app.play_out("xy")
   expect shows(app, "The barge floats again.")
 }
+
+// Sends what a terminal would, and lets the timer tick for as long as a short journey takes.
+fn App.receive(edit self, bytes: Str) {
+  var session = ui.Session.new((80, 24))
+  session.send_keys(bytes)
+  for _ in 0..40 {
+    _ = render(edit session, edit self)
+    session.advance(minute_of_waiting)
+  }
+}
+
+// Shift+→, Ctrl+→, Ctrl+A and Shift+Tab.
+const modified_keys = ["\x1b[1;2C", "\x1b[1;5C", "\x01", "\x1b[Z"]
+
+test "on day 31, a key that's held with Shift or Ctrl stops a journey, and does no more" {
+  var app = day_after(31, "3gg")
+  app.run_until("04:05")
+  stopped = app
+  app.receive(each(modified_keys))
+  expect app.mode is :playing and shows(app, "04:05 Towing")
+  expect_same(app, stopped)
+}
+
+test "such a key also ends a wait, and closes the help and the list of wharves" {
+  expect screen_after(each("w", "?", "g") + each(modified_keys), 3) == screen_after("")
+}
+
+test "Ctrl+Y isn't y, but it ends the question" {
+  expect screen_after("1x\x19") == screen_after("1")
+}
