@@ -916,3 +916,33 @@ test "such a key also ends a wait, and closes the help and the list of wharves" 
 test "Ctrl+Y isn't y, but it ends the question" {
   expect screen_after("1x\x19") == screen_after("1")
 }
+
+// Returns a day in each of the interface's modes, and one at dusk.
+fn in_every_mode() -> List<App> {
+  typed =
+    ["", "w", "?", "q", "1x", "1g", "3gg", ".".repeat(18 * 60)].map(keys => day_after(31, keys))
+  typed + [asked_about_pit_lock(), day_played_out(1, "3gg3ggyy")]
+}
+
+// Returns the screen after one key, or none if that quits.
+fn screen_at_key(take app: App, key: Key, mods: tui.Mods) -> Text? {
+  var session = ui.Session.new((80, 24))
+  session.send_event(:key(key, mods))
+  screen = render(edit session, edit app)
+  if session.has_quit() { none } else { screen }
+}
+
+test "in every mode, a key with any modifier does just what a key with no use does" {
+  letters = "hljk r123x.wg?qyna".chars.map(letter => Key.char(letter))
+  keys = letters + [:left, :right, :up, :down, :enter, :tab, :delete, :function(1)]
+  for app in in_every_mode() {
+    unused = screen_at_key(app, :char('z'), :plain) else panic("z quit")
+    for mods in tui.Mods.all.filter(held => held is not :plain) {
+      for key in keys { expect screen_at_key(app, key, mods) == unused }
+    }
+  }
+}
+
+test "in every mode, Ctrl+C quits" {
+  for app in in_every_mode() { expect screen_at_key(app, :char('c'), :ctrl) is none }
+}
