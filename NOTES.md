@@ -87,6 +87,9 @@
 - `w` waits for half an hour at most. It stops at any news, when a raised sluice comes level or
   stops being so, when a boat comes or goes at her lock, or when a stretch becomes deep enough or
   too shallow for the barge.
+- A key that's held with Ctrl, Shift or the like counts as "any key" or "any other key", and does
+  nothing more in the game. Ctrl+C still quits, Ctrl+Z suspends and Ctrl+L redraws. A terminal sends
+  Alt and a letter as two keys, Esc and the letter.
 - While the window is too small, the game stands still and takes none of its keys.
 - Play goes on until dusk even once the debt is covered. Nothing is saved.
 

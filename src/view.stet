@@ -1,6 +1,6 @@
 // What the screen shows, and what each key does.
 import extra/term_ui as ui
-import extra/tui { Key, Style }
+import extra/tui { Key, Mods, Style }
 import ./app { App, longest_wait }
 import ./atlas { Wharf }
 import ./chart
@@ -46,9 +46,9 @@ pub fn show(edit app: App) {
 // The keys and the timer are here, so that nothing happens while she can't see it.
 fn play(edit app: App) {
   ui.intercept_keys(event => {
-    :key(key, :plain) = event else return false
-    press(edit app, key)
-    true
+    :key(key, mods) = event else return false
+    press(edit app, key, mods)
+    mods is :plain  // The others go on to term_ui, which handles Ctrl-C, Ctrl-L and Ctrl-Z.
   })
 
   if app.mode is :waiting(_) and ui.every("wait", minute_of_waiting) { app.keep_waiting() }
@@ -56,15 +56,21 @@ fn play(edit app: App) {
   if app.mode is :help { help() } else { towpath(app) }
 }
 
-fn press(edit app: App, key: Key) {
+fn press(edit app: App, key: Key, mods: Mods = :plain) {
   // Only `y` lets her take a lock that fails the rule for water, and only the one that she asked
   // about.
   claim before Journey.allowing(_, site) {
-    key is :char('y') and old app.mode is :confirming(:go_on(_, shortage)) and shortage.site == site
+    key is :char('y')
+      and mods is :plain
+      and old app.mode is :confirming(:go_on(_, shortage))
+      and shortage.site == site
   }
 
-  // Any key ends a wait or a journey, and then does what it usually does.
-  match replace(edit app.mode, :playing) {
+  // Any key ends a wait or a journey, and then does what it usually does. With Shift, Ctrl or the
+  // like, that's nothing.
+  mode = replace(edit app.mode, :playing)
+  if mods is not :plain { return }
+  match mode {
     :help => if key is :char('q') { app.mode = :confirming(:quit) }
     :confirming(:quit) => if key is :char('y') { ui.quit() }
     :confirming(:jettison) => if key is :char('y') { app.play(:jettison) }
