@@ -946,3 +946,15 @@ test "in every mode, a key with any modifier does just what a key with no use do
 test "in every mode, Ctrl+C quits" {
   for app in in_every_mode() { expect screen_at_key(app, :char('c'), :ctrl) is none }
 }
+
+test "on day 157, a journey that waited for several things names the one that took longest" {
+  app = day_played_out(157, "3gg3gg")
+  expect shows(app, "05:43 Towing")
+  expect shows(app, "The journey ends after 30 minutes of waiting, 18 of them for water in Summit.")
+}
+
+test "on day 348, a journey that waited for one thing names just that" {
+  app = day_played_out(348, "1gg3gg")
+  expect shows(app, "05:40 Towing")
+  expect shows(app, "After 30 minutes, the journey ends for want of water in Summit.")
+}
