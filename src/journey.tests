@@ -3,6 +3,7 @@ import ./boat { Boat }
 import ./cargo { Weight }
 import ./lock { Gear, Setting }
 import ./walking
+import ./words
 
 const crag_top = Post { site: :crag, end: :top, gear: :gate }
 const top_top = Post { site: :top, end: :top, gear: :gate }
@@ -388,4 +389,63 @@ test "above, in or below a lock with both sluices up, a journey follows the rule
       }
     }
   }
+}
+
+// Things to wait for, some of which differ in only one part, with the screen's words for each.
+table Cause | delay: Delay              | wording: Str {
+  summit    | :water(:stretch(:summit)) | "water in Summit"
+  chamber   | :water(:chamber(:top))    | "water in Top Lock"
+  level     | :level(:top)              | "Top Lock to come level"
+  otter     | :ahead(:otter, :top)      | "the Otter to clear Top Lock"
+  kestrel   | :ahead(:kestrel, :top)    | "the Kestrel to clear Top Lock"
+  sharer    | :behind(:otter, :top)     | "the Otter to share Top Lock"
+}
+
+// Returns what she's told after these 30 minutes. An earlier wait, which she moved on from,
+// mustn't count.
+fn told_after(waits: [Cause], earlier: Cause) -> Text {
+  steps =
+    List.filled(29, Step.wait(earlier.delay)) + [:work] + waits.map(each => Step.wait(each.delay))
+  :halt(halt) = Journey { goal: :saltby, steps }.next_step(Game.new(1)) else panic("she went on")
+  words.halt(halt)
+}
+
+fn true_account(waits: [Cause]) -> Text {
+  var longest = waits[0], most = 0
+  for cause in waits {
+    minutes = waits.count(each => each == cause)
+    if minutes >= most { (longest, most) = (cause, minutes) }
+  }
+
+  match longest {
+    _ if most < 30 =>
+      "The journey ends after 30 minutes of waiting, {most} of them for {longest.wording}."
+    :summit | :chamber => "After 30 minutes, the journey ends for want of {longest.wording}."
+    else => "The journey ends, after 30 minutes of waiting for {longest.wording}."
+  }
+}
+
+// Spells of five minutes often tie.
+test "whatever she waited for, and in whatever order, she's given a true account of it" (
+  causes: [Cause; 30],
+  earlier: Cause,
+) {
+  spell = each(1, 5, 15, 29, 30)
+  waits = List.filled_by(30, minute => causes[minute / spell])
+  expect told_after(waits, earlier) == true_account(waits)
+}
+
+test "a wait's minutes are added up though they're apart, and a tie goes to the more recent" {
+  (spells, account) = each(
+    (
+      [(Cause.otter, 8), (:summit, 12), (:otter, 8), (:level, 2)],
+      "16 of them for the Otter to clear",
+    ),
+    (
+      [(Cause.summit, 1), (:otter, 14), (:summit, 13), (:level, 2)],
+      "14 of them for water in Summit",
+    ),
+  )
+  waits = spells.flat_map(((cause, minutes)) => List.filled(minutes, cause))
+  expect told_after(waits, :kestrel).contains(account)
 }
