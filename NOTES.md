@@ -129,3 +129,6 @@
 - A journey ends when she's at the wharf with the barge, or at dusk. It also ends, saying why, when
   two boats fill the chamber and stop the rope, or after 30 minutes of waiting in a row, whatever
   for. Any key ends it, and then does what it usually does.
+- If those 30 minutes weren't all for one thing, she's told what took most of them in total, and how
+  many. A tie goes to the one that she waited for more recently. Each boat is a thing of its own,
+  and so is the water in each stretch or chamber.

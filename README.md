@@ -122,6 +122,7 @@ These hold for every command, from a key or a journey, on any day and at any min
 - When a wait ends, and how the purse is added up.
 - That a journey follows its rules minute for minute, ends when it should, is never refused and
   never goes in circles. It's compared with a plain model, from generated muddles of barge and gear.
+- That a journey which gives up waiting says what took most of the time.
 - The balance, with scripted players who use journeys and answer `y`. Of 5,000 days, one that minds
   the water wins 53%. Always taking heavy cargo wins 29%, middling 27%, and light none. The test
   plays 500 of those days. On each of days 0 to 519, minding the water earns at least half the debt,

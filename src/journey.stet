@@ -21,8 +21,9 @@ const minutes_per_lock = 15
 // coming to share the barge's.
 pub type Delay = water(Water) | level(Site) | ahead(Vessel, Site) | behind(Vessel, Site)
 
-// Why a journey ends short of its wharf, before dusk.
-pub type Halt = waited(Delay) | chamber_full | sluices_up(Site)
+// Why a journey ends short of its wharf, before dusk. `waited` has what took most of the wait, and
+// how many minutes that took.
+pub type Halt = waited(Delay, Size) | chamber_full | sluices_up(Site)
 
 // A stretch that has too little water for the barge to take a lock.
 pub data Shortage { stretch: Stretch, site: Site }
@@ -69,7 +70,7 @@ pub fn Journey.next_step(self, day: Game) -> Step {
   }
 
   if day.is_over() or day.mooring() == @goal { return :finish }
-  if @overlong_wait() is some(delay) { return :halt(:waited(delay)) }
+  if @overlong_wait() is some((delay, minutes)) { return :halt(:waited(delay, minutes)) }
   next = next_gate(day.barge.spot, @goal.spot())
   step = @make_for(day, next)
   gate = next else return step
@@ -123,10 +124,14 @@ pub fn Journey.advance(edit self, day: Game) -> Command? {
   }
 }
 
-// Returns what she last waited for, if her patience has run out.
-fn Journey.overlong_wait(self) -> Delay? {
-  some(:wait(delay)) = @steps.last() else return none
-  if @steps.last_items(patience).count(step => step is :wait(_)) == patience { delay } else { none }
+// Returns what she has waited for longest, and for how many minutes, if her patience has run out.
+// A tie goes to the more recent.
+fn Journey.overlong_wait(self) -> (Delay, Size)? {
+  recent = @steps.last_items(patience)
+  if recent.size < patience or recent.any(step => step is not :wait(_)) { return none }
+  delays = recent.reversed().filter_map(step => if step is :wait(delay) { delay } else { none })
+  totals = delays.map(delay => (delay, delays.count(each => each == delay)))
+  totals.max_by(((_, minutes)) => minutes)
 }
 
 fn Journey.has_turned_back(self) -> Bool {

@@ -78,9 +78,11 @@ pub fn go_on(shortage: Shortage) -> Text {
 pub fn halt(reason: Halt) -> Text {
   patience = "{journey.patience} minutes"
   match reason {
-    :waited(:water(water)) =>
+    :waited(delay, minutes) if minutes < journey.patience =>
+      "The journey ends after {patience} of waiting, {minutes} of them for {awaited(delay)}."
+    :waited(:water(water), _) =>
       "After {patience}, the journey ends for want of water in {title(water)}."
-    :waited(delay) => "The journey ends, after {patience} of waiting for {awaited(delay)}."
+    :waited(delay, _) => "The journey ends, after {patience} of waiting for {awaited(delay)}."
     :chamber_full => "The journey ends. {held_back(:chamber_full)}"
     :sluices_up(site) => "The journey ends. Both sluices are up at {site.title}."
   }
