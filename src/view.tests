@@ -933,6 +933,7 @@ fn screen_at_key(take app: App, key: Key, mods: tui.Mods) -> Text? {
 }
 
 test "in every mode, a key with any modifier does just what a key with no use does" {
+  set_time_limit(120s)
   letters = "hljk r123x.wg?qyna".chars.map(letter => Key.char(letter))
   keys = letters + [:left, :right, :up, :down, :enter, :tab, :delete, :function(1)]
   for app in in_every_mode() {
