@@ -29,8 +29,8 @@
     less than ten minutes.
 14. He makes no difference to a day on which no lock ever has both sluices up.
 15. Only a delivery changes what a wharf offers, and it changes only that job.
-16. A day's number and her deliveries settle which jobs she's shown. A day on which nothing is
-    dumped shows the jobs that it always has.
+16. The day's number and her deliveries settle which jobs come up. A change to the game doesn't
+    alter them on a day when nothing is dumped.
 17. Whenever she's advised to dump the cargo, the empty barge would float there.
 
 ## Other rules
@@ -82,8 +82,8 @@
 - Every wharf offers one job of each weight. A job stays on offer until it's delivered, so one
   that's dumped can be loaded again at its wharf. It may be loaded even if it grounds the barge.
 - Cargo that's dumped, or still aboard at dusk, pays nothing.
-- Dumping takes a minute, so it isn't advised in the last minute before the water runs dry, nor
-  while it is. `x` works whatever the advice.
+- Dumping is advised only if the water is at least 1 deep, and still will be after the minute that
+  dumping takes. `x` works whatever the advice.
 - `w` waits for half an hour at most. It stops at any news, when a raised sluice comes level or
   stops being so, when a boat comes or goes at her lock, or when a stretch becomes deep enough or
   too shallow for the barge.
