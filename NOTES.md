@@ -1,11 +1,5 @@
 # Notes
 
-## Open questions about the spec
-- It gives no goal. A game is one day, and she wins by earning what she owes on the barge by dusk.
-- It doesn't say how finely levels are compared. A level is a whole number of marks on a gauge, and
-  two levels are equal when they read the same.
-- It doesn't say whether time runs by itself. It passes only when she acts or waits.
-
 ## Rules that must always hold
 1. No water appears or vanishes. What the canal holds is what it held at dawn, plus what the springs
    gave, less what the spillways sent to the river, in whole units.
@@ -25,80 +19,86 @@
 11. Without the player's `y`, a journey neither sets nor enters a lock that fails the rule for
     water. Like a crew, she carries on once the barge is in the chamber.
 12. On a journey she never goes in circles, wherever she, the barge and the gear were left.
-13. The lock-keeper touches no gate, no sluice that's up alone, and no pair that has been up for
-    less than ten minutes.
-14. He makes no difference to a day on which no lock ever has both sluices up.
-15. Only a delivery changes what a wharf offers, and it changes only that job.
-16. The day's number and her deliveries settle which jobs come up. A change to the game doesn't
-    alter them on a day when nothing is dumped.
-17. Whenever she's advised to dump the cargo, the empty barge would float there.
+13. The lock-keeper touches nothing but a pair of sluices that has been up for ten minutes, so he
+    makes no difference to a day on which no lock ever has both up.
+14. Only a delivery changes what a wharf offers, and it changes only that job, so the day's number
+    and her deliveries settle which jobs come up.
+15. Whenever she's advised to dump the cargo, the empty barge would float there.
 
 ## Other rules
-- Each action takes a minute. One that's refused takes none, and changes nothing.
+
+### The day
+- Time passes only when she acts or waits.
+- Play goes on until dusk even once the debt is covered. Nothing is saved.
+- With journeys, and `y` to each question, minding the water has to win about half of all days, and
+  no fixed choice of cargo may win over 35%. Not every day need be winnable.
+
+### Water and locks
+- A level is a whole number of marks on a gauge, and two levels are equal when they read the same.
 - A full stretch is 5 marks deep. Its spillway sends any more to the stretch below its lock, which
   for the Summit is Short, or to the river if there's none.
-- The barge draws 1 mark empty, and 2, 3 or 4 laden. It floats in water exactly that deep.
 - A sluice drops by itself when its gate opens. A gate opens only while the other end is shut, and
   a sluice can't be raised while either gate is open.
 - Each end of a lock can hold one unit in its culvert. The account includes it.
 - The advice at a sluice says what raising it would do if no other gear moved meanwhile. Its cost
   is what the lock will have taken when it comes level.
-- Once both sluices of a lock have been up for ten minutes in a row, the lock-keeper drops them
-  both, in the first minute that rule 6 allows. If the clock reads 04:11 when the second has gone
-  up, he's due at 04:21. He costs nothing, takes none of her time, and isn't drawn.
-- Each lock has its own count, which starts afresh when either sluice drops. It runs on while she's
-  at the lock or the barge is in it, even all day. If he's overdue, he acts in the first minute that
-  neither is so.
-- Within a minute he acts after her and the crews, and before the water runs. She's told however far
-  away she is, and that's news like any other.
+
+### The barge and its cargo
+- The barge draws 1 mark empty, and 2, 3 or 4 laden. It floats in water exactly that deep.
 - The rope is two steps long. If the barge can't follow, she can't go on until she ties up.
-- Boats pass each other anywhere, but a chamber holds two.
+- Every wharf offers one job of each weight, and the barge carries one job. It may be loaded even if
+  it grounds the barge. Cargo that's dumped, or still aboard at dusk, pays nothing.
+- Dumping is advised only if the water is at least 1 deep, and still will be after the minute that
+  dumping takes. She may dump without that advice.
+
+### The rule for water
 - A lockful is *due* at a lock while a crew are in its chamber going up, or its top sluice is up and
   its bottom end shut. It's what the chamber still lacks, from the stretch above, counted once
   however many boats share it.
-- A crew set or enter a lock only if, with all due lockfuls and their own drawn, the stretch beyond
-  would float their boat, and the stretch above would float every other crew's boat that's in
-  another chamber and about to come out into it. The second part doesn't hold back a crew who go
-  down from a chamber that's already level with that stretch.
-- A lockful that's due at a crew's own lock is theirs if they can share it, by going down or by
-  entering an open bottom gate. Otherwise both count. Going up, their own is a whole one, from the
+- A boat passes the rule at a lock if, with all due lockfuls and its own drawn, the stretch beyond
+  would float it, and the stretch above would float every crew's boat that's in another chamber and
+  about to come out into it. The second part doesn't hold back a boat that goes down from a chamber
+  that's already level with that stretch.
+- When she takes a lock, the stretch above must float the barge too. A crew don't spare a stretch
+  for the barge, even if it's aground there.
+- A lockful that's due at a boat's own lock is its own if it can share it, by going down or by
+  entering an open bottom gate. Otherwise both count. Going up, its own is a whole one, from the
   level below, or from the chamber's if that's open and lower.
-- A crew who lack the water wait outside, and the screen names the stretch that holds them back: the
-  one beyond, if both do. Once in a chamber they carry on. Boats may still ground in a stretch, and
-  her own lockfuls may strand one.
-- The debt is 170 shillings. With journeys, and `y` to each question, minding the water wins about
-  half of all days, and no fixed choice of cargo wins over 35%.
-- Crews don't spare a stretch just because the barge is aground in it, and not every day need be
-  winnable. A careful player does earn half the debt on each of days 0 to 519.
-- A crew hold a chamber for up to 12 minutes if the barge is within nine steps behind them, in the
-  same stretch, and she's no farther from the lock than it is. They do so whether she's towing or
-  tied up, and the hold is over once the barge comes in.
-- No other boat enters a chamber that's held, even in the twelfth minute. After that, one that's
-  waiting gets in unless the crew shut the gate first.
-- A crew tip her as they leave a chamber, if the barge stayed beside them from when their way in was
-  open until their way out was. Nothing that she does after that loses the tip.
+
+### The other boats
+- Boats pass each other anywhere but in a full chamber.
+- A crew set or enter a lock only if their boat passes the rule for water. Otherwise they wait
+  outside, and the screen names the stretch that holds them back: the one beyond, if both do. Boats
+  may ground in a stretch, and her own lockfuls may strand one.
 - Crews leave gates open behind them, and drop a sluice that she left up if they need that lock.
-- The barge carries one job. It's unloaded as soon as she reaches its wharf with the barge.
-- Every wharf offers one job of each weight. A job stays on offer until it's delivered, so one
-  that's dumped can be loaded again at its wharf. It may be loaded even if it grounds the barge.
-- Cargo that's dumped, or still aboard at dusk, pays nothing.
-- Dumping is advised only if the water is at least 1 deep, and still will be after the minute that
-  dumping takes. `x` works whatever the advice.
+- A crew hold a chamber for her if the barge is within nine steps behind them, in the same stretch,
+  and she's no farther from the lock than it is, whether she's towing or tied up. The hold lasts to
+  the end of its twelfth minute. After that, a boat that's waiting gets in unless the crew shut the
+  gate first.
+
+### The lock-keeper
+- Each lock has its own count of minutes, which starts afresh when either sluice drops. If the clock
+  reads 04:11 when the second has gone up, he's due at 04:21.
+- The count runs on while rule 6 keeps him away, even all day, and he acts in the first minute that
+  it doesn't.
+- Within a minute he acts after her and the crews, and before the water runs.
+- He takes none of her time, and isn't drawn. She's told however far away she is, and that's news
+  like any other.
+
+### Keys
 - `w` waits for half an hour at most. It stops at any news, when a raised sluice comes level or
   stops being so, when a boat comes or goes at her lock, or when a stretch becomes deep enough or
   too shallow for the barge.
 - A key that's held with Ctrl, Shift or the like counts as "any key" or "any other key", and does
-  nothing more in the game. Ctrl+C still quits, Ctrl+Z suspends and Ctrl+L redraws. A terminal sends
-  Alt and a letter as two keys, Esc and the letter.
+  nothing more in the game. Ctrl+C quits, Ctrl+Z suspends and Ctrl+L redraws. Alt and a letter count
+  as the two keys that a terminal sends for them, Esc and the letter.
 - While the window is too small, the game stands still and takes none of its keys.
-- Play goes on until dusk even once the debt is covered. Nothing is saved.
 
-## Journeys
+### Journeys
 - `g` lists the wharves: 1 Millbrook, 2 Quarry, 3 Woolpack, 4 Colliery and 5 Saltby, with ◆ at the
   cargo's. Each has the locks from the barge, counting one that it's in, and when she'd arrive, at a
   minute for each step from where she stands and 15 for each lock. Past 22:00 that's "after dusk".
-- A wharf's digit starts a journey there, and `g` one to the cargo's wharf, if she has a cargo. Any
-  other key just closes the list. None of this takes time.
+- A key that picks no wharf just closes the list. Neither the list nor the choice takes any time.
 - A journey runs at `w`'s pace. She tows toward the wharf, and waits whenever the barge lacks the
   water to follow.
 - If tied up, she first goes back within reach and casts off, unless the barge is up against a shut
@@ -115,20 +115,19 @@
 - With the barge alone in a chamber, she waits at the gate behind it, rather than shut it, while
   another boat is coming for that gate. That boat must be in that stretch, within nine steps of the
   chamber, afloat, not loading, and have the water to take the lock.
-- As she's about to step up to the barge's next lock, and each minute that she's at it with the
-  barge outside, she applies the crews' rule for water to the barge. She counts the barge among the
-  boats that the stretch above must float. While she has to wait short of the lock, she doesn't
-  apply it.
+- She applies the rule for water as she's about to step up to the barge's next lock, and each minute
+  that she's at it with the barge outside, but not while she has to wait short of it.
 - If that rule fails, time stops and the player is asked. After `y` she doesn't ask about that lock
   again on this journey. Any other key just ends the journey.
 - Where she would wait for water in a stretch, while she's at a lock below it with both sluices up,
   the journey ends instead and says so. That takes no time, and comes after any question about
-  water. She still waits at a lock that's letting water down to the stretch, and for a chamber.
+  water. She does wait at a lock that's letting water down to the stretch, and for water in a
+  chamber, even one with both sluices up.
 - The screen says where she's going, or what she's waiting for. News shows as usual, and doesn't
   stop her.
 - A journey ends when she's at the wharf with the barge, or at dusk. It also ends, saying why, when
   two boats fill the chamber and stop the rope, or after 30 minutes of waiting in a row, whatever
-  for. Any key ends it, and then does what it usually does.
+  for. A key that ends it then does what it usually does.
 - If those 30 minutes weren't all for one thing, she's told what took most of them in total, and how
   many. A tie goes to the one that she waited for more recently. Each boat is a thing of its own,
   and so is the water in each stretch or chamber.
