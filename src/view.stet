@@ -14,7 +14,7 @@ const min_rows = 24
 const info_rows = 3
 
 // Slow enough to watch the water rise.
-const minute_of_waiting = 120ms
+pub const minute_of_waiting = 120ms
 
 table command_for(key: Key) -> Command? {
   :left or :char('h')                      => :walk(:left)
@@ -56,7 +56,7 @@ fn play(edit app: App) {
   if app.mode is :help { help() } else { towpath(app) }
 }
 
-fn press(edit app: App, key: Key, mods: Mods = :plain) {
+pub fn press(edit app: App, key: Key, mods: Mods = :plain) {
   // Only `y` lets her take a lock that fails the rule for water, and only the one that she asked
   // about.
   claim before Journey.allowing(_, site) {

@@ -1,34 +1,15 @@
-// A Session runs the view with no terminal.
 import random
 import ./atlas { Direction, Site, Spot, Water, Wharf }
 import ./crew { Vessel }
 import ./lock { End, Setting }
 import ./walking
-import ./cargo
-
-const left = "\x1b[D"
-const right = "\x1b[C"
-const close_help = "\r"
-const up = "\x1b[A"
+import ./play/driver {
+  Window, close_help, dawn, day_just_typed, day_typed_and_run, ends, expect_same, has_arrived,
+  idle_until, just_type, left, right, run_until, screen_after, shows, type_and_run, up, water_under,
+}
 
 // From the start to the top sluice of Fell Lock.
 const to_fell_lock = right.repeat(3) + up + right.repeat(8)
-
-// Returns the text on the screen after these keys are typed, and the timer has ticked.
-fn screen_after(keys: Str, ticks: Size = 0) -> Text {
-  var app = App.new(1), session = ui.Session.new((80, 24))
-  session.send_keys(close_help + keys)
-  for _ in 0..ticks {
-    _ = render(edit session, edit app)
-    session.advance(minute_of_waiting)
-  }
-
-  render(edit session, edit app)
-}
-
-fn render(edit session: ui.Session, edit app: App) -> Text {
-  session.render((edit provider) => with ui.View = edit provider { show(edit app) }).text()
-}
 
 test "each step takes a minute, and a refusal takes none" {
   expect screen_after("").contains("04:00")
@@ -103,37 +84,39 @@ test "the help fits, and the key that closes it does nothing else" {
 test "dumping the cargo and quitting both ask first" {
   expect screen_after("1xn").contains("whetstones for") and screen_after("1xy").contains("empty")
 
-  var app = App.new(1), session = ui.Session.new((80, 24))
-  session.send_keys(close_help + "qn")
-  _ = render(edit session, edit app)
-  expect not session.has_quit()
+  var window = Window.new(App.new(1))
+  window.send(close_help + "qn")
+  expect not window.has_quit()
 
-  session.send_keys("qy")
-  _ = render(edit session, edit app)
-  expect session.has_quit()
+  window.send("qy")
+  expect window.has_quit()
+}
+
+fn at_dusk(seed: u32) -> App {
+  var app = dawn(seed)
+  while not app.game.is_over() { app.play(:wait) }
+  app
 }
 
 test "dusk brings the reckoning, and n starts the next day" {
-  var app = App { ..App.new(1), mode: :playing }, session = ui.Session.new((80, 24))
-  while not app.game.is_over() { app.play(:wait) }
-  session.send_keys(right + " w")
-  expect render(edit session, edit app).contains("You're 170 shillings short")
+  var window = Window.new(at_dusk(1))
+  window.send(right + " w")
+  expect window.screen.contains("You're 170 shillings short")
 
-  session.send_keys("n")
-  expect render(edit session, edit app).contains("04:00") and app.seed == 2
+  window.send("n")
+  expect window.screen.contains("04:00") and window.app.seed == 2
 }
 
 test "a small window says so" {
-  var app = App.new(1), session = ui.Session.new((79, 24))
-  expect render(edit session, edit app).contains("needs a window of 80 by 24")
+  expect Window.new(App.new(1), (79, 24)).screen.contains("needs a window of 80 by 24")
 }
 
 test "whatever keys are pressed, nothing panics or is cut off" (seed: u32, runs: List<(u8, u8)>) {
   keys = [left, right, right, up, " ", " ", "r", ".", "1", "3", "x", "y", "?"]
-  var app = App.new(seed), session = ui.Session.new((80, 24))
+  var window = Window.new(App.new(seed))
   for (choice, count) in runs.first_items(30) {
-    session.send_keys(keys[choice % keys.size].repeat(count % 7 + 1))
-    expect not render(edit session, edit app).contains("…")
+    window.send(keys[choice % keys.size].repeat(count % 7 + 1))
+    expect not window.screen.contains("…")
   }
 }
 
@@ -147,8 +130,8 @@ test "gear that can't move yet says what's in the way" {
 
 test "the purse on the screen has both her fares and her tips" {
   day = walking.after_a_tip_and_a_fare()
-  var app = App { seed: 1, game: day, mode: :playing }, session = ui.Session.new((80, 24))
-  expect render(edit session, edit app).contains("Purse {day.fares + 3 * day.locks_shared}/170s")
+  window = Window.new(App { seed: 1, game: day, mode: :playing })
+  expect window.screen.contains("Purse {day.fares + 3 * day.locks_shared}/170s")
 }
 
 test "a delivery doesn't cut off the news that a crew are holding a lock" {
@@ -158,23 +141,13 @@ test "a delivery doesn't cut off the news that a crew are holding a lock" {
   walking.tow(edit day, Spot { line: :main, at: 23 })
   while day.minute < 76 { day.play(:wait) }
 
-  var app = App { seed: 9, game: day, mode: :playing }, session = ui.Session.new((80, 24))
-  session.send_keys(left)
-  screen = render(edit session, edit app)
-  expect screen.contains("You deliver the fleeces") and screen.contains("for you.")
+  var window = Window.new(App { seed: 9, game: day, mode: :playing })
+  window.send(left)
+  expect window.screen.contains("You deliver the fleeces") and window.screen.contains("for you.")
 }
 
 test "the reckoning of the last day still says how to quit" {
-  var app = App { ..App.new(u32.max_value()), mode: :playing }, session = ui.Session.new((80, 24))
-  while not app.game.is_over() { app.play(:wait) }
-  expect render(edit session, edit app).contains("or q to quit.")
-}
-
-// Whether the screen has all of this text, even if that's over several rows.
-fn shows(take app: App, text: Str) -> Bool {
-  var session = ui.Session.new((80, 24))
-  screen = render(edit session, edit app)
-  screen.words().list().join(" ").contains(text) and not screen.contains("…")
+  expect Window.new(at_dusk(u32.max_value())).screen.contains("or q to quit.")
 }
 
 // A minute has room for her cargo, one thing from each of the four crews, a grounding, and two
@@ -187,48 +160,39 @@ test "all of a minute's news is shown" (news: News) {
 }
 
 test "all of any day's reckoning is shown" (seed: u32) {
-  var app = App { ..App.new(seed), mode: :playing }
-  while not app.game.is_over() { app.play(:wait) }
+  app = at_dusk(seed)
   for line in words.reckoning(app.game, seed) { expect shows(app, line) }
 }
 
 test "she can't load or walk while the window is too small to show it" {
-  var app = App.new(1), session = ui.Session.new((79, 24))
-  session.send_keys(close_help + "3" + right.repeat(3))
-  _ = render(edit session, edit app)
-  expect app.game.minute == 0 and app.game.cargo is none
+  var window = Window.new(App.new(1), (79, 24))
+  window.send(close_help + "3" + right.repeat(3))
+  expect window.app.game.minute == 0 and window.app.game.cargo is none
 }
 
 test "nothing happens while the window is too small, and play goes on once it isn't" (
   keys: Text,
   is_narrow: Bool,
 ) {
-  var app = App.new(1), session = ui.Session.new((80, 24))
-  session.send_keys(close_help + each("", "w", "?", "q", "1x", "g", "g3"))
-  screen = render(edit session, edit app)
+  var window = Window.new(App.new(1))
+  window.send(close_help + each("", "w", "?", "q", "1x", "g", "g3"))
+  screen = window.screen
 
-  session.resize(if is_narrow { (79, 24) } else { (80, 23) })
-  _ = render(edit session, edit app)
-  session.send_keys(keys.replace("\x03", ""))  // Ctrl-C still quits.
-  for _ in 0..3 {
-    session.advance(minute_of_waiting)
-    _ = render(edit session, edit app)
-  }
+  window.resize(if is_narrow { (79, 24) } else { (80, 23) })
+  window.send(keys.replace("\x03", ""))  // Ctrl-C still quits.
+  window.tick(3)
+  window.resize((80, 24))
+  expect window.screen == screen and not window.has_quit()
 
-  session.resize((80, 24))
-  expect render(edit session, edit app) == screen and not session.has_quit()
-
-  minute = app.game.minute
-  session.send_keys("n.")
-  _ = render(edit session, edit app)
-  expect app.game.minute == minute + 1
+  minute = window.app.game.minute
+  window.send("n.")
+  expect window.app.game.minute == minute + 1
 }
 
 test "Ctrl-C quits from a small window, as it says" {
-  var app = App.new(1), session = ui.Session.new((79, 24))
-  session.send_keys("\x03")
-  _ = render(edit session, edit app)
-  expect session.has_quit()
+  var window = Window.new(App.new(1), (79, 24))
+  window.send("\x03")
+  expect window.has_quit()
 }
 
 test "away from the barge, she isn't asked to confirm a dump or told to load" {
@@ -272,57 +236,42 @@ test "wherever she wanders, a key that she's offered isn't refused" (seed: u32, 
   }
 }
 
-// Returns a day as it stands after these keys.
-fn day_after(seed: u32, keys: Str) -> App {
-  var app = App.new(seed)
-  for key in " {keys}".chars { press(edit app, :char(key)) }  // The first key closes the help.
-  app
-}
-
-fn App.wait_until(edit self, time: Str) {
-  while words.clock(@game.minute) < time { press(edit self, :char('.')) }
-}
-
-fn App.water_under(self, vessel: Vessel) -> Water {
-  @game.traffic.crews[Int(vessel)].boat.spot.water()
-}
-
 test "on day 120, the Dabchick stays below Top Lock until the Goliath is out of Fell Lock" {
-  var app = day_after(120, "")
-  app.wait_until("10:43")
-  expect app.water_under(:goliath) == :stretch(:woolpack)
+  var app = dawn(120)
+  idle_until(edit app, "10:43")
+  expect water_under(app, :goliath) == :stretch(:woolpack)
 
   for minute in 44..=53 {
-    app.wait_until("10:{minute}")
-    expect app.water_under(:goliath) == :chamber(:fell)
-    expect app.water_under(:dabchick) == :stretch(:short)
+    idle_until(edit app, "10:{minute}")
+    expect water_under(app, :goliath) == :chamber(:fell)
+    expect water_under(app, :dabchick) == :stretch(:short)
   }
 
-  app.wait_until("10:54")
-  expect app.water_under(:goliath) == :stretch(:summit)
-  expect app.water_under(:dabchick) == :stretch(:short)
+  idle_until(edit app, "10:54")
+  expect water_under(app, :goliath) == :stretch(:summit)
+  expect water_under(app, :dabchick) == :stretch(:short)
 
-  app.wait_until("10:55")
-  expect app.water_under(:dabchick) == :chamber(:top)
+  idle_until(edit app, "10:55")
+  expect water_under(app, :dabchick) == :chamber(:top)
 }
 
 test "on day 120, the screen says which stretch holds the Dabchick back" {
-  var app = day_after(120, "r" + "l".repeat(10))
-  app.wait_until("10:47")
+  var app = day_just_typed(120, "r" + "l".repeat(10))
+  idle_until(edit app, "10:47")
   expect shows(app, "The Dabchick (draws 2), bound for Quarry, waits for water in Summit.")
 }
 
 test "on day 76, the Goliath allows for the lockful that the Otter has yet to draw" {
-  var app = day_after(76, "")
-  app.wait_until("10:28")
-  expect app.water_under(:otter) == :stretch(:alder)
+  var app = dawn(76)
+  idle_until(edit app, "10:28")
+  expect water_under(app, :otter) == :stretch(:alder)
 
-  app.wait_until("10:29")
-  expect app.water_under(:otter) == :chamber(:crag)
+  idle_until(edit app, "10:29")
+  expect water_under(app, :otter) == :chamber(:crag)
 
   while words.clock(app.game.minute) < "11:00" {
     app.play(:wait)
-    expect app.water_under(:goliath) == :stretch(:short)
+    expect water_under(app, :goliath) == :stretch(:short)
   }
 }
 
@@ -330,39 +279,39 @@ test "on day 76, the Goliath allows for the lockful that the Otter has yet to dr
 const to_held_lock = "3llljllllllll l. lllhhh lll h. llll3hhhhhhhlll hhh l. hhhhhhhhhhllllllll"
 
 fn App.crews_in_top_lock(self) -> List<Vessel> {
-  Vessel.all.filter(vessel => @water_under(vessel) == :chamber(:top))
+  Vessel.all.filter(vessel => water_under(self, vessel) == :chamber(:top))
 }
 
 test "on day 31, the barge gets the berth that the Kestrel holds, and the tip" {
-  held = day_after(31, to_held_lock)
+  held = day_just_typed(31, to_held_lock)
   expect shows(held, "05:12") and shows(held, "Purse 13/")
   expect shows(held, "The Kestrel is holding Top Lock for you.")
 
-  inside = day_after(31, to_held_lock + "llllll")
+  inside = day_just_typed(31, to_held_lock + "llllll")
   expect shows(inside, "05:18") and inside.game.barge.spot.water() == :chamber(:top)
   expect inside.crews_in_top_lock() == [:kestrel]
 
-  through = day_after(31, to_held_lock + "llllll" + "hh lll h. ")
+  through = day_just_typed(31, to_held_lock + "llllll" + "hh lll h. ")
   expect shows(through, "05:28") and shows(through, "Purse 16/")
   expect shows(through, "The Kestrel's crew toss you 3 shillings.")
 }
 
 test "on day 31, the berth is kept while she's tied up" {
-  app = day_after(31, to_held_lock + "r...rllllll")
+  app = day_just_typed(31, to_held_lock + "r...rllllll")
   expect shows(app, "05:23") and app.game.barge.spot.water() == :chamber(:top)
   expect app.crews_in_top_lock() == [:kestrel]
 }
 
 test "on day 31, the Dabchick takes the berth once the 12 minutes are up" {
-  var app = day_after(31, to_held_lock + ".".repeat(12))
+  var app = day_just_typed(31, to_held_lock + ".".repeat(12))
   expect shows(app, "05:24") and app.crews_in_top_lock() == [:kestrel]
 
-  app.wait_until("05:25")
+  idle_until(edit app, "05:25")
   expect app.crews_in_top_lock() == [:dabchick, :kestrel]
 }
 
 test "on day 31, g lists the wharves with their locks and times, and takes no time" {
-  app = day_after(31, "g")
+  app = day_just_typed(31, "g")
   expect shows(app, "04:00 Towing") and not shows(app, "◆")
   for line in [
     "1 Millbrook 2 locks 04:50",
@@ -376,24 +325,24 @@ test "on day 31, g lists the wharves with their locks and times, and takes no ti
 }
 
 test "on day 31, the list gives 22:00 as a time, and anything later as after dusk" {
-  var app = day_after(31, "")
-  app.wait_until("21:10")
-  press(edit app, :char('g'))
+  var app = dawn(31)
+  idle_until(edit app, "21:10")
+  just_type(edit app, "g")
   expect shows(app, "1 Millbrook 2 locks 22:00")
   expect shows(app, "4 Colliery 3 locks after dusk") and shows(app, "5 Saltby 3 locks after dusk")
-  expect shows(day_after(31, ".".repeat(17 * 60 + 11) + "g"), "1 Millbrook 2 locks after dusk")
+  expect shows(day_just_typed(31, ".".repeat(17 * 60 + 11) + "g"), "1 Millbrook 2 locks after dusk")
 }
 
 test "the list marks the cargo's wharf, and leaves the chart in sight" {
-  app = day_after(31, "3g")
+  app = day_just_typed(31, "3g")
   expect shows(app, "◆ 3 Woolpack") and shows(app, "Millbrook 5") and shows(app, "Woolpack 5")
   expect words.destinations(app.game).count(line => line.contains("◆")) == 1
 }
 
 test "the list counts locks from the barge, even one that it's in, and steps from where she stands" {
-  expect shows(day_after(31, "rllljlllllllllllllllg"), "3 Woolpack 1 lock 04:35")
+  expect shows(day_just_typed(31, "rllljlllllllllllllllg"), "3 Woolpack 1 lock 04:35")
 
-  in_fell_lock = day_after(31, "llljllllllll l. llg")
+  in_fell_lock = day_just_typed(31, "llljllllllll l. llg")
   expect shows(in_fell_lock, "2 Quarry 1 lock 04:48")
     and shows(in_fell_lock, "Woolpack 1 lock 04:37")
 }
@@ -404,71 +353,47 @@ test "any other key just closes the list" {
 }
 
 test "the help and the key line name g" {
-  expect shows(day_after(1, "?"), "g go to a wharf") and shows(day_after(1, ""), "g go Space work")
-}
-
-// Lets a journey run until it ends or asks, or else until the given time.
-fn App.run_until(edit self, time: Str = "22:00") {
-  while @mode is :traveling(_) and words.clock(@game.minute) < time { @keep_traveling() }
-}
-
-fn App.has_arrived(self, wharf: Wharf, time: Str, purse: Int) -> Bool {
-  @mode is :playing
-    and @game.mooring() == wharf
-    and shows(self, "{time} Towing")
-    and shows(self, "Purse {purse}/170s")
-}
-
-// A Game has no `==`, since it holds random number generators.
-fn expect_same(a: App, b: App) {
-  (x, y) = (a.game, b.game)
-  expect (x.minute, x.walker, x.barge, x.is_towing) == (y.minute, y.walker, y.barge, y.is_towing)
-  expect (x.cargo, x.fares, x.locks_shared) == (y.cargo, y.fares, y.locks_shared)
-  expect x.canal == y.canal and x.traffic.crews == y.traffic.crews
-  expect x.news == y.news and a.notice == b.notice
-  for wharf in Wharf.all {
-    expect cargo.Weight.all.all(each => x.market.offer(wharf, each) == y.market.offer(wharf, each))
-  }
+  expect shows(day_just_typed(1, "?"), "g go to a wharf") and shows(dawn(1), "g go Space work")
 }
 
 test "on day 31, a journey to Woolpack leaves the day just as her own keys would" {
-  var app = day_after(31, "3gg")
+  var app = day_just_typed(31, "3gg")
   expect shows(app, "04:01") and shows(app, "You make for Woolpack.")
   expect shows(app, "You load granite for Woolpack.")
 
-  app.run_until()
-  expect app.has_arrived(:woolpack, "04:33", 10) and shows(app, "You deliver the granite")
-  expect_same(app, day_after(31, "3llljllllllll l. llhh lll h. llll"))
+  run_until(edit app)
+  expect has_arrived(app, :woolpack, "04:33", 10) and shows(app, "You deliver the granite")
+  expect_same(app, day_just_typed(31, "3llljllllllll l. llhh lll h. llll"))
 }
 
 test "on day 31, she goes back for a barge that she has left tied up" {
-  var app = day_after(31, "rlllllg3")
-  app.run_until("04:11")
+  var app = day_just_typed(31, "rlllllg3")
+  run_until(edit app, "04:11")
   expect app.game.walker == Wharf.quarry.spot() and shows(app, "04:11 Tied up")
 
-  app.run_until("04:12")
+  run_until(edit app, "04:12")
   expect shows(app, "04:12 Towing")
 
-  app.run_until()
-  expect app.has_arrived(:woolpack, "04:44", 0)
+  run_until(edit app)
+  expect has_arrived(app, :woolpack, "04:44", 0)
 }
 
 test "on day 5, she ties up to drop the far sluice of Pit Lock" {
-  var app = day_after(5, "1gg")
-  app.run_until("05:03")
+  var app = day_just_typed(5, "1gg")
+  run_until(edit app, "05:03")
   expect shows(app, "05:03 Towing") and app.game.canal.lock(:pit).top is :sluice_up
 
-  app.run_until("05:04")
+  run_until(edit app, "05:04")
   expect shows(app, "05:04 Tied up")
 
-  app.run_until("05:15")
+  run_until(edit app, "05:15")
   expect shows(app, "05:15 Tied up")
 
-  app.run_until("05:16")
+  run_until(edit app, "05:16")
   expect shows(app, "05:16 Towing") and app.game.canal.lock(:pit).is_open(:bottom)
 
-  app.run_until()
-  expect app.has_arrived(:colliery, "05:33", 8)
+  run_until(edit app)
+  expect has_arrived(app, :colliery, "05:33", 8)
 }
 
 test "each digit starts a journey to the wharf that's listed beside it" {
@@ -492,26 +417,25 @@ test "any key ends a journey, and then does what it usually does" {
 }
 
 test "the screen says that she's waiting for the level" {
-  var app = day_after(31, "3gg")
-  app.run_until("04:15")
+  var app = day_just_typed(31, "3gg")
+  run_until(edit app, "04:15")
   expect shows(app, "Bound for Woolpack, you wait for Fell Lock to come level.")
 }
 
 test "a journey ends at dusk" {
-  var app = day_after(31, ".".repeat(18 * 60 - 5) + "g5")
-  app.run_until()
+  var app = day_just_typed(31, ".".repeat(18 * 60 - 5) + "g5")
+  run_until(edit app)
   expect app.mode is :playing and shows(app, "That was day 31.")
 }
 
 test "aground, she waits for 30 minutes, and then says why the journey ends" {
-  var app = day_after(1, "3r" + "h".repeat(8) + " llll llll" + "g3")
+  var app = day_just_typed(1, "3r" + "h".repeat(8) + " llll llll" + "g3")
   while not app.game.barge.is_aground(app.game.canal) { app.keep_traveling() }
   app.keep_traveling()
   expect shows(app, "Bound for Woolpack, you wait for water in Summit.")
 
   var minutes = 0, walker = app.game.walker
-  press(edit app, :char('g'))
-  press(edit app, :char('3'))
+  just_type(edit app, "g3")
   while app.mode is :traveling(_) {
     app.keep_traveling()
     minutes += 1
@@ -520,73 +444,69 @@ test "aground, she waits for 30 minutes, and then says why the journey ends" {
   expect minutes == 30 and app.game.walker == walker
   expect shows(app, "After 30 minutes, the journey ends for want of water in Summit.")
 
-  press(edit app, :char('.'))
+  just_type(edit app, ".")
   expect not shows(app, "the journey ends")
 }
 
 test "on day 31, a journey ends when two boats fill the chamber and stop the rope" {
-  var app = day_after(31, to_held_lock + ".".repeat(12) + "lllg5")
-  app.run_until()
+  var app = day_just_typed(31, to_held_lock + ".".repeat(12) + "lllg5")
+  run_until(edit app)
   expect shows(app, "Too little water in Summit for Top Lock.")
 
-  app.type_keys("y")
-  app.run_until()
+  just_type(edit app, "y")
+  run_until(edit app)
   expect app.crews_in_top_lock().size == 2 and app.game.walker == Site.top.chamber()
   expect shows(app, "The journey ends. Two boats fill the chamber.")
 }
 
 test "on day 0, she keeps back from Bottom Lock while the Otter is in it" {
-  var app = day_after(0, "1gg")
+  var app = day_just_typed(0, "1gg")
   short_of_it = Spot { line: :main, at: 52 }
   for time in ["04:57", "04:58", "04:59", "05:00", "05:01"] {
-    app.run_until(time)
-    expect app.game.walker == short_of_it and app.water_under(:otter) == :chamber(:bottom)
+    run_until(edit app, time)
+    expect app.game.walker == short_of_it and water_under(app, :otter) == :chamber(:bottom)
     expect shows(app, "Bound for Saltby, you wait for the Otter to clear Bottom Lock.")
   }
 
-  app.run_until("05:02")
+  run_until(edit app, "05:02")
   expect app.game.walker == short_of_it
 
-  app.run_until("05:03")
+  run_until(edit app, "05:03")
   expect app.game.walker == Site.bottom.spot(:top, :sluice)
 
-  app.run_until()
-  expect app.has_arrived(:saltby, "05:21", 8)
+  run_until(edit app)
+  expect has_arrived(app, :saltby, "05:21", 8)
 }
 
 test "on day 75, she keeps Pit Lock open for the Otter, and is tipped" {
-  var app = day_after(75, "1gg")
+  var app = day_just_typed(75, "1gg")
   for time in ["05:07", "05:08"] {
-    app.run_until(time)
+    run_until(edit app, time)
     expect app.game.walker == Site.pit.spot(:bottom, :gate)
     expect shows(app, "you wait for the Otter to share Pit Lock.")
   }
 
-  app.run_until("05:09")
+  run_until(edit app, "05:09")
   expect shows(app, "The Otter slides in beside you.") and shows(app, "You make for Colliery.")
 
-  app.run_until("05:17")
+  run_until(edit app, "05:17")
   expect app.game.news == [:met(:thanks(:otter))] and shows(app, "crew toss you 3 shillings.")
 
-  app.run_until()
-  expect app.has_arrived(:colliery, "05:22", 11)
+  run_until(edit app)
+  expect has_arrived(app, :colliery, "05:22", 11)
 }
 
 test "on day 31, she goes straight into a chamber that's held for her" {
-  var app = day_after(31, to_held_lock + "g5")
-  app.run_until("05:28")
-  expect_same(app, day_after(31, to_held_lock + "llllll" + "hh lll h. "))
-}
-
-fn App.type_keys(edit self, keys: Str) {
-  for key in keys.chars { press(edit self, :char(key)) }
+  var app = day_just_typed(31, to_held_lock + "g5")
+  run_until(edit app, "05:28")
+  expect_same(app, day_just_typed(31, to_held_lock + "llllll" + "hh lll h. "))
 }
 
 const pit_lock_question = "Too little water in Colliery for Pit Lock. Go on? (y/n)"
 
 fn asked_about_pit_lock() -> App {
-  var app = day_after(42, "3gg")
-  app.run_until()
+  var app = day_just_typed(42, "3gg")
+  run_until(edit app)
   expect shows(app, "05:00 Towing") and shows(app, pit_lock_question)
   expect app.game.walker == Spot { line: :colliery, at: 4 }
 
@@ -595,66 +515,66 @@ fn asked_about_pit_lock() -> App {
 
 test "on day 42, any key but y just ends the journey, and a new one asks again" {
   var app = asked_about_pit_lock()
-  app.type_keys(each("n", "l", ".", "g", "q", "w", "Y"))
+  just_type(edit app, each("n", "l", ".", "g", "q", "w", "Y"))
   expect app.mode is :playing and shows(app, "05:00 Towing") and not shows(app, "Go on?")
 
-  app.type_keys("gg")
+  just_type(edit app, "gg")
   expect shows(app, "05:00 Towing") and shows(app, pit_lock_question)
 }
 
 test "on day 42, y holds only for that journey" {
   var app = asked_about_pit_lock()
-  app.type_keys("y")
-  app.run_until("05:02")
-  app.type_keys("gg")
+  just_type(edit app, "y")
+  run_until(edit app, "05:02")
+  just_type(edit app, "gg")
   expect shows(app, "05:02 Towing") and shows(app, pit_lock_question)
 }
 
 test "on day 42, time stops while she's asking" {
-  var app = asked_about_pit_lock(), session = ui.Session.new((80, 24))
+  var window = Window.new(asked_about_pit_lock())
   for _ in 0..3 {
-    expect render(edit session, edit app).contains("05:00")
-    session.advance(minute_of_waiting)
+    expect window.screen.contains("05:00")
+    window.tick(1)
   }
 }
 
 test "on day 42, after y she takes Pit Lock, and waits in it for water" {
   var app = asked_about_pit_lock()
-  app.type_keys("y")
+  just_type(edit app, "y")
   for minute in 15..30 {
-    app.run_until("05:{minute}")
+    run_until(edit app, "05:{minute}")
     expect app.game.barge.spot.water() == :chamber(:pit)
     expect shows(app, "Bound for Colliery, you wait for water in Colliery.")
   }
 
-  app.run_until("05:30")
+  run_until(edit app, "05:30")
   expect shows(app, "You make for Colliery.")
 
-  app.run_until()
-  expect app.has_arrived(:colliery, "05:34", 26)
+  run_until(edit app)
+  expect has_arrived(app, :colliery, "05:34", 26)
 }
 
 test "on day 1, she asks about each lock in turn, and gives up in Crag Lock for want of water" {
-  var app = day_after(1, "3gg")
-  app.run_until()
-  expect app.has_arrived(:millbrook, "04:47", 15)
+  var app = day_just_typed(1, "3gg")
+  run_until(edit app)
+  expect has_arrived(app, :millbrook, "04:47", 15)
 
-  app.type_keys("3gg")
-  app.run_until()
+  just_type(edit app, "3gg")
+  run_until(edit app)
   expect shows(app, "04:51 Towing") and shows(app, "Too little water in Alder for Mill Lock.")
 
-  app.type_keys("y")
-  app.run_until()
+  just_type(edit app, "y")
+  run_until(edit app)
   expect shows(app, "05:10 Towing") and shows(app, "Too little water in Summit for Crag Lock.")
 
-  app.type_keys("y")
-  app.run_until("05:24")
+  just_type(edit app, "y")
+  run_until(edit app, "05:24")
   expect shows(app, "You make for")
 
-  app.run_until("05:25")
+  run_until(edit app, "05:25")
   expect shows(app, "you wait for water in Summit.")
 
-  app.run_until()
+  run_until(edit app)
   expect shows(app, "05:55 Towing") and shows(app, "the journey ends for want of water in Summit.")
   expect app.game.barge.spot.water() == :chamber(:crag) and shows(app, "Purse 15/")
 }
@@ -663,11 +583,11 @@ test "whatever keys come between its minutes, a journey panics at nothing and cu
   seed: u32,
 ) {
   keys = ["gg", "gg", "g1", "g4", "g5", "y", "y", "y", "g", "3", "r", " ", "ll", "hh"]
-  var app = day_after(seed, ""), session = ui.Session.new((80, 24)), rng = random.new(seed)
+  var app = dawn(seed), rng = random.new(seed)
   while not app.game.is_over() {
-    app.type_keys(keys[rng.below(keys.size)])
+    just_type(edit app, keys[rng.below(keys.size)])
     for _ in 0..rng.below(60) { app.keep_traveling() }
-    expect not render(edit session, edit app).contains("…")
+    expect not Window.new(app).screen.contains("…")
   }
 }
 
@@ -675,14 +595,14 @@ test "any journey leaves the day and its news as some key would have, minute for
   seed: u32,
   digit: u8,
 ) {
-  var app = day_after(seed, "3g{digit % 5 + 1}")
-  var by_hand = day_after(seed, "3")
+  var app = day_just_typed(seed, "3g{digit % 5 + 1}")
+  var by_hand = day_just_typed(seed, "3")
   while app.mode is :traveling(_) {
     app.keep_traveling()
     by_hand = "hlj r.".chars
         .map(key => {
           var trial = by_hand
-          press(edit trial, :char(key))
+          just_type(edit trial, "{key}")
           trial
         })
         .first_where(
@@ -693,7 +613,7 @@ test "any journey leaves the day and its news as some key would have, minute for
         )
       else panic("no key does that")
     expect_same(app, by_hand)
-    if app.mode is :confirming(_) { app.type_keys("y") }
+    if app.mode is :confirming(_) { just_type(edit app, "y") }
   }
 }
 
@@ -706,141 +626,114 @@ test "all that a journey says is shown whole" (
   expect shows(App { ..App.new(1), mode: :halted(reason) }, words.halt(reason))
 }
 
-// Returns a day as it stands after these keys, once any wait that they end with is over.
-fn day_after_wait(seed: u32, keys: Str) -> App {
-  var app = day_after(seed, keys)
-  while app.mode is :waiting(_) { app.keep_waiting() }
-  app
-}
-
-// Returns how a lock's top and bottom are set.
-fn App.ends(self, site: Site) -> (Setting, Setting) {
-  (@game.canal.lock(site).top, @game.canal.lock(site).bottom)
-}
-
 // She ties up, and raises the top sluice of Crag Lock and then the bottom one, where she stays.
 const raise_both_at_crag = "rhhhh hhhh "
 
 const keeper_at_crag = "The lock-keeper drops the sluices at Crag Lock."
 
 test "on day 31, the lock-keeper drops both sluices after ten minutes, which ends a wait" {
-  raised = day_after(31, raise_both_at_crag)
-  expect shows(raised, "04:11") and raised.ends(:crag) == (:sluice_up, :sluice_up)
+  raised = day_just_typed(31, raise_both_at_crag)
+  expect shows(raised, "04:11") and ends(raised, :crag) == (:sluice_up, :sluice_up)
 
-  app = day_after_wait(31, raise_both_at_crag + "hw")
-  expect shows(app, "04:21") and shows(app, keeper_at_crag) and app.ends(:crag) == (:shut, :shut)
+  app = day_typed_and_run(31, raise_both_at_crag + "hw")
+  expect shows(app, "04:21") and shows(app, keeper_at_crag) and ends(app, :crag) == (:shut, :shut)
   expect shows(app, "Summit 3") and shows(app, "Water 466 = 485 + springs 3 - spilled 22")
   expect shows(app, "Purse 0/")
 }
 
 test "on day 31, he leaves a sluice that's up alone" {
-  app = day_after_wait(31, "rhhhh lw")
-  expect shows(app, "04:37") and app.notice == "" and app.ends(:crag) == (:sluice_up, :shut)
+  app = day_typed_and_run(31, "rhhhh lw")
+  expect shows(app, "04:37") and app.notice == "" and ends(app, :crag) == (:sluice_up, :shut)
 }
 
 test "on day 31, his count starts afresh when she drops a sluice" {
-  dropped = day_after(31, raise_both_at_crag + "... ")
-  expect shows(dropped, "04:15") and dropped.ends(:crag) == (:sluice_up, :shut)
+  dropped = day_just_typed(31, raise_both_at_crag + "... ")
+  expect shows(dropped, "04:15") and ends(dropped, :crag) == (:sluice_up, :shut)
 
-  app = day_after_wait(31, raise_both_at_crag + "...  hw")
-  expect shows(app, "04:26") and shows(app, keeper_at_crag) and app.ends(:crag) == (:shut, :shut)
+  app = day_typed_and_run(31, raise_both_at_crag + "...  hw")
+  expect shows(app, "04:26") and shows(app, keeper_at_crag) and ends(app, :crag) == (:shut, :shut)
   expect shows(app, "Water 459 = 485 + springs 4 - spilled 30")
 }
 
 test "on day 31, he keeps a count for each lock" {
   keys = raise_both_at_crag + "hhhh hhhh "
-  first = day_after(31, keys)
+  first = day_just_typed(31, keys)
   expect shows(first, "04:21") and shows(first, keeper_at_crag)
-  expect first.ends(:crag) == (:shut, :shut) and first.ends(:mill) == (:sluice_up, :sluice_up)
+  expect ends(first, :crag) == (:shut, :shut) and ends(first, :mill) == (:sluice_up, :sluice_up)
 
-  app = day_after_wait(31, keys + "hw")
+  app = day_typed_and_run(31, keys + "hw")
   expect shows(app, "04:31") and shows(app, "The lock-keeper drops the sluices at Mill Lock.")
-  expect app.ends(:mill) == (:shut, :shut) and shows(app, "Alder 2") and shows(app, "Summit 3")
+  expect ends(app, :mill) == (:shut, :shut) and shows(app, "Alder 2") and shows(app, "Summit 3")
 }
 
 test "on day 31, news of him doesn't stop a journey" {
-  var app = day_after(31, "rhhhhhhhh llll g3")
-  expect shows(app, "04:15") and app.ends(:crag) == (:sluice_up, :sluice_up)
+  var app = day_just_typed(31, "rhhhhhhhh llll g3")
+  expect shows(app, "04:15") and ends(app, :crag) == (:sluice_up, :sluice_up)
 
-  app.run_until("04:24")
+  run_until(edit app, "04:24")
   expect not shows(app, keeper_at_crag)
 
-  app.run_until("04:25")
+  run_until(edit app, "04:25")
   expect shows(app, keeper_at_crag) and shows(app, "You make for Woolpack.")
 
-  app.run_until()
-  expect app.has_arrived(:woolpack, "04:50", 0)
+  run_until(edit app)
+  expect has_arrived(app, :woolpack, "04:50", 0)
 }
 
 test "on day 13, he never comes, since the Kestrel's crew drop a sluice first" {
   keys = ".".repeat(20) + raise_both_at_crag
-  var app = day_after(13, keys)
-  expect shows(app, "04:31") and app.ends(:crag) == (:sluice_up, :sluice_up)
+  var app = day_just_typed(13, keys)
+  expect shows(app, "04:31") and ends(app, :crag) == (:sluice_up, :sluice_up)
 
-  app.type_keys("h")
-  app.wait_until("04:36")
-  expect app.ends(:crag) == (:sluice_up, :sluice_up)
+  just_type(edit app, "h")
+  idle_until(edit app, "04:36")
+  expect ends(app, :crag) == (:sluice_up, :sluice_up)
 
-  app.wait_until("04:37")
-  expect app.ends(:crag) == (:sluice_up, :shut)
+  idle_until(edit app, "04:37")
+  expect ends(app, :crag) == (:sluice_up, :shut)
 
-  waited = day_after_wait(13, keys + "hw")
+  waited = day_typed_and_run(13, keys + "hw")
   expect shows(waited, "04:43") and waited.notice == "The Kestrel is holding Crag Lock for you."
 }
 
 test "on day 31, he waits while she's at the lock, and acts in the minute that she steps away" {
-  var app = day_after(31, raise_both_at_crag + ".".repeat(10) + "llll")
-  expect shows(app, "04:25") and app.notice == "" and app.ends(:crag) == (:sluice_up, :sluice_up)
+  var app = day_just_typed(31, raise_both_at_crag + ".".repeat(10) + "llll")
+  expect shows(app, "04:25") and app.notice == "" and ends(app, :crag) == (:sluice_up, :sluice_up)
 
-  app.type_keys("l")
-  expect shows(app, "04:26") and shows(app, keeper_at_crag) and app.ends(:crag) == (:shut, :shut)
+  just_type(edit app, "l")
+  expect shows(app, "04:26") and shows(app, keeper_at_crag) and ends(app, :crag) == (:shut, :shut)
 }
 
 test "on day 31, he leaves a lock alone while the barge is in it, though she has walked off" {
-  var app = day_after(31, "llljllllllll l. lllrhhh h llll ll")
+  var app = day_just_typed(31, "llljllllllll l. lllrhhh h llll ll")
   expect app.game.barge.spot == Site.fell.chamber() and app.game.walker.site() is none
 
   for _ in 0..60 {
-    app.type_keys(".")
-    expect app.ends(:fell) == (:sluice_up, :sluice_up)
+    just_type(edit app, ".")
+    expect ends(app, :fell) == (:sluice_up, :sluice_up)
   }
 }
 
 test "the help tells of the lock-keeper, and all of it fits" {
-  app = day_after(1, "?")
+  app = day_just_typed(1, "?")
   expect shows(app, "After 10 minutes the lock-keeper")
   for line in words.help().lines() { expect shows(app, line.words().list().join(" ")) }
 }
 
-// Types these keys, and leaves each wait and each journey to run.
-fn App.play_out(edit self, keys: Str) {
-  for key in keys.chars {
-    press(edit self, :char(key))
-    while @mode is :waiting(_) { @keep_waiting() }
-    @run_until()
-  }
-}
-
-fn day_played_out(seed: u32, keys: Str) -> App {
-  var app = day_after(seed, "")
-  app.play_out(keys)
-  app
-}
-
 test "on day 31, a job that's dumped is still on offer, and can be loaded again and delivered" {
-  var app = day_played_out(31, "3xy".repeat(5))
+  var app = day_typed_and_run(31, "3xy".repeat(5))
   expect shows(app, "04:10 Towing: empty") and shows(app, "Press 3: granite to Woolpack 10s")
 
-  app.play_out("3gg")
-  expect app.has_arrived(:woolpack, "04:43", 10)
+  type_and_run(edit app, "3gg")
+  expect has_arrived(app, :woolpack, "04:43", 10)
 }
 
 test "on day 13, a job that's delivered gives way to a new one" {
-  var app = day_played_out(13, "1gg")
+  var app = day_typed_and_run(13, "1gg")
   expect app.game.mooring() == :millbrook and shows(app, "04:47 Towing: empty")
   expect shows(app, "You deliver the whetstones")
 
-  app.play_out("g2")
+  type_and_run(edit app, "g2")
   expect shows(app, "05:27 Towing") and shows(app, "Press 1: whetstones to Woolpack 3s")
 }
 
@@ -848,65 +741,56 @@ test "on day 13, a job that's delivered gives way to a new one" {
 const draining_the_summit = "3hhhh hhrhh llr"
 
 test "on day 31, a journey ends at once rather than wait for water that she's letting drain" {
-  var app = day_played_out(31, draining_the_summit + "...g1")
+  var app = day_typed_and_run(31, draining_the_summit + "...g1")
   expect shows(app, "Too little water in Summit for Crag Lock. Go on? (y/n)")
 
-  app.play_out("y")
+  type_and_run(edit app, "y")
   expect shows(app, "04:18 Towing") and shows(app, "Summit!3")
-  expect app.ends(:crag) == (:sluice_up, :sluice_up)
+  expect ends(app, :crag) == (:sluice_up, :sluice_up)
   expect shows(app, "The journey ends. Both sluices are up at Crag Lock.")
 }
 
 test "on day 31, she still waits at a lock that's letting water down to the barge" {
-  var app = day_played_out(31, "3hhhh h. hhhlll hhh l. hhhhhr hhhh lllllllll lll hhhh rg2")
-  app.type_keys("y")
-  expect shows(app, "04:55 Towing") and app.ends(:crag) == (:sluice_up, :sluice_up)
+  var app = day_typed_and_run(31, "3hhhh h. hhhlll hhh l. hhhhhr hhhh lllllllll lll hhhh rg2")
+  just_type(edit app, "y")
+  expect shows(app, "04:55 Towing") and ends(app, :crag) == (:sluice_up, :sluice_up)
   expect app.game.walker.site() == :crag
   expect shows(app, "Bound for Quarry, you wait for water in Alder.")
 
-  app.run_until("04:57")
+  run_until(edit app, "04:57")
   expect shows(app, "04:57 Towing") and shows(app, "The barge floats again.")
 }
 
 test "on day 0, she isn't advised to dump the cargo in a dry stretch, though she still may" {
   round = "hhhh hhhh wwllllllll llll w"
-  var app = day_played_out(0, "1rhhhh hhhh ww" + [round, round, round].join("hhhh") + "ll")
+  var app = day_typed_and_run(0, "1rhhhh hhhh ww" + [round, round, round].join("hhhh") + "ll")
   expect shows(app, "06:48") and shows(app, "Summit!0")
   expect shows(app, "Aground. Wait for water (w).")
 
-  app.play_out("xy")
+  type_and_run(edit app, "xy")
   expect shows(app, "You tip the whetstones overboard.") and app.game.cargo is none
 }
 
 test "on day 31, she's advised to dump the cargo in a stretch that just floats the empty barge" {
-  var app = day_played_out(31, draining_the_summit + ".".repeat(33))
+  var app = day_typed_and_run(31, draining_the_summit + ".".repeat(33))
   expect shows(app, "04:48") and shows(app, "Summit!1")
   expect shows(app, "Aground. Wait for water (w), or dump the cargo (x).")
 
-  app.play_out("xy")
+  type_and_run(edit app, "xy")
   expect shows(app, "The barge floats again.")
-}
-
-// Sends what a terminal would, and lets the timer tick for as long as a short journey takes.
-fn App.receive(edit self, bytes: Str) {
-  var session = ui.Session.new((80, 24))
-  session.send_keys(bytes)
-  for _ in 0..40 {
-    _ = render(edit session, edit self)
-    session.advance(minute_of_waiting)
-  }
 }
 
 // Shift+→, Ctrl+→, Ctrl+A and Shift+Tab.
 const modified_keys = ["\x1b[1;2C", "\x1b[1;5C", "\x01", "\x1b[Z"]
 
 test "on day 31, a key that's held with Shift or Ctrl stops a journey, and does no more" {
-  var app = day_after(31, "3gg")
-  app.run_until("04:05")
-  stopped = app
-  app.receive(each(modified_keys))
-  expect app.mode is :playing and shows(app, "04:05 Towing")
-  expect_same(app, stopped)
+  var app = day_just_typed(31, "3gg")
+  run_until(edit app, "04:05")
+  var window = Window.new(app)
+  window.send(each(modified_keys))
+  window.tick(40)  // That's longer than the journey would have taken.
+  expect window.app.mode is :playing and shows(window.app, "04:05 Towing")
+  expect_same(window.app, app)
 }
 
 test "such a key also ends a wait, and closes the help and the list of wharves" {
@@ -918,44 +802,43 @@ test "Ctrl+Y isn't y, but it ends the question" {
 }
 
 // Returns a day in each of the interface's modes, and one at dusk.
-fn in_every_mode() -> List<App> {
-  typed =
-    ["", "w", "?", "q", "1x", "1g", "3gg", ".".repeat(18 * 60)].map(keys => day_after(31, keys))
-  typed + [asked_about_pit_lock(), day_played_out(1, "3gg3ggyy")]
+fn in_every_mode() -> List<Window> {
+  typed = ["", "w", "?", "q", "1x", "1g", "3gg", ".".repeat(18 * 60)].map(
+    keys => day_just_typed(31, keys)
+  )
+  (typed + [asked_about_pit_lock(), day_typed_and_run(1, "3gg3ggyy")]).map(app => Window.new(app))
 }
 
 // Returns the screen after one key, or none if that quits.
-fn screen_at_key(take app: App, key: Key, mods: tui.Mods) -> Text? {
-  var session = ui.Session.new((80, 24))
-  session.send_event(:key(key, mods))
-  screen = render(edit session, edit app)
-  if session.has_quit() { none } else { screen }
+fn screen_at_key(take window: Window, key: Key, mods: Mods) -> Text? {
+  window.send_key(key, mods)
+  if window.has_quit() { none } else { window.screen }
 }
 
 test "in every mode, a key with any modifier does just what a key with no use does" {
   set_time_limit(120s)
   letters = "hljk r123x.wg?qyna".chars.map(letter => Key.char(letter))
   keys = letters + [:left, :right, :up, :down, :enter, :tab, :delete, :function(1)]
-  for app in in_every_mode() {
-    unused = screen_at_key(app, :char('z'), :plain) else panic("z quit")
-    for mods in tui.Mods.all.filter(held => held is not :plain) {
-      for key in keys { expect screen_at_key(app, key, mods) == unused }
+  for window in in_every_mode() {
+    unused = screen_at_key(window, :char('z'), :plain) else panic("z quit")
+    for mods in Mods.all.filter(held => held is not :plain) {
+      for key in keys { expect screen_at_key(window, key, mods) == unused }
     }
   }
 }
 
 test "in every mode, Ctrl+C quits" {
-  for app in in_every_mode() { expect screen_at_key(app, :char('c'), :ctrl) is none }
+  for window in in_every_mode() { expect screen_at_key(window, :char('c'), :ctrl) is none }
 }
 
 test "on day 157, a journey that waited for several things names the one that took longest" {
-  app = day_played_out(157, "3gg3gg")
+  app = day_typed_and_run(157, "3gg3gg")
   expect shows(app, "05:43 Towing")
   expect shows(app, "The journey ends after 30 minutes of waiting, 18 of them for water in Summit.")
 }
 
 test "on day 348, a journey that waited for one thing names just that" {
-  app = day_played_out(348, "1gg3gg")
+  app = day_typed_and_run(348, "1gg3gg")
   expect shows(app, "05:40 Towing")
   expect shows(app, "After 30 minutes, the journey ends for want of water in Summit.")
 }
