@@ -1,15 +1,14 @@
 import random
-import ./atlas { Direction, Site, Spot, Water, Wharf }
-import ./crew { Vessel }
-import ./lock { End, Setting }
-import ./walking
+import ./atlas { Direction, Site, Spot }
+import ./lock { End }
 import ./play/driver {
   Window, close_help, dawn, day_just_typed, day_typed_and_run, ends, expect_same, has_arrived,
   idle_until, just_type, left, right, run_until, screen_after, shows, type_and_run, up, water_under,
 }
-
-// From the start to the top sluice of Fell Lock.
-const to_fell_lock = right.repeat(3) + up + right.repeat(8)
+import ./play/openings {
+  asked_about_pit_lock, at_dusk, draining_the_summit, pit_lock_question, to_fell_lock,
+}
+import ./walking
 
 test "each step takes a minute, and a refusal takes none" {
   expect screen_after("").contains("04:00")
@@ -38,26 +37,6 @@ test "a lock shows its levels, and what filling it would cost" {
 test "a gate opens once the sluice has done its work" {
   expect screen_after(to_fell_lock + right + " ").contains("The water holds the gate shut")
   expect screen_after(to_fell_lock + " " + right + ".. ").contains("Space shuts the top gate")
-}
-
-test "a wharf lists its jobs, and a digit loads one" {
-  job = Game.new(1).market.offer(:quarry, :heavy)
-  expect screen_after("").contains("Press 3: granite to {job.to.title}")
-  expect screen_after("3").contains("Towing: granite for {job.to.title}, {job.pay}s, draws 4")
-  expect screen_after("2").contains("Towing: slates")
-  expect not screen_after("3").contains("slates")
-}
-
-test "a job warns of a stretch that's too shallow for it" {
-  screen = screen_after(
-    "r" + left.repeat(8) + " " + right.repeat(4) + " " + ".".repeat(10) + " " + right.repeat(4)
-  )
-  expect screen.count("Summit is only 3 deep") == 1
-}
-
-test "a boat nearby is drawn, and says where it's going" {
-  screen = screen_after(right.repeat(3) + up + right.repeat(8))
-  expect screen.contains("The Dabchick (draws 2), bound for") and screen.contains("<D")
 }
 
 test "a wait runs until the water is level" {
@@ -90,12 +69,6 @@ test "dumping the cargo and quitting both ask first" {
 
   window.send("qy")
   expect window.has_quit()
-}
-
-fn at_dusk(seed: u32) -> App {
-  var app = dawn(seed)
-  while not app.game.is_over() { app.play(:wait) }
-  app
 }
 
 test "dusk brings the reckoning, and n starts the next day" {
@@ -195,13 +168,6 @@ test "Ctrl-C quits from a small window, as it says" {
   expect window.has_quit()
 }
 
-test "away from the barge, she isn't asked to confirm a dump or told to load" {
-  expect screen_after("1r" + right + "x").contains("too far from the barge")
-
-  at_woolpack = screen_after("r" + to_fell_lock + right.repeat(7))
-  expect at_woolpack.contains("fleeces to") and not at_woolpack.contains("Press 1")
-}
-
 fn is_allowed(take day: Game, command: Command) -> Bool {
   day.play(command) catch _ { return false }
   true
@@ -234,80 +200,6 @@ test "wherever she wanders, a key that she's offered isn't refused" (seed: u32, 
     press_in_play(edit app, :char('x'))
     expect (app.mode is :confirming(:jettison)) == is_allowed(day, :jettison)
   }
-}
-
-test "on day 120, the Dabchick stays below Top Lock until the Goliath is out of Fell Lock" {
-  var app = dawn(120)
-  idle_until(edit app, "10:43")
-  expect water_under(app, :goliath) == :stretch(:woolpack)
-
-  for minute in 44..=53 {
-    idle_until(edit app, "10:{minute}")
-    expect water_under(app, :goliath) == :chamber(:fell)
-    expect water_under(app, :dabchick) == :stretch(:short)
-  }
-
-  idle_until(edit app, "10:54")
-  expect water_under(app, :goliath) == :stretch(:summit)
-  expect water_under(app, :dabchick) == :stretch(:short)
-
-  idle_until(edit app, "10:55")
-  expect water_under(app, :dabchick) == :chamber(:top)
-}
-
-test "on day 120, the screen says which stretch holds the Dabchick back" {
-  var app = day_just_typed(120, "r" + "l".repeat(10))
-  idle_until(edit app, "10:47")
-  expect shows(app, "The Dabchick (draws 2), bound for Quarry, waits for water in Summit.")
-}
-
-test "on day 76, the Goliath allows for the lockful that the Otter has yet to draw" {
-  var app = dawn(76)
-  idle_until(edit app, "10:28")
-  expect water_under(app, :otter) == :stretch(:alder)
-
-  idle_until(edit app, "10:29")
-  expect water_under(app, :otter) == :chamber(:crag)
-
-  while words.clock(app.game.minute) < "11:00" {
-    app.play(:wait)
-    expect water_under(app, :goliath) == :stretch(:short)
-  }
-}
-
-// On day 31, these keys bring the barge up behind the Kestrel and the Dabchick at Top Lock.
-const to_held_lock = "3llljllllllll l. lllhhh lll h. llll3hhhhhhhlll hhh l. hhhhhhhhhhllllllll"
-
-fn App.crews_in_top_lock(self) -> List<Vessel> {
-  Vessel.all.filter(vessel => water_under(self, vessel) == :chamber(:top))
-}
-
-test "on day 31, the barge gets the berth that the Kestrel holds, and the tip" {
-  held = day_just_typed(31, to_held_lock)
-  expect shows(held, "05:12") and shows(held, "Purse 13/")
-  expect shows(held, "The Kestrel is holding Top Lock for you.")
-
-  inside = day_just_typed(31, to_held_lock + "llllll")
-  expect shows(inside, "05:18") and inside.game.barge.spot.water() == :chamber(:top)
-  expect inside.crews_in_top_lock() == [:kestrel]
-
-  through = day_just_typed(31, to_held_lock + "llllll" + "hh lll h. ")
-  expect shows(through, "05:28") and shows(through, "Purse 16/")
-  expect shows(through, "The Kestrel's crew toss you 3 shillings.")
-}
-
-test "on day 31, the berth is kept while she's tied up" {
-  app = day_just_typed(31, to_held_lock + "r...rllllll")
-  expect shows(app, "05:23") and app.game.barge.spot.water() == :chamber(:top)
-  expect app.crews_in_top_lock() == [:kestrel]
-}
-
-test "on day 31, the Dabchick takes the berth once the 12 minutes are up" {
-  var app = day_just_typed(31, to_held_lock + ".".repeat(12))
-  expect shows(app, "05:24") and app.crews_in_top_lock() == [:kestrel]
-
-  idle_until(edit app, "05:25")
-  expect app.crews_in_top_lock() == [:dabchick, :kestrel]
 }
 
 test "on day 31, g lists the wharves with their locks and times, and takes no time" {
@@ -448,17 +340,6 @@ test "aground, she waits for 30 minutes, and then says why the journey ends" {
   expect not shows(app, "the journey ends")
 }
 
-test "on day 31, a journey ends when two boats fill the chamber and stop the rope" {
-  var app = day_just_typed(31, to_held_lock + ".".repeat(12) + "lllg5")
-  run_until(edit app)
-  expect shows(app, "Too little water in Summit for Top Lock.")
-
-  just_type(edit app, "y")
-  run_until(edit app)
-  expect app.crews_in_top_lock().size == 2 and app.game.walker == Site.top.chamber()
-  expect shows(app, "The journey ends. Two boats fill the chamber.")
-}
-
 test "on day 0, she keeps back from Bottom Lock while the Otter is in it" {
   var app = day_just_typed(0, "1gg")
   short_of_it = Spot { line: :main, at: 52 }
@@ -494,23 +375,6 @@ test "on day 75, she keeps Pit Lock open for the Otter, and is tipped" {
 
   run_until(edit app)
   expect has_arrived(app, :colliery, "05:22", 11)
-}
-
-test "on day 31, she goes straight into a chamber that's held for her" {
-  var app = day_just_typed(31, to_held_lock + "g5")
-  run_until(edit app, "05:28")
-  expect_same(app, day_just_typed(31, to_held_lock + "llllll" + "hh lll h. "))
-}
-
-const pit_lock_question = "Too little water in Colliery for Pit Lock. Go on? (y/n)"
-
-fn asked_about_pit_lock() -> App {
-  var app = day_just_typed(42, "3gg")
-  run_until(edit app)
-  expect shows(app, "05:00 Towing") and shows(app, pit_lock_question)
-  expect app.game.walker == Spot { line: :colliery, at: 4 }
-
-  app
 }
 
 test "on day 42, any key but y just ends the journey, and a new one asks again" {
@@ -626,120 +490,6 @@ test "all that a journey says is shown whole" (
   expect shows(App { ..App.new(1), mode: :halted(reason) }, words.halt(reason))
 }
 
-// She ties up, and raises the top sluice of Crag Lock and then the bottom one, where she stays.
-const raise_both_at_crag = "rhhhh hhhh "
-
-const keeper_at_crag = "The lock-keeper drops the sluices at Crag Lock."
-
-test "on day 31, the lock-keeper drops both sluices after ten minutes, which ends a wait" {
-  raised = day_just_typed(31, raise_both_at_crag)
-  expect shows(raised, "04:11") and ends(raised, :crag) == (:sluice_up, :sluice_up)
-
-  app = day_typed_and_run(31, raise_both_at_crag + "hw")
-  expect shows(app, "04:21") and shows(app, keeper_at_crag) and ends(app, :crag) == (:shut, :shut)
-  expect shows(app, "Summit 3") and shows(app, "Water 466 = 485 + springs 3 - spilled 22")
-  expect shows(app, "Purse 0/")
-}
-
-test "on day 31, he leaves a sluice that's up alone" {
-  app = day_typed_and_run(31, "rhhhh lw")
-  expect shows(app, "04:37") and app.notice == "" and ends(app, :crag) == (:sluice_up, :shut)
-}
-
-test "on day 31, his count starts afresh when she drops a sluice" {
-  dropped = day_just_typed(31, raise_both_at_crag + "... ")
-  expect shows(dropped, "04:15") and ends(dropped, :crag) == (:sluice_up, :shut)
-
-  app = day_typed_and_run(31, raise_both_at_crag + "...  hw")
-  expect shows(app, "04:26") and shows(app, keeper_at_crag) and ends(app, :crag) == (:shut, :shut)
-  expect shows(app, "Water 459 = 485 + springs 4 - spilled 30")
-}
-
-test "on day 31, he keeps a count for each lock" {
-  keys = raise_both_at_crag + "hhhh hhhh "
-  first = day_just_typed(31, keys)
-  expect shows(first, "04:21") and shows(first, keeper_at_crag)
-  expect ends(first, :crag) == (:shut, :shut) and ends(first, :mill) == (:sluice_up, :sluice_up)
-
-  app = day_typed_and_run(31, keys + "hw")
-  expect shows(app, "04:31") and shows(app, "The lock-keeper drops the sluices at Mill Lock.")
-  expect ends(app, :mill) == (:shut, :shut) and shows(app, "Alder 2") and shows(app, "Summit 3")
-}
-
-test "on day 31, news of him doesn't stop a journey" {
-  var app = day_just_typed(31, "rhhhhhhhh llll g3")
-  expect shows(app, "04:15") and ends(app, :crag) == (:sluice_up, :sluice_up)
-
-  run_until(edit app, "04:24")
-  expect not shows(app, keeper_at_crag)
-
-  run_until(edit app, "04:25")
-  expect shows(app, keeper_at_crag) and shows(app, "You make for Woolpack.")
-
-  run_until(edit app)
-  expect has_arrived(app, :woolpack, "04:50", 0)
-}
-
-test "on day 13, he never comes, since the Kestrel's crew drop a sluice first" {
-  keys = ".".repeat(20) + raise_both_at_crag
-  var app = day_just_typed(13, keys)
-  expect shows(app, "04:31") and ends(app, :crag) == (:sluice_up, :sluice_up)
-
-  just_type(edit app, "h")
-  idle_until(edit app, "04:36")
-  expect ends(app, :crag) == (:sluice_up, :sluice_up)
-
-  idle_until(edit app, "04:37")
-  expect ends(app, :crag) == (:sluice_up, :shut)
-
-  waited = day_typed_and_run(13, keys + "hw")
-  expect shows(waited, "04:43") and waited.notice == "The Kestrel is holding Crag Lock for you."
-}
-
-test "on day 31, he waits while she's at the lock, and acts in the minute that she steps away" {
-  var app = day_just_typed(31, raise_both_at_crag + ".".repeat(10) + "llll")
-  expect shows(app, "04:25") and app.notice == "" and ends(app, :crag) == (:sluice_up, :sluice_up)
-
-  just_type(edit app, "l")
-  expect shows(app, "04:26") and shows(app, keeper_at_crag) and ends(app, :crag) == (:shut, :shut)
-}
-
-test "on day 31, he leaves a lock alone while the barge is in it, though she has walked off" {
-  var app = day_just_typed(31, "llljllllllll l. lllrhhh h llll ll")
-  expect app.game.barge.spot == Site.fell.chamber() and app.game.walker.site() is none
-
-  for _ in 0..60 {
-    just_type(edit app, ".")
-    expect ends(app, :fell) == (:sluice_up, :sluice_up)
-  }
-}
-
-test "the help tells of the lock-keeper, and all of it fits" {
-  app = day_just_typed(1, "?")
-  expect shows(app, "After 10 minutes the lock-keeper")
-  for line in words.help().lines() { expect shows(app, line.words().list().join(" ")) }
-}
-
-test "on day 31, a job that's dumped is still on offer, and can be loaded again and delivered" {
-  var app = day_typed_and_run(31, "3xy".repeat(5))
-  expect shows(app, "04:10 Towing: empty") and shows(app, "Press 3: granite to Woolpack 10s")
-
-  type_and_run(edit app, "3gg")
-  expect has_arrived(app, :woolpack, "04:43", 10)
-}
-
-test "on day 13, a job that's delivered gives way to a new one" {
-  var app = day_typed_and_run(13, "1gg")
-  expect app.game.mooring() == :millbrook and shows(app, "04:47 Towing: empty")
-  expect shows(app, "You deliver the whetstones")
-
-  type_and_run(edit app, "g2")
-  expect shows(app, "05:27 Towing") and shows(app, "Press 1: whetstones to Woolpack 3s")
-}
-
-// She loads granite, raises both sluices of Crag Lock, and takes up the rope again.
-const draining_the_summit = "3hhhh hhrhh llr"
-
 test "on day 31, a journey ends at once rather than wait for water that she's letting drain" {
   var app = day_typed_and_run(31, draining_the_summit + "...g1")
   expect shows(app, "Too little water in Summit for Crag Lock. Go on? (y/n)")
@@ -759,25 +509,6 @@ test "on day 31, she still waits at a lock that's letting water down to the barg
 
   run_until(edit app, "04:57")
   expect shows(app, "04:57 Towing") and shows(app, "The barge floats again.")
-}
-
-test "on day 0, she isn't advised to dump the cargo in a dry stretch, though she still may" {
-  round = "hhhh hhhh wwllllllll llll w"
-  var app = day_typed_and_run(0, "1rhhhh hhhh ww" + [round, round, round].join("hhhh") + "ll")
-  expect shows(app, "06:48") and shows(app, "Summit!0")
-  expect shows(app, "Aground. Wait for water (w).")
-
-  type_and_run(edit app, "xy")
-  expect shows(app, "You tip the whetstones overboard.") and app.game.cargo is none
-}
-
-test "on day 31, she's advised to dump the cargo in a stretch that just floats the empty barge" {
-  var app = day_typed_and_run(31, draining_the_summit + ".".repeat(33))
-  expect shows(app, "04:48") and shows(app, "Summit!1")
-  expect shows(app, "Aground. Wait for water (w), or dump the cargo (x).")
-
-  type_and_run(edit app, "xy")
-  expect shows(app, "The barge floats again.")
 }
 
 // Shift+→, Ctrl+→, Ctrl+A and Shift+Tab.
