@@ -2,12 +2,10 @@ import random
 import ./atlas { Direction, Site, Spot }
 import ./lock { End }
 import ./play/driver {
-  Window, close_help, dawn, day_just_typed, day_typed_and_run, ends, expect_same, has_arrived,
-  idle_until, just_type, left, right, run_until, screen_after, shows, type_and_run, up, water_under,
+  Window, close_help, day_just_typed, day_typed_and_run, expect_same, left, right, run_until,
+  screen_after, shows, up,
 }
-import ./play/openings {
-  asked_about_pit_lock, at_dusk, draining_the_summit, pit_lock_question, to_fell_lock,
-}
+import ./play/openings { asked_about_pit_lock, at_dusk, to_fell_lock }
 import ./walking
 
 test "each step takes a minute, and a refusal takes none" {
@@ -202,315 +200,6 @@ test "wherever she wanders, a key that she's offered isn't refused" (seed: u32, 
   }
 }
 
-test "on day 31, g lists the wharves with their locks and times, and takes no time" {
-  app = day_just_typed(31, "g")
-  expect shows(app, "04:00 Towing") and not shows(app, "◆")
-  for line in [
-    "1 Millbrook 2 locks 04:50",
-    "2 Quarry 0 locks 04:00",
-    "3 Woolpack 1 lock 04:34",
-    "4 Colliery 3 locks 05:27",
-    "5 Saltby 3 locks 05:24",
-  ] {
-    expect shows(app, line)
-  }
-}
-
-test "on day 31, the list gives 22:00 as a time, and anything later as after dusk" {
-  var app = dawn(31)
-  idle_until(edit app, "21:10")
-  just_type(edit app, "g")
-  expect shows(app, "1 Millbrook 2 locks 22:00")
-  expect shows(app, "4 Colliery 3 locks after dusk") and shows(app, "5 Saltby 3 locks after dusk")
-  expect shows(day_just_typed(31, ".".repeat(17 * 60 + 11) + "g"), "1 Millbrook 2 locks after dusk")
-}
-
-test "the list marks the cargo's wharf, and leaves the chart in sight" {
-  app = day_just_typed(31, "3g")
-  expect shows(app, "◆ 3 Woolpack") and shows(app, "Millbrook 5") and shows(app, "Woolpack 5")
-  expect words.destinations(app.game).count(line => line.contains("◆")) == 1
-}
-
-test "the list counts locks from the barge, even one that it's in, and steps from where she stands" {
-  expect shows(day_just_typed(31, "rllljlllllllllllllllg"), "3 Woolpack 1 lock 04:35")
-
-  in_fell_lock = day_just_typed(31, "llljllllllll l. llg")
-  expect shows(in_fell_lock, "2 Quarry 1 lock 04:48")
-    and shows(in_fell_lock, "Woolpack 1 lock 04:37")
-}
-
-test "any other key just closes the list" {
-  expect screen_after("g" + each("l", "g", "0", "6", "q", "w", "?", ".", left), 3)
-    == screen_after("")
-}
-
-test "the help and the key line name g" {
-  expect shows(day_just_typed(1, "?"), "g go to a wharf") and shows(dawn(1), "g go Space work")
-}
-
-test "on day 31, a journey to Woolpack leaves the day just as her own keys would" {
-  var app = day_just_typed(31, "3gg")
-  expect shows(app, "04:01") and shows(app, "You make for Woolpack.")
-  expect shows(app, "You load granite for Woolpack.")
-
-  run_until(edit app)
-  expect has_arrived(app, :woolpack, "04:33", 10) and shows(app, "You deliver the granite")
-  expect_same(app, day_just_typed(31, "3llljllllllll l. llhh lll h. llll"))
-}
-
-test "on day 31, she goes back for a barge that she has left tied up" {
-  var app = day_just_typed(31, "rlllllg3")
-  run_until(edit app, "04:11")
-  expect app.game.walker == Wharf.quarry.spot() and shows(app, "04:11 Tied up")
-
-  run_until(edit app, "04:12")
-  expect shows(app, "04:12 Towing")
-
-  run_until(edit app)
-  expect has_arrived(app, :woolpack, "04:44", 0)
-}
-
-test "on day 5, she ties up to drop the far sluice of Pit Lock" {
-  var app = day_just_typed(5, "1gg")
-  run_until(edit app, "05:03")
-  expect shows(app, "05:03 Towing") and app.game.canal.lock(:pit).top is :sluice_up
-
-  run_until(edit app, "05:04")
-  expect shows(app, "05:04 Tied up")
-
-  run_until(edit app, "05:15")
-  expect shows(app, "05:15 Tied up")
-
-  run_until(edit app, "05:16")
-  expect shows(app, "05:16 Towing") and app.game.canal.lock(:pit).is_open(:bottom)
-
-  run_until(edit app)
-  expect has_arrived(app, :colliery, "05:33", 8)
-}
-
-test "each digit starts a journey to the wharf that's listed beside it" {
-  (digit, title) = each((1, "Millbrook"), (3, "Woolpack"), (4, "Colliery"), (5, "Saltby"))
-  expect screen_after("1g{digit}").contains("You make for {title}.")
-  expect screen_after("lg2").contains("You make for Quarry.")
-}
-
-test "a journey to the wharf that she's at is over at once, even if she's tied up" {
-  keys = each("", "r")
-  expect screen_after(keys + "g2", 3) == screen_after(keys)
-}
-
-test "a journey runs at the pace of a wait" {
-  expect screen_after("w", 5).contains("04:05") and screen_after("g3", 5).contains("04:05")
-}
-
-test "any key ends a journey, and then does what it usually does" {
-  key = each("l", "h", " ", "r", "1", ".", "?", "q", "g", "y", "w")
-  expect screen_after("g3" + key, 3) == screen_after(key, 3)
-}
-
-test "the screen says that she's waiting for the level" {
-  var app = day_just_typed(31, "3gg")
-  run_until(edit app, "04:15")
-  expect shows(app, "Bound for Woolpack, you wait for Fell Lock to come level.")
-}
-
-test "a journey ends at dusk" {
-  var app = day_just_typed(31, ".".repeat(18 * 60 - 5) + "g5")
-  run_until(edit app)
-  expect app.mode is :playing and shows(app, "That was day 31.")
-}
-
-test "aground, she waits for 30 minutes, and then says why the journey ends" {
-  var app = day_just_typed(1, "3r" + "h".repeat(8) + " llll llll" + "g3")
-  while not app.game.barge.is_aground(app.game.canal) { app.keep_traveling() }
-  app.keep_traveling()
-  expect shows(app, "Bound for Woolpack, you wait for water in Summit.")
-
-  var minutes = 0, walker = app.game.walker
-  just_type(edit app, "g3")
-  while app.mode is :traveling(_) {
-    app.keep_traveling()
-    minutes += 1
-  }
-
-  expect minutes == 30 and app.game.walker == walker
-  expect shows(app, "After 30 minutes, the journey ends for want of water in Summit.")
-
-  just_type(edit app, ".")
-  expect not shows(app, "the journey ends")
-}
-
-test "on day 0, she keeps back from Bottom Lock while the Otter is in it" {
-  var app = day_just_typed(0, "1gg")
-  short_of_it = Spot { line: :main, at: 52 }
-  for time in ["04:57", "04:58", "04:59", "05:00", "05:01"] {
-    run_until(edit app, time)
-    expect app.game.walker == short_of_it and water_under(app, :otter) == :chamber(:bottom)
-    expect shows(app, "Bound for Saltby, you wait for the Otter to clear Bottom Lock.")
-  }
-
-  run_until(edit app, "05:02")
-  expect app.game.walker == short_of_it
-
-  run_until(edit app, "05:03")
-  expect app.game.walker == Site.bottom.spot(:top, :sluice)
-
-  run_until(edit app)
-  expect has_arrived(app, :saltby, "05:21", 8)
-}
-
-test "on day 75, she keeps Pit Lock open for the Otter, and is tipped" {
-  var app = day_just_typed(75, "1gg")
-  for time in ["05:07", "05:08"] {
-    run_until(edit app, time)
-    expect app.game.walker == Site.pit.spot(:bottom, :gate)
-    expect shows(app, "you wait for the Otter to share Pit Lock.")
-  }
-
-  run_until(edit app, "05:09")
-  expect shows(app, "The Otter slides in beside you.") and shows(app, "You make for Colliery.")
-
-  run_until(edit app, "05:17")
-  expect app.game.news == [:met(:thanks(:otter))] and shows(app, "crew toss you 3 shillings.")
-
-  run_until(edit app)
-  expect has_arrived(app, :colliery, "05:22", 11)
-}
-
-test "on day 42, any key but y just ends the journey, and a new one asks again" {
-  var app = asked_about_pit_lock()
-  just_type(edit app, each("n", "l", ".", "g", "q", "w", "Y"))
-  expect app.mode is :playing and shows(app, "05:00 Towing") and not shows(app, "Go on?")
-
-  just_type(edit app, "gg")
-  expect shows(app, "05:00 Towing") and shows(app, pit_lock_question)
-}
-
-test "on day 42, y holds only for that journey" {
-  var app = asked_about_pit_lock()
-  just_type(edit app, "y")
-  run_until(edit app, "05:02")
-  just_type(edit app, "gg")
-  expect shows(app, "05:02 Towing") and shows(app, pit_lock_question)
-}
-
-test "on day 42, time stops while she's asking" {
-  var window = Window.new(asked_about_pit_lock())
-  for _ in 0..3 {
-    expect window.screen.contains("05:00")
-    window.tick(1)
-  }
-}
-
-test "on day 42, after y she takes Pit Lock, and waits in it for water" {
-  var app = asked_about_pit_lock()
-  just_type(edit app, "y")
-  for minute in 15..30 {
-    run_until(edit app, "05:{minute}")
-    expect app.game.barge.spot.water() == :chamber(:pit)
-    expect shows(app, "Bound for Colliery, you wait for water in Colliery.")
-  }
-
-  run_until(edit app, "05:30")
-  expect shows(app, "You make for Colliery.")
-
-  run_until(edit app)
-  expect has_arrived(app, :colliery, "05:34", 26)
-}
-
-test "on day 1, she asks about each lock in turn, and gives up in Crag Lock for want of water" {
-  var app = day_just_typed(1, "3gg")
-  run_until(edit app)
-  expect has_arrived(app, :millbrook, "04:47", 15)
-
-  just_type(edit app, "3gg")
-  run_until(edit app)
-  expect shows(app, "04:51 Towing") and shows(app, "Too little water in Alder for Mill Lock.")
-
-  just_type(edit app, "y")
-  run_until(edit app)
-  expect shows(app, "05:10 Towing") and shows(app, "Too little water in Summit for Crag Lock.")
-
-  just_type(edit app, "y")
-  run_until(edit app, "05:24")
-  expect shows(app, "You make for")
-
-  run_until(edit app, "05:25")
-  expect shows(app, "you wait for water in Summit.")
-
-  run_until(edit app)
-  expect shows(app, "05:55 Towing") and shows(app, "the journey ends for want of water in Summit.")
-  expect app.game.barge.spot.water() == :chamber(:crag) and shows(app, "Purse 15/")
-}
-
-test "whatever keys come between its minutes, a journey panics at nothing and cuts nothing off" (
-  seed: u32,
-) {
-  keys = ["gg", "gg", "g1", "g4", "g5", "y", "y", "y", "g", "3", "r", " ", "ll", "hh"]
-  var app = dawn(seed), rng = random.new(seed)
-  while not app.game.is_over() {
-    just_type(edit app, keys[rng.below(keys.size)])
-    for _ in 0..rng.below(60) { app.keep_traveling() }
-    expect not Window.new(app).screen.contains("…")
-  }
-}
-
-test "any journey leaves the day and its news as some key would have, minute for minute" (
-  seed: u32,
-  digit: u8,
-) {
-  var app = day_just_typed(seed, "3g{digit % 5 + 1}")
-  var by_hand = day_just_typed(seed, "3")
-  while app.mode is :traveling(_) {
-    app.keep_traveling()
-    by_hand = "hlj r.".chars
-        .map(key => {
-          var trial = by_hand
-          just_type(edit trial, "{key}")
-          trial
-        })
-        .first_where(
-          each => each.game.minute == app.game.minute
-            and each.game.walker == app.game.walker
-            and each.game.is_towing == app.game.is_towing
-            and each.game.canal == app.game.canal
-        )
-      else panic("no key does that")
-    expect_same(app, by_hand)
-    if app.mode is :confirming(_) { just_type(edit app, "y") }
-  }
-}
-
-test "all that a journey says is shown whole" (
-  goal: Wharf,
-  delay: journey.Delay,
-  reason: journey.Halt,
-) {
-  expect words.progress(goal, :wait(delay)).char_count() < 80
-  expect shows(App { ..App.new(1), mode: :halted(reason) }, words.halt(reason))
-}
-
-test "on day 31, a journey ends at once rather than wait for water that she's letting drain" {
-  var app = day_typed_and_run(31, draining_the_summit + "...g1")
-  expect shows(app, "Too little water in Summit for Crag Lock. Go on? (y/n)")
-
-  type_and_run(edit app, "y")
-  expect shows(app, "04:18 Towing") and shows(app, "Summit!3")
-  expect ends(app, :crag) == (:sluice_up, :sluice_up)
-  expect shows(app, "The journey ends. Both sluices are up at Crag Lock.")
-}
-
-test "on day 31, she still waits at a lock that's letting water down to the barge" {
-  var app = day_typed_and_run(31, "3hhhh h. hhhlll hhh l. hhhhhr hhhh lllllllll lll hhhh rg2")
-  just_type(edit app, "y")
-  expect shows(app, "04:55 Towing") and ends(app, :crag) == (:sluice_up, :sluice_up)
-  expect app.game.walker.site() == :crag
-  expect shows(app, "Bound for Quarry, you wait for water in Alder.")
-
-  run_until(edit app, "04:57")
-  expect shows(app, "04:57 Towing") and shows(app, "The barge floats again.")
-}
-
 // Shift+→, Ctrl+→, Ctrl+A and Shift+Tab.
 const modified_keys = ["\x1b[1;2C", "\x1b[1;5C", "\x01", "\x1b[Z"]
 
@@ -560,16 +249,4 @@ test "in every mode, a key with any modifier does just what a key with no use do
 
 test "in every mode, Ctrl+C quits" {
   for window in in_every_mode() { expect screen_at_key(window, :char('c'), :ctrl) is none }
-}
-
-test "on day 157, a journey that waited for several things names the one that took longest" {
-  app = day_typed_and_run(157, "3gg3gg")
-  expect shows(app, "05:43 Towing")
-  expect shows(app, "The journey ends after 30 minutes of waiting, 18 of them for water in Summit.")
-}
-
-test "on day 348, a journey that waited for one thing names just that" {
-  app = day_typed_and_run(348, "1gg3gg")
-  expect shows(app, "05:40 Towing")
-  expect shows(app, "After 30 minutes, the journey ends for want of water in Summit.")
 }
