@@ -44,3 +44,9 @@ test "--seed plays the day with that number" {
   Stdin.after(2s, "q")
   expect main() == 0 and Stdout.out.contains("That was day 7.")
 }
+
+test "a seed that's too large starts no game" {
+  Env.arguments = ["--seed", "4294967296"]
+  expect main() == 2 and Stdout.out.is_empty()
+  expect Log.lines == ["towpath: --seed must be from 0 to 4294967295 (see --help)"]
+}

@@ -2,7 +2,10 @@
 import random
 import ./atlas { Direction, Site }
 import ./lock { End }
-import ./play/driver { Window, close_help, left, right, screen_after, shows, up }
+import ./play/driver {
+  Window, close_help, day_just_typed, day_typed_and_run, just_type, left, right, screen_after,
+  shows, up,
+}
 import ./play/openings { at_dusk, to_fell_lock }
 import ./walking
 
@@ -80,6 +83,24 @@ test "dusk brings the reckoning, and n starts the next day" {
 
 test "the reckoning of the last day still says how to quit" {
   expect Window.new(at_dusk(u32.max_value())).screen.contains("or q to quit.")
+}
+
+test "the day after the last is day 0" {
+  var app = day_just_typed(u32.max_value(), ".".repeat(18 * 60))
+  just_type(edit app, "n")
+  expect app.seed == 0 and shows(app, "04:00") and shows(app, "Press 3: granite to Colliery 26s")
+}
+
+test "on day 39, journeys from dawn to dusk win the barge" {
+  app = day_typed_and_run(39, "3gg" + "2gg".repeat(3) + "y" + "2gg".repeat(7))
+  for line in [
+    "The barge is yours, with 16 shillings to spare.",
+    "Deliveries paid 171 shillings.",
+    "You shared 5 locks, for 15 shillings.",
+    "The springs gave 245 units, and the river took 232.",
+  ] {
+    expect shows(app, line)
+  }
 }
 
 test "all of any day's reckoning is shown" (seed: u32) {

@@ -1,7 +1,7 @@
 // Loading, delivering and dumping, and the advice to dump.
 import ../game { Game }
 import ./driver { day_typed_and_run, has_arrived, left, right, screen_after, shows, type_and_run }
-import ./openings { draining_the_summit, to_fell_lock }
+import ./openings { aground_in_alder, draining_the_summit, to_fell_lock }
 
 test "a wharf lists its jobs, and a digit loads one" {
   job = Game.new(1).market.offer(:quarry, :heavy)
@@ -59,4 +59,17 @@ test "on day 31, she's advised to dump the cargo in a stretch that just floats t
 
   type_and_run(edit app, "xy")
   expect shows(app, "The barge floats again.")
+}
+
+test "on day 31, dumping floats the barge in water where the Kestrel stays aground" {
+  app = day_typed_and_run(31, draining_the_summit + ".".repeat(33) + "xy")
+  expect shows(app, "04:49")
+    and shows(app, "You tip the granite overboard. The barge floats again.")
+  expect shows(app, "The Kestrel (draws 3), bound for Colliery, is aground.")
+}
+
+test "on day 31, aground below a lock, she's told all three ways to float the barge" {
+  app = day_typed_and_run(31, aground_in_alder)
+  expect shows(app, "04:55")
+  expect shows(app, "Aground. Wait for water (w), let some down from above, or dump the cargo (x).")
 }

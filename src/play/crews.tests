@@ -1,6 +1,8 @@
 // How the other boats mind the water, on days that are played by their keys.
 import ../words
-import ./driver { dawn, day_just_typed, idle_until, right, screen_after, shows, up, water_under }
+import ./driver {
+  dawn, day_just_typed, idle_until, right, screen_after, shows, type_and_run, up, water_under,
+}
 
 test "a boat nearby is drawn, and says where it's going" {
   screen = screen_after(right.repeat(3) + up + right.repeat(8))
@@ -44,4 +46,13 @@ test "on day 76, the Goliath allows for the lockful that the Otter has yet to dr
     app.play(:wait)
     expect water_under(app, :goliath) == :stretch(:short)
   }
+}
+
+test "on day 31, she crosses Raven Aqueduct, and the Kestrel leaves Top Lock to her" {
+  var app = day_just_typed(31, "l".repeat(6))
+  expect shows(app, "Raven Aqueduct, high above the valley.")
+
+  type_and_run(edit app, "l".repeat(8) + "ww")
+  expect shows(app, "05:05")
+  expect shows(app, "The Kestrel (draws 3), bound for Colliery, leaves the lock to you.")
 }

@@ -8,7 +8,7 @@ import ./driver {
   Window, dawn, day_just_typed, day_typed_and_run, ends, expect_same, has_arrived, just_type,
   run_until, screen_after, shows, type_and_run, water_under,
 }
-import ./openings { draining_the_summit }
+import ./openings { aground_in_alder, draining_the_summit }
 
 // **The way there.**
 
@@ -200,7 +200,7 @@ test "on day 31, a journey ends at once rather than wait for water that she's le
 }
 
 test "on day 31, she still waits at a lock that's letting water down to the barge" {
-  var app = day_typed_and_run(31, "3hhhh h. hhhlll hhh l. hhhhhr hhhh lllllllll lll hhhh rg2")
+  var app = day_typed_and_run(31, aground_in_alder + "g2")
   just_type(edit app, "y")
   expect shows(app, "04:55 Towing") and ends(app, :crag) == (:sluice_up, :sluice_up)
   expect app.game.walker.site() == :crag

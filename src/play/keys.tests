@@ -49,6 +49,11 @@ test "a wait runs until the water is level" {
   expect screen.contains("04:15") and screen.contains("Space opens the top gate")
 }
 
+test "the screen says so while a wait runs" {
+  expect screen_after("w", 3).contains("You wait…")
+    and not screen_after("w", 30).contains("You wait")
+}
+
 test "a wait in which nothing happens ends after half an hour, or at a key" {
   expect screen_after("w", 50).contains("04:30")
   expect screen_after("w.", 50).contains("04:01")
@@ -69,6 +74,15 @@ test "dumping the cargo and quitting both ask first" {
 
   window.send("qy")
   expect window.has_quit()
+}
+
+test "on day 31, q in the help asks too, and after n the game goes on" {
+  var window = Window.new(day_just_typed(31, "gz3gz"))
+  window.send("?q")
+  expect window.screen.contains("Quit, and lose the day's work? (y/n)")
+
+  window.send("n")
+  expect window.app.mode is :playing and window.screen.contains("04:01") and not window.has_quit()
 }
 
 test "whatever keys are pressed, nothing panics or is cut off" (seed: u32, runs: List<(u8, u8)>) {

@@ -12,6 +12,10 @@ pub const to_held_lock = "3llljllllllll l. lllhhh lll h. llll3hhhhhhhlll hhh l. 
 // She loads granite, raises both sluices of Crag Lock, and takes up the rope again.
 pub const draining_the_summit = "3hhhh hhrhh llr"
 
+// On day 31, the barge grounds in Alder, and she raises both sluices of Crag Lock to let water
+// down.
+pub const aground_in_alder = "3hhhh h. hhhlll hhh l. hhhhhr hhhh lllllllll lll hhhh r"
+
 pub const pit_lock_question = "Too little water in Colliery for Pit Lock. Go on? (y/n)"
 
 // Returns day 42, where a journey has stopped short of Pit Lock to ask about the water.

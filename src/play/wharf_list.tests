@@ -53,3 +53,11 @@ test "any other key just closes the list" {
 test "the help and the key line name g" {
   expect shows(day_just_typed(1, "?"), "g go to a wharf") and shows(dawn(1), "g go Space work")
 }
+
+test "on day 31, the list offers g only once she has a cargo" {
+  var app = day_just_typed(31, "g")
+  expect shows(app, "Press a number.")
+
+  just_type(edit app, "z3g")
+  expect shows(app, "Press a number, or g for ◆.")
+}
