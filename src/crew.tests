@@ -1,8 +1,4 @@
-const far_away = Boatwoman { walker: Wharf.saltby.spot(), barge: Wharf.saltby.spot() }
-
-fn waiting_at(site: Site, end: End, vessel: Vessel, goal: Wharf) -> Crew {
-  Crew { vessel, boat: Boat.new(site.spot(end, :sluice), vessel.draught), goal }
-}
+import ./fixtures { at_saltby, in_chamber, waiting_at }
 
 fn run(edit crews: List<Crew>, edit canal: Canal, her: Boatwoman, minutes: Size) {
   for minute in 1..=minutes {
@@ -18,7 +14,7 @@ fn run(edit crews: List<Crew>, edit canal: Canal, her: Boatwoman, minutes: Size)
 
 test "a crew work their boat through a lock" {
   var canal = Canal.new(), crews: List<Crew> = [waiting_at(:fell, :top, :goliath, :woolpack)]
-  run(edit crews, edit canal, far_away, 30)
+  run(edit crews, edit canal, at_saltby, 30)
   expect crews[0].boat.spot == Wharf.woolpack.spot()
 }
 
@@ -28,7 +24,7 @@ test "boats that meet at a lock take turns" {
     waiting_at(:fell, :top, :kestrel, :woolpack),
     waiting_at(:fell, :bottom, :dabchick, :quarry),
   ]
-  run(edit crews, edit canal, far_away, 60)
+  run(edit crews, edit canal, at_saltby, 60)
   expect crews.all(crew => crew.boat.spot == crew.goal.spot())
 }
 
@@ -39,10 +35,10 @@ test "a crew wait while the stretch beyond is too shallow, and go on once it isn
   for end in End.all { canal.work(:mill, end, :sluice) }
   expect canal.stretch(:alder).depth() == 2
 
-  run(edit crews, edit canal, far_away, 60)
+  run(edit crews, edit canal, at_saltby, 60)
   expect canal.lock(:crag) == Canal.new().lock(:crag) and not crews[0].is_in(:crag)
 
-  run(edit crews, edit canal, far_away, 300)
+  run(edit crews, edit canal, at_saltby, 300)
   expect crews[0].boat.spot == Wharf.millbrook.spot()
 }
 
@@ -54,10 +50,6 @@ test "a crew won't go up into a stretch that their own lockful would leave too s
   expect canal.stretch(:short).depth() == 4
   expect waiting_at(:middle, :bottom, :goliath, :quarry).shortage_at(gate, canal, []) == :short
   expect waiting_at(:middle, :bottom, :otter, :quarry).shortage_at(gate, canal, []) is none
-}
-
-fn in_chamber(site: Site, vessel: Vessel, goal: Wharf) -> Crew {
-  Crew { vessel, boat: Boat.new(site.chamber(), vessel.draught), goal }
 }
 
 fn shortage(crew: Crew, canal: Canal, others: [Crew]) -> Stretch? {
@@ -171,11 +163,11 @@ test "a crew don't set a lock until the boat that they'd strand is out" {
     in_chamber(:fell, :goliath, :quarry),
   ]
   while crews[1].is_in(:fell) {
-    run(edit crews, edit canal, far_away, 1)
+    run(edit crews, edit canal, at_saltby, 1)
     expect canal.lock(:top) == Canal.new().lock(:top)
   }
 
-  run(edit crews, edit canal, far_away, 1)
+  run(edit crews, edit canal, at_saltby, 1)
   expect canal.lock(:top).top is :sluice_up
 }
 
@@ -193,50 +185,48 @@ test "a due lockful can grow by two units, if its chamber sinks with the stretch
     waiting_at(:fell, :top, :dabchick, :woolpack),
     in_chamber(:middle, :otter, :quarry),
   ]
-  run(edit crews, edit canal, Boatwoman { ..far_away, walker: Site.top.chamber() }, 10)
+  run(edit crews, edit canal, Boatwoman { ..at_saltby, walker: Site.top.chamber() }, 10)
   expect canal.lock(:top).chamber.water == 7
 
   // No spring runs in the first 12 minutes of a run.
-  run(edit crews, edit canal, far_away, 12)
+  run(edit crews, edit canal, at_saltby, 12)
   expect crews[0].is_in(:top) and canal.lock(:top).is_open(:top)
   expect canal.stretch(:summit).depth() == 3
 
-  run(edit crews, edit canal, far_away, 27)
+  run(edit crews, edit canal, at_saltby, 27)
   expect not crews[0].is_in(:top)
 }
 
 test "a crew leave the gear to her while she's at the lock" {
   var canal = Canal.new(), crews: List<Crew> = [waiting_at(:fell, :top, :kestrel, :woolpack)]
-  run(edit crews, edit canal, Boatwoman { ..far_away, walker: Site.fell.chamber() }, 30)
+  run(edit crews, edit canal, Boatwoman { ..at_saltby, walker: Site.fell.chamber() }, 30)
   expect canal.lock(:fell) == Canal.new().lock(:fell)
 }
 
 test "a crew drop a sluice that she left up, and leave the gate open behind them" {
   var canal = Canal.new(), crews: List<Crew> = [waiting_at(:fell, :top, :kestrel, :woolpack)]
   canal.work(:fell, :bottom, :sluice)
-  run(edit crews, edit canal, far_away, 1)
+  run(edit crews, edit canal, at_saltby, 1)
   expect canal.lock(:fell).bottom is :shut
 
-  run(edit crews, edit canal, far_away, 40)
+  run(edit crews, edit canal, at_saltby, 40)
   expect crews[0].boat.spot == Wharf.woolpack.spot() and canal.lock(:fell).is_open(:bottom)
 }
 
 test "a crew who are in the chamber carry on, and wait there if the stretch beyond has dropped" {
   var canal = Canal.new()
-  var crews: List<Crew> = [
-    Crew { vessel: :kestrel, boat: Boat.new(Site.crag.chamber(), 3), goal: :millbrook },
-  ]
+  var crews: List<Crew> = [in_chamber(:crag, :kestrel, :millbrook)]
   for end in End.all { canal.work(:mill, end, :sluice) }
   for minute in 1..=14 { canal.pass_minute(minute) }
   for end in End.all { canal.work(:mill, end, :sluice) }
-  run(edit crews, edit canal, far_away, 10)
+  run(edit crews, edit canal, at_saltby, 10)
   expect canal.lock(:crag).is_open(:bottom) and canal.stretch(:alder).depth() < 3
   expect crews[0].is_in(:crag)
 }
 
 test "a crew leave the gear to her while her barge is in the chamber, though she's far away" {
   var canal = Canal.new(), crews: List<Crew> = [waiting_at(:fell, :top, :kestrel, :woolpack)]
-  run(edit crews, edit canal, Boatwoman { ..far_away, barge: Site.fell.chamber() }, 30)
+  run(edit crews, edit canal, Boatwoman { ..at_saltby, barge: Site.fell.chamber() }, 30)
   expect canal.lock(:fell) == Canal.new().lock(:fell)
 }
 

@@ -1,6 +1,6 @@
 import random { Rng }
-import ./boat { Boat }
 import ./cargo { Weight }
+import ./fixtures { crew_at }
 import ./lock { Gear, Setting }
 import ./walking
 import ./words
@@ -9,7 +9,7 @@ const crag_top = Post { site: :crag, end: :top, gear: :gate }
 const top_top = Post { site: :top, end: :top, gear: :gate }
 
 fn on_main(vessel: Vessel, at: Int, goal: Wharf) -> Crew {
-  Crew { vessel, boat: Boat.new(Spot { line: :main, at }, vessel.draught), goal }
+  crew_at(Spot { line: :main, at }, vessel, goal)
 }
 
 // Returns a day on which both of a lock's sluices have been up until its stretch is this shallow.

@@ -1,10 +1,10 @@
-const at_saltby = Boatwoman { walker: Wharf.saltby.spot(), barge: Wharf.saltby.spot() }
+import ./fixtures { at_saltby, waiting_at, waiting_to_pass }
+
 const above_fell = Site.fell.spot(:top, :sluice)
 
-// Returns traffic of one boat, which is about to go down Fell Lock.
-fn kestrel_going_down() -> Traffic {
-  kestrel = Crew { vessel: :kestrel, boat: Boat.new(above_fell, 3), goal: :woolpack }
-  Traffic { crews: [kestrel], rng: random.new(1) }
+// Returns traffic of one boat, which is about to go down a lock.
+fn kestrel_going_down(site: Site = :fell, goal: Wharf = :woolpack) -> Traffic {
+  Traffic { crews: [waiting_at(site, :top, :kestrel, goal)], rng: random.new(1) }
 }
 
 fn Traffic.run(edit self, edit canal: Canal, her: Boatwoman, minutes: Size) -> List<Encounter> {
@@ -61,19 +61,13 @@ test "a crew hold the gate only for a barge that's within nine steps, and on the
 }
 
 test "a crew don't hold the gate for a barge that's a lock behind" {
-  kestrel = Crew {
-    vessel: :kestrel,
-    boat: Boat.new(Site.middle.spot(:top, :sluice), 3),
-    goal: :saltby,
-  }
-
-  var canal = Canal.new(), traffic = Traffic { crews: [kestrel], rng: random.new(1) }
+  var canal = Canal.new(), traffic = kestrel_going_down(:middle, :saltby)
   above_top = Site.top.spot(:top, :sluice)
   expect traffic.run(edit canal, Boatwoman { walker: above_top, barge: above_top }, 30) == []
   expect traffic.crews[0].boat.spot.at > Site.middle.at
 }
 
-const otter_going_down = Crew { vessel: :otter, boat: Boat.new(above_fell, 3), goal: :woolpack }
+const otter_going_down = waiting_at(:fell, :top, :otter, :woolpack)
 
 test "a crew who fill the chamber don't hold the gate" {
   var canal = Canal.new(), traffic = kestrel_going_down()
@@ -115,7 +109,7 @@ test "the barge can enter a chamber that's held for her, at any minute of the ho
   var rng = random.new(seed), crews = List<Crew>()
   at_gate = site.spot(site.end_toward(goal.spot()).other(), :sluice)
   for vessel in Vessel.all {
-    crews.push(Crew { vessel, boat: Boat.new(at_gate, vessel.draught), goal, pause: rng.below(20) })
+    crews.push(Crew { ..waiting_to_pass(site, vessel, goal), pause: rng.below(20) })
   }
 
   rng.shuffle(edit crews)
@@ -169,13 +163,7 @@ test "there are no thanks if she backs out of the chamber" {
 
 // Leaves the Kestrel in Top Lock on its way down, with the gate still open behind it.
 fn just_in_top_lock(edit canal: Canal) -> Traffic {
-  kestrel = Crew {
-    vessel: :kestrel,
-    boat: Boat.new(Site.top.spot(:top, :sluice), 3),
-    goal: :saltby,
-  }
-
-  var traffic = Traffic { crews: [kestrel], rng: random.new(1) }
+  var traffic = kestrel_going_down(:top, :saltby)
   while not traffic.crews[0].is_in(:top) { _ = traffic.run(edit canal, at_saltby, 1) }
   traffic
 }
@@ -391,8 +379,7 @@ fn all_at_locks(take rng: Rng) -> Traffic {
   for vessel in Vessel.all {
     site = Site.all[rng.below(Site.all.size)]
     goal = Wharf.all[rng.below(Wharf.all.size)]
-    spot = site.spot(site.end_toward(goal.spot()).other(), :sluice)
-    crews.push(Crew { vessel, boat: Boat.new(spot, vessel.draught), goal, pause: rng.below(12) })
+    crews.push(Crew { ..waiting_to_pass(site, vessel, goal), pause: rng.below(12) })
   }
 
   Traffic { crews, rng }

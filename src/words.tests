@@ -1,5 +1,6 @@
 import random
 import ./atlas { Wharf }
+import ./fixtures { crew_at, waiting_at }
 import ./lock { End, Gear }
 import ./walking
 
@@ -42,12 +43,7 @@ test "a boat that waits for water names the stretch beyond its lock" {
   day.play(:rope)
   for end in End.all { walking.work(edit day, :mill, end, :sluice) }
   for _ in 0..30 { day.play(:wait) }
-  kestrel = Crew {
-    vessel: :kestrel,
-    boat: boat.Boat.new(Site.crag.spot(:top, :sluice), 3),
-    goal: Wharf.millbrook,
-  }
-
+  kestrel = waiting_at(:crag, :top, :kestrel, :millbrook)
   expect other_boat(day, kestrel)
     == "The Kestrel (draws 3), bound for Millbrook, waits for water in Alder."
 }
@@ -55,12 +51,7 @@ test "a boat that waits for water names the stretch beyond its lock" {
 test "a boat that would strand another names the stretch above, though it's going down" {
   var day = Game.new(120)
   while clock(day.minute) < "10:45" { day.play(:wait) }
-  kestrel = Crew {
-    vessel: :kestrel,
-    boat: boat.Boat.new(Site.top.spot(:top, :sluice), 3),
-    goal: Wharf.saltby,
-  }
-
+  kestrel = waiting_at(:top, :top, :kestrel, :saltby)
   expect other_boat(day, kestrel).ends_with("waits for water in Summit.")
 }
 
@@ -71,8 +62,7 @@ test "a lock's levels are given from left to right, whichever way it falls" {
 
 test "a boat's badge points the way that it's going" {
   (goal, shown) = each((Wharf.saltby, " K>"), (Wharf.millbrook, "<K "))
-  expect badge(Crew { vessel: :kestrel, boat: boat.Boat.new(Wharf.quarry.spot(), 3), goal })
-    == shown
+  expect badge(crew_at(Wharf.quarry.spot(), :kestrel, goal)) == shown
 }
 
 // Walks to a sluice, and returns what she's told about it.
