@@ -1,5 +1,6 @@
 import ./atlas { Spot }
 import ./cargo { Weight }
+import ./fixtures
 import ./walking
 
 // Returns a day on which she has loaded the barge, tied it up, and walked to this lock.
@@ -75,10 +76,7 @@ test "a wait ends if one boat comes to her lock just as another goes" {
 }
 
 test "a wait ends at news, though she's at no lock" {
-  var day = Game.new(1)
-  walking.go(edit day, Site.top.spot(:top, :sluice))
-  walking.open(edit day, :top, :top)
-  walking.go(edit day, Site.top.spot(:bottom, :sluice))
+  var day = fixtures.ready_to_share_top_lock()
   day.play(:rope)
   walking.go(edit day, Spot { line: :main, at: 41 })
 

@@ -1,4 +1,4 @@
-import ./lock
+import ./fixtures
 import ./walking
 
 fn chart_of(day: Game) -> List<Text> {
@@ -17,10 +17,7 @@ test "the chart at dawn" {
 }
 
 test "the chart marks where the cargo is going, and what's too shallow for it" {
-  var day = Game.new(1)
-  day.play(:load(:light))
-  day.play(:rope)
-  for end in [lock.End.top, :bottom] { walking.work(edit day, :mill, end, :sluice) }
+  var day = fixtures.draining_through(:mill, cargo: :light)
   for _ in 0..30 { day.play(:wait) }
   expect chart_of(day)[1].contains("Alder!1") and chart_of(day)[2].contains("<·")
   expect chart_of(day).join("").count("◆") == 1

@@ -1,4 +1,5 @@
 import random
+import ./fixtures
 import ./walking
 
 const woolpack = Wharf.woolpack.spot()
@@ -132,13 +133,12 @@ test "walking to the wharf without the barge delivers nothing" {
   expect game.play(:jettison) fails :barge_out_of_reach
 }
 
-// Returns a game in which she has loaded heavy cargo, and then let the summit run away.
-fn after_draining_the_summit() -> Game {
-  var game = Game.new(1)
-  game.play(:load(:heavy))
-  game.play(:rope)
-  for end in End.all { walking.work(edit game, :crag, end, :sluice) }
-  while not game.news.has(:grounded) { game.play(:wait) }
+// Returns a game in which she has grounded heavy cargo on the summit, stopped the water running
+// away, and come back for the rope.
+fn aground_at_the_quarry() -> Game {
+  var game = fixtures.drained_through(:crag, 3, cargo: :heavy)
+  expect game.news.has(:grounded)
+
   walking.work(edit game, :crag, :top, :sluice)
   walking.go(edit game, Wharf.quarry.spot())
   game.play(:rope)
@@ -146,7 +146,7 @@ fn after_draining_the_summit() -> Game {
 }
 
 test "heavy cargo grounds in a drained stretch, until the spring lifts it" {
-  var game = after_draining_the_summit()
+  var game = aground_at_the_quarry()
   expect walking.go(edit game, woolpack) fails :held_back(:aground)
 
   while not game.news.has(:refloated) { game.play(:wait) }
@@ -154,19 +154,14 @@ test "heavy cargo grounds in a drained stretch, until the spring lifts it" {
 }
 
 test "throwing the cargo overboard frees the barge, and pays nothing" {
-  var game = after_draining_the_summit()
+  var game = aground_at_the_quarry()
   game.play(:jettison)
   expect game.news.has(:refloated) and game.cargo is none and game.fares == 0
   expect game.play(:jettison) fails :no_cargo
 }
 
 test "she waits for another boat, works it through beside the barge, and is tipped" {
-  var game = Game.new(1)
-  walking.go(edit game, Site.top.spot(:top, :sluice))
-  walking.open(edit game, :top, :top)
-  walking.go(edit game, Site.top.spot(:bottom, :sluice))
-  while not game.news.any(event => event is :met(:joins(_))) { game.play(:wait) }
-  walking.open(edit game, :top, :bottom)
+  game = fixtures.after_sharing_top_lock()
   expect game.news.any(event => event is :met(:thanks(_))) and game.purse() == tip
 }
 
@@ -194,7 +189,7 @@ test "play goes on once the debt is covered, and cargo that's aboard at dusk pay
 
 test "a job may be loaded even if it grounds the barge, which floats in water just deep enough" {
   (weight, draught) = each((Weight.light, 2), (Weight.middling, 3), (Weight.heavy, 4))
-  var game = after_draining_the_summit()
+  var game = aground_at_the_quarry()
   game.play(:jettison)
   while game.canal.stretch(:summit).depth() < 3 { game.play(:wait) }
   game.play(:load(weight))

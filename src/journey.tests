@@ -1,6 +1,6 @@
 import random { Rng }
 import ./cargo { Weight }
-import ./fixtures { crew_at }
+import ./fixtures { crew_at, drained_through }
 import ./lock { Gear, Setting }
 import ./walking
 import ./words
@@ -10,15 +10,6 @@ const top_top = Post { site: :top, end: :top, gear: :gate }
 
 fn on_main(vessel: Vessel, at: Int, goal: Wharf) -> Crew {
   crew_at(Spot { line: :main, at }, vessel, goal)
-}
-
-// Returns a day on which both of a lock's sluices have been up until its stretch is this shallow.
-fn drained_through(site: Site, depth: Int) -> Game {
-  var day = Game.new(1)
-  day.play(:rope)
-  for end in End.all { walking.work(edit day, site, end, :sluice) }
-  while day.canal.stretch(site.upper).depth() > depth { day.play(:wait) }
-  day
 }
 
 test "a boat is coming for a gate if it's in that stretch, within nine steps, and bound through it" {
@@ -360,29 +351,17 @@ test "wherever things were left, a journey follows the rules minute for minute" 
   }
 }
 
-// Ties up, raises both sluices of a lock, and comes back for the rope.
-fn raise_both_sluices(edit day: Game, site: Site) {
-  moored_at = day.walker
-  day.play(:rope)
-  for end in End.all {
-    if day.canal.lock(site).is_open(end) { walking.work(edit day, site, end, :gate) }
-  }
-
-  for end in End.all {
-    if day.canal.lock(site).setting(end) is :shut { walking.work(edit day, site, end, :sluice) }
-  }
-
-  walking.go(edit day, moored_at)
-  day.play(:rope)
-}
-
 test "above, in or below a lock with both sluices up, a journey follows the rules" (seed: u32) {
   for site in Site.all {
     for end in End.all {
       var day = Game.new(seed)
       day.play(:load(:heavy))
       walking.tow(edit day, site.spot(end, :sluice)) catch _ {}
-      raise_both_sluices(edit day, site)
+      moored_at = day.walker
+      day.play(:rope)
+      walking.raise_both_sluices(edit day, site)
+      walking.go(edit day, moored_at)
+      day.play(:rope)
       for _ in 0..3 {
         for goal in Wharf.all { check_against_model(day, goal) }
         for _ in 0..10 { day.play(:wait) }

@@ -1,4 +1,5 @@
 import ./atlas { Site }
+import ./fixtures
 import ./walking
 
 fn scene_of(day: Game, size: (Int, Int) = (80, 14)) -> Text {
@@ -32,10 +33,7 @@ test "a scene of any size can be drawn" (columns: u8, rows: u8) {
 }
 
 test "two boats in a chamber don't overlap" {
-  var day = Game.new(1)
-  walking.go(edit day, Site.top.spot(:top, :sluice))
-  walking.open(edit day, :top, :top)
-  walking.go(edit day, Site.top.spot(:bottom, :sluice))
+  var day = fixtures.ready_to_share_top_lock()
   expect barge_berth(day) == 0
 
   while not day.traffic.spots().has(day.barge.spot) { day.play(:wait) }

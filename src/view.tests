@@ -1,6 +1,7 @@
 // What the screen shows. The folder play/ has a file for each other subject.
 import random
 import ./atlas { Direction, Site }
+import ./fixtures
 import ./lock { End }
 import ./play/driver {
   Window, close_help, day_just_typed, day_typed_and_run, just_type, left, right, screen_after,
@@ -65,7 +66,7 @@ test "wherever she wanders, a key that she's offered isn't refused" (seed: u32, 
 }
 
 test "the purse on the screen has both her fares and her tips" {
-  day = walking.after_a_tip_and_a_fare()
+  day = fixtures.after_a_tip_and_a_fare()
   window = Window.new(App { seed: 1, game: day, mode: :playing })
   expect window.screen.contains("Purse {day.fares + 3 * day.locks_shared}/170s")
 }

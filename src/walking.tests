@@ -1,5 +1,5 @@
 // Plays as a person would, for the tests of other modules.
-import ./atlas { Direction, Site, Spot, Wharf }
+import ./atlas { Direction, Site, Spot }
 import ./game { Game }
 import ./lock { End, Gear }
 
@@ -41,6 +41,18 @@ pub fn tie_up_and_open(edit game: Game, site: Site, end: End) {
   game.play(:rope)
 }
 
+// Shuts any gate of a lock that's open, and raises its sluices, so that water runs straight
+// through.
+pub fn raise_both_sluices(edit game: Game, site: Site) {
+  for end in End.all {
+    if game.canal.lock(site).is_open(end) { work(edit game, site, end, :gate) }
+  }
+
+  for end in End.all {
+    if game.canal.lock(site).setting(end) is :shut { work(edit game, site, end, :sluice) }
+  }
+}
+
 // Tows the barge to `goal`, and works each lock on the way.
 pub fn tow(edit game: Game, goal: Spot) {
   while game.walker != goal {
@@ -63,21 +75,4 @@ pub fn tow(edit game: Game, goal: Spot) {
       }
     }
   }
-}
-
-// Returns a day on which she has shared Top Lock, and then carried light cargo from Saltby.
-pub fn after_a_tip_and_a_fare() -> Game {
-  var game = Game.new(1)
-  go(edit game, Site.top.spot(:top, :sluice))
-  open(edit game, :top, :top)
-  go(edit game, Site.top.spot(:bottom, :sluice))
-  while not game.news.any(event => event is :met(:joins(_))) { game.play(:wait) }
-  open(edit game, :top, :bottom)
-  tow(edit game, Wharf.saltby.spot())
-  job = game.market.offer(:saltby, :light)
-  game.play(:load(:light))
-  tow(edit game, job.to.spot())
-  expect game.locks_shared > 0 and game.fares == job.pay
-
-  game
 }

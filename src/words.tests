@@ -5,7 +5,7 @@ import ./lock { End, Gear }
 import ./walking
 
 test "the reckoning counts her tips toward the debt, and lists them apart from her fares" {
-  var day = walking.after_a_tip_and_a_fare()
+  var day = fixtures.after_a_tip_and_a_fare()
   while not day.is_over() { day.play(:wait) }
 
   // The springs give 1080/13 + 1080/20 + 1080/30 + 1080/15, and the river takes what isn't kept.
@@ -39,9 +39,7 @@ test "a crew's thanks say what they tip" {
 }
 
 test "a boat that waits for water names the stretch beyond its lock" {
-  var day = Game.new(1)
-  day.play(:rope)
-  for end in End.all { walking.work(edit day, :mill, end, :sluice) }
+  var day = fixtures.draining_through(:mill)
   for _ in 0..30 { day.play(:wait) }
   kestrel = waiting_at(:crag, :top, :kestrel, :millbrook)
   expect other_boat(day, kestrel)
@@ -91,20 +89,10 @@ test "the cost of filling a lock allows for what its last lockful left in it" {
   expect advice.contains("spends {day.canal.lock(:crag).water() - held} units")
 }
 
-fn raise_both_sluices(edit day: Game, site: Site) {
-  walking.go(edit day, site.chamber())
-  for end in End.all {
-    if day.canal.lock(site).is_open(end) { walking.work(edit day, site, end, :gate) }
-  }
-
-  for end in End.all {
-    if day.canal.lock(site).setting(end) is :shut { walking.work(edit day, site, end, :sluice) }
-  }
-}
-
 // Lets water down for half an hour. She stands by, so that the lock-keeper leaves the lock to her.
 fn let_down(edit day: Game, site: Site) {
-  raise_both_sluices(edit day, site)
+  walking.go(edit day, site.chamber())
+  walking.raise_both_sluices(edit day, site)
   for _ in 0..30 { day.play(:wait) }
   for end in End.all { walking.work(edit day, site, end, :sluice) }
 }
@@ -172,11 +160,7 @@ test "however the locks have been left, a sluice does what she's told that it wi
 }
 
 test "aground on the summit, she isn't told to let water down from above" {
-  var day = Game.new(1)
-  day.play(:load(:heavy))
-  day.play(:rope)
-  for end in End.all { walking.work(edit day, :crag, end, :sluice) }
-  while not day.barge.is_aground(day.canal) { day.play(:wait) }
+  var day = fixtures.drained_through(:crag, 3, cargo: :heavy)
   expect surroundings(day).has("Aground. Wait for water (w).")
 
   walking.go(edit day, Wharf.quarry.spot())
@@ -207,7 +191,8 @@ test "as a stretch runs dry, she's advised to dump the cargo just while that flo
   day.play(:rope)
   for _ in 0..6 {
     let_down(edit day, next_down)
-    raise_both_sluices(edit day, site)
+    walking.go(edit day, site.chamber())
+    walking.raise_both_sluices(edit day, site)
     walking.go(edit day, berth)
     for _ in 0..30 {
       check_advice_to_dump(day)
