@@ -1,5 +1,6 @@
 // The state of the interface around a game.
 import ./atlas { Site, Stretch }
+import ./canal { is_worked }
 import ./crew { Vessel }
 import ./game { Command, Game }
 import ./journey { Halt, Journey, Shortage }
@@ -91,7 +92,7 @@ pub fn App.keep_traveling(edit self) {
   // rule.
   claim every site: Site {
     if old @mode is :traveling(trip) and old @game.barge.spot != site.chamber() {
-      is_set = @game.walker.site() == site and crew.is_worked(site, old @game.canal, @game.canal)
+      is_set = @game.walker.site() == site and is_worked(site, old @game.canal, @game.canal)
       if is_set or @game.barge.spot == site.chamber() { trip.may_take(site, old @game) }
     }
   }

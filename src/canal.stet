@@ -1,5 +1,5 @@
 // All the water in the canal, and its account.
-import ./atlas { Site, Spring, Stretch, Water }
+import ./atlas { Post, Site, Spring, Stretch, Water }
 import ./basin { Basin }
 import ./downhill { Waters }
 import ./lock { End, Gear, Lock }
@@ -85,6 +85,18 @@ pub fn Canal.work(edit self, site: Site, end: End, gear: Gear) {
   @locks[Int(site)].work(end, gear, @stretches[Int(site.outside(end))])
 }
 
+// Returns what to work next so that a shut gate will open, or none while its sluice is running.
+pub fn Canal.next_gear(self, gate: Post) -> (End, Gear)? {
+  here = @lock(gate.site)
+  match here.setting(gate.end.other()) {
+    :gate_open => (gate.end.other(), :gate)
+    :sluice_up => (gate.end.other(), :sluice)
+    :shut if @is_level(gate.site, gate.end) => (gate.end, :gate)
+    :shut if here.setting(gate.end) is :shut => (gate.end, :sluice)
+    :shut => none
+  }
+}
+
 // Returns a chamber as it will stand before its lockful, for a boat that enters at this end.
 pub fn Canal.before_lockful(self, site: Site, end: End) -> Basin {
   here = @lock(site)
@@ -166,6 +178,12 @@ pub spec fn Canal.has_same_water(self, other: Canal) -> Bool {
         and @lock(site).top_culvert == other.lock(site).top_culvert
         and @lock(site).bottom_culvert == other.lock(site).bottom_culvert
     }
+}
+
+// Whether a gate or a sluice of this lock is set differently in the two.
+pub spec fn is_worked(site: Site, before: Canal, after: Canal) -> Bool {
+  after.lock(site).top != before.lock(site).top
+    or after.lock(site).bottom != before.lock(site).bottom
 }
 
 // Whether every gate that has opened since `earlier` then had equal levels on its two sides.

@@ -1,8 +1,9 @@
 // Another boat, and how its crew get it through the locks.
 import ./atlas { Post, Site, Spot, Stretch, Wharf }
 import ./boat { Boat }
-import ./canal { Canal }
-import ./lock { End, Gear }
+import ./boatwoman { Boatwoman }
+import ./canal { Canal, is_worked }
+import ./lock { End }
 
 pub table Vessel | title: Str | draught: Size | home: Wharf {
   dabchick       | "Dabchick" | 2             | :woolpack
@@ -14,14 +15,6 @@ pub table Vessel | title: Str | draught: Size | home: Wharf {
 // `pause` is how many minutes they'll be busy for, before they do anything more. `is_holding` is
 // whether they're spending them keeping the other berth of their chamber for the barge.
 pub data Crew { vessel: Vessel, boat: Boat, goal: Wharf, pause: Size = 0, is_holding: Bool = false }
-
-// Where the boatwoman and her barge are.
-pub data Boatwoman { walker: Spot, barge: Spot }
-
-// Crews and the lock-keeper leave a lock to her while she's at it, or her barge is in it.
-pub fn Boatwoman.has_lock(self, site: Site) -> Bool {
-  @walker.site() == site or @barge == site.chamber()
-}
 
 // How long it takes a crew to walk from one piece of gear to the next.
 const walking_time = 2
@@ -185,18 +178,13 @@ pub fn Crew.act(edit self, edit canal: Canal, others: [Crew], her: Boatwoman) {
   is_taken = not @is_in(gate.site) and others.any(other => other.is_in(gate.site))
   if is_taken or her.has_lock(gate.site) { return }
 
-  (end, gear) = next_job(gate, canal) else return
+  (end, gear) = canal.next_gear(gate) else return
   canal.work(gate.site, end, gear) catch _ {
     prove false  // This is never reached.
     panic("a crew chose gear that won't move")
   }
 
   @pause = walking_time
-}
-
-pub spec fn is_worked(site: Site, before: Canal, after: Canal) -> Bool {
-  after.lock(site).top != before.lock(site).top
-    or after.lock(site).bottom != before.lock(site).bottom
 }
 
 // Whether they're in this lock already, or wait at one end with enough water beyond the other.
@@ -216,10 +204,6 @@ pub spec fn Crew.has_water_for(self, spot: Spot, canal: Canal) -> Bool {
 
 pub spec fn boats_in(site: Site, crews: [Crew]) -> Int {
   crews.count(crew => crew.boat.spot == site.chamber())
-}
-
-pub spec fn Boatwoman.barges_in(self, site: Site) -> Int {
-  if @barge == site.chamber() { 1 } else { 0 }
 }
 
 // A boat that can't move waits where it is.
@@ -247,16 +231,4 @@ fn Crew.may_take(self, gate: Post, canal: Canal, others: [Crew]) -> Bool {
   })
 
   @is_ready_at(gate, canal, others) and not must_give_way
-}
-
-// Returns what to work next so that a shut gate will open, or none while its sluice is running.
-pub fn next_job(gate: Post, canal: Canal) -> (End, Gear)? {
-  here = canal.lock(gate.site)
-  match here.setting(gate.end.other()) {
-    :gate_open => (gate.end.other(), :gate)
-    :sluice_up => (gate.end.other(), :sluice)
-    :shut if canal.is_level(gate.site, gate.end) => (gate.end, :gate)
-    :shut if here.setting(gate.end) is :shut => (gate.end, :sluice)
-    :shut => none
-  }
 }

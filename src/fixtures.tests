@@ -1,8 +1,9 @@
 // Boats and days that the tests of several modules start from.
 import ./atlas { Site, Spot, Wharf }
 import ./boat { Boat }
+import ./boatwoman { Boatwoman }
 import ./cargo { Weight }
-import ./crew { Boatwoman, Crew, Vessel }
+import ./crew { Crew, Vessel }
 import ./game { Game }
 import ./lock { End }
 import ./walking

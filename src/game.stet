@@ -2,9 +2,9 @@
 import random
 import ./atlas { Direction, Post, Site, Spot, Wharf }
 import ./boat { Boat, Obstacle }
-import ./canal { Canal }
+import ./boatwoman { Boatwoman }
+import ./canal { Canal, is_worked }
 import ./cargo { Job, Market, Weight }
-import ./crew { Boatwoman }
 import ./keeper { Keeper }
 import ./lock { End, Gear, Jam }
 import ./traffic { Encounter, Traffic }
@@ -192,7 +192,7 @@ pub fn Game.play(edit self, command: Command) {
   // A lock that she isn't at is worked only for a boat that's in it, or has enough water beyond it,
   // unless she's told that the lock-keeper has dropped its sluices.
   claim every site: Site {
-    if crew.is_worked(site, old @canal, @canal) and @walker.site() != site {
+    if is_worked(site, old @canal, @canal) and @walker.site() != site {
       (old @traffic).has_right_to(site, old @canal) or @news.has(:sluices_dropped(site))
     }
   }
@@ -297,7 +297,7 @@ pub fn Game.play(edit self, command: Command) {
   }
 
   prove every site: Site {
-    if crew.is_worked(site, old @canal, @canal) { @walker.site() == site }
+    if is_worked(site, old @canal, @canal) { @walker.site() == site }
   } by {
     cases command is :work
   }
@@ -311,7 +311,7 @@ pub fn Game.play(edit self, command: Command) {
   }
 
   prove every site: Site {
-    if crew.is_worked(site, set_by_her, @canal) { (old @traffic).has_right_to(site, old @canal) }
+    if is_worked(site, set_by_her, @canal) { (old @traffic).has_right_to(site, old @canal) }
   }
 
   dropped = @keeper.pass_minute(edit @canal, @boatwoman())
@@ -327,7 +327,7 @@ pub fn Game.play(edit self, command: Command) {
   @minute += 1
   @canal.pass_minute(@minute)
   prove every site: Site {
-    if @boatwoman().has_lock(site) { not crew.is_worked(site, set_by_her, @canal) }
+    if @boatwoman().has_lock(site) { not is_worked(site, set_by_her, @canal) }
   }
 
   prove if command is :work {

@@ -201,11 +201,11 @@ fn Journey.open(self, day: Game, gate: Post) -> Step {
   // she has had to come back to the sluice, she raises it even if the water is level again.
   if day.walker == gate.site.spot(gate.end, :sluice) and @has_turned_back() { return :work }
 
-  job = crew.next_job(gate, day.canal)
-  (end, gear) = job else (gate.end, :gate)
+  needed = day.canal.next_gear(gate)
+  (end, gear) = needed else (gate.end, :gate)
   spot = gate.site.spot(end, gear)
   if day.walker != spot { return walk_toward(day, spot) }
-  if job is none { return :wait(:level(gate.site)) }
+  if needed is none { return :wait(:level(gate.site)) }
   if (end, gear) == (gate.end.other(), :gate)
       and boat_behind(day, Post { ..gate, end }) is some(vessel) {
     return :wait(:behind(vessel, gate.site))

@@ -1,7 +1,7 @@
 // The lock-keeper, who drops a pair of sluices that she has left up.
 import ./atlas { Site }
+import ./boatwoman { Boatwoman }
 import ./canal { Canal }
-import ./crew { Boatwoman }
 import ./lock { End }
 
 // He lets water run straight through a lock for this many minutes.

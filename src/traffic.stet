@@ -4,8 +4,9 @@ part proofs/traffic
 import random { Rng }
 import ./atlas { Site, Spot, Wharf }
 import ./boat { Boat }
-import ./canal { Canal }
-import ./crew { Boatwoman, Crew, Vessel }
+import ./boatwoman { Boatwoman }
+import ./canal { Canal, is_worked }
+import ./crew { Crew, Vessel }
 
 // A crew who have just entered a chamber wait for her, if she's bringing the barge up this close
 // behind.
@@ -63,11 +64,11 @@ pub fn Traffic.pass_minute(edit self, edit canal: Canal, her: Boatwoman) -> List
   // **Deep enough.** No boat moves, and no lock is worked or entered, without the water for it.
   claim @had_water(old self, old canal)
   claim every site: Site {
-    if crew.is_worked(site, old canal, canal) { (old self).has_right_to(site, old canal) }
+    if is_worked(site, old canal, canal) { (old self).has_right_to(site, old canal) }
   }
 
   claim every site: Site {
-    if her.has_lock(site) { not crew.is_worked(site, old canal, canal) }
+    if her.has_lock(site) { not is_worked(site, old canal, canal) }
   }
 
   // **The hold** runs down a minute at a time, and only the barge's coming in cuts it short.
@@ -80,7 +81,7 @@ pub fn Traffic.pass_minute(edit self, edit canal: Canal, her: Boatwoman) -> List
   // Meanwhile no crew works that lock, so her way in stays open.
   claim every site: Site {
     if is_held(site, old @crews) and her.barge != site.chamber() {
-      not crew.is_worked(site, old canal, canal)
+      not is_worked(site, old canal, canal)
     }
   }
 
@@ -104,14 +105,14 @@ pub fn Traffic.pass_minute(edit self, edit canal: Canal, her: Boatwoman) -> List
     }
 
     invariant every site: Site {
-      if crew.is_worked(site, old canal, canal) {
+      if is_worked(site, old canal, canal) {
         not her.has_lock(site) and (old self).has_right_to(site, old canal)
       }
     }
 
     invariant every site: Site {
       if is_held(site, old @crews) and her.barge != site.chamber() {
-        not crew.is_worked(site, old canal, canal)
+        not is_worked(site, old canal, canal)
       }
     }
 

@@ -57,7 +57,7 @@ spec fn Round.is_turn_after(self, before: Round) -> Bool {
       inside = crew.boats_in(site, before.crews)
       inside <= boat.berths
         and crew.boats_in(site, @crews) <= boat.berths
-        and if crew.is_worked(site, before.canal, @canal) {
+        and if is_worked(site, before.canal, @canal) {
           to == from and (from == site.chamber() or inside == 0)
         }
     }
