@@ -1,9 +1,10 @@
 // Another boat, and how its crew get it through the locks.
-import ./atlas { Post, Site, Spot, Stretch, Wharf }
+import ./atlas { Post, Site, Spot, Wharf }
 import ./boat { Boat }
 import ./boatwoman { Boatwoman }
 import ./canal { Canal, is_worked }
 import ./lock { End }
+import ./water_rule
 
 pub table Vessel | title: Str | draught: Size | home: Wharf {
   dabchick       | "Dabchick" | 2             | :woolpack
@@ -34,76 +35,10 @@ pub fn Crew.is_in(self, site: Site) -> Bool { @boat.spot == site.chamber() }
 
 pub fn Crew.is_loading(self) -> Bool { @pause > 0 and @boat.spot.wharf() is not none }
 
-pub fn Crew.shortage_at(self, gate: Post, canal: Canal, crews: [Crew]) -> Stretch? {
-  claim if result is none {
-    canal.stretch(gate.site.outside(gate.end.other())).depth() >= @boat.draught
-  }
-
-  shortage_for(@boat.draught, gate, canal, crews)
-}
-
-// Returns the stretch that has too little water for a boat to take the lock at `gate`, if any.
-// That's the one beyond if it wouldn't float the boat, or else the one above if it would strand a
-// boat in another chamber, or be left shallower than `keep_above`.
-pub fn shortage_for(
-  draught: Size,
-  gate: Post,
-  canal: Canal,
-  crews: [Crew],
-  keep_above: Size = 0,
-) -> Stretch? {
-  claim if result is none {
-    canal.stretch(gate.site.outside(gate.end.other())).depth() >= draught
-  }
-
-  beyond = gate.site.outside(gate.end.other())
-  if depth_after_lockfuls(beyond, gate, canal, crews) < draught { return beyond }
-
-  // Going down from a chamber that's already level draws nothing.
-  if gate.end is :top and canal.is_level(gate.site, :top) { return none }
-
-  above = gate.site.upper
-  left = depth_after_lockfuls(above, gate, canal, crews)
-  would_strand = crews.any(other => {
-    exit = other.way_out() else return false
-    exit.site != gate.site and exit.site.outside(exit.end) == above and left < other.boat.draught
-  })
-
-  if would_strand or left < keep_above { above } else { none }
-}
-
 // Returns the gate that they'll leave by, if they're in a chamber.
-fn Crew.way_out(self) -> Post? {
+pub fn Crew.way_out(self) -> Post? {
   gate = try @gate_ahead()
   if @is_in(gate.site) { gate } else { none }
-}
-
-// Returns how deep a stretch would be once it had given every lockful that's due, and the one for a
-// boat at `gate`. Water that's on its way down isn't counted on.
-fn depth_after_lockfuls(stretch: Stretch, gate: Post, canal: Canal, crews: [Crew]) -> Size {
-  claim result <= canal.stretch(stretch).depth()
-
-  // A lockful that's due at this lock is the boat's own, unless the boat is shut out below it.
-  can_share = gate.end is :top or canal.lock(gate.site).is_open(:bottom)
-  var left = canal.stretch(stretch)
-  for site in Site.all {
-    if site == gate.site and can_share { continue }
-    if site.upper == stretch and is_lockful_due(site, canal, crews) {
-      left = left.after_filling(canal.lock(site).chamber)
-    }
-  }
-
-  if gate.site.upper == stretch {
-    left = left.after_filling(canal.before_lockful(gate.site, gate.end))
-  }
-
-  left.depth()
-}
-
-fn is_lockful_due(site: Site, canal: Canal, crews: [Crew]) -> Bool {
-  here = canal.lock(site)
-  (here.top is :sluice_up and here.bottom is :shut)
-    or crews.any(crew => crew.is_in(site) and crew.way_out()?.end == :top)
 }
 
 // Moves the boat or works a lock, for one minute.
@@ -212,7 +147,9 @@ fn Crew.sail(edit self, canal: Canal, others: [Crew], her: Boatwoman) {
 }
 
 fn Crew.is_ready_at(self, gate: Post, canal: Canal, crews: [Crew]) -> Bool {
-  @gate_ahead() == gate and not @boat.is_aground(canal) and @shortage_at(gate, canal, crews) is none
+  @gate_ahead() == gate
+    and not @boat.is_aground(canal)
+    and water_rule.shortage(:crew(@boat), gate, canal, crews) is none
 }
 
 fn Crew.may_take(self, gate: Post, canal: Canal, others: [Crew]) -> Bool {

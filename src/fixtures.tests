@@ -1,7 +1,8 @@
-// Boats and days that the tests of several modules start from.
+// Boats, canals and days that the tests of several modules start from.
 import ./atlas { Site, Spot, Wharf }
 import ./boat { Boat }
 import ./boatwoman { Boatwoman }
+import ./canal { Canal }
 import ./cargo { Weight }
 import ./crew { Crew, Vessel }
 import ./game { Game }
@@ -26,6 +27,22 @@ pub fn waiting_to_pass(site: Site, vessel: Vessel, goal: Wharf) -> Crew {
 
 pub fn in_chamber(site: Site, vessel: Vessel, goal: Wharf) -> Crew {
   crew_at(site.chamber(), vessel, goal)
+}
+
+// Brings a chamber level with one end, in minutes when no spring runs.
+pub fn level(edit canal: Canal, site: Site, end: End) {
+  canal.work(site, end, :sluice)
+  while not canal.is_level(site, end) { canal.pass_minute(1) }
+  canal.work(site, end, :sluice)
+}
+
+// Returns a canal whose Summit would float the Goliath after one more lockful, but not after two.
+pub fn one_lockful_to_spare() -> Canal {
+  var canal = Canal.new()
+  for end in End.all { level(edit canal, :fell, end) }
+  expect canal.stretch(:summit).water == 74
+
+  canal
 }
 
 // Returns day 1, on which she has loaded any cargo, tied up at the Quarry, and raised both sluices

@@ -7,6 +7,7 @@ import ./boat
 import ./crew { Crew, Vessel }
 import ./game { Command, Game }
 import ./lock { End }
+import ./water_rule
 
 // She gives up after this many minutes of waiting in a row.
 pub const patience = 30
@@ -49,8 +50,9 @@ pub fn Journey.allowing(take self, site: Site) -> Journey {
 // Whether the barge may take this lock from the side that it's on: either the player has said so,
 // or the lock passes the rule for water.
 pub spec fn Journey.may_take(self, site: Site, day: Game) -> Bool {
+  gate = Post { site, end: site.end_toward(day.barge.spot), gear: :gate }
   @allowed.has(site)
-    or shortage(day, Post { site, end: site.end_toward(day.barge.spot), gear: :gate }) is none
+    or water_rule.shortage(:barge(day.barge), gate, day.canal, day.traffic.crews) is none
 }
 
 pub fn Journey.next_step(self, day: Game) -> Step {
@@ -85,7 +87,9 @@ pub fn Journey.next_step(self, day: Game) -> Step {
   }
 
   must_check = (is_stepping_up or day.walker.site() == gate.site) and not @allowed.has(gate.site)
-  if must_check and shortage(day, gate) is some(stretch) {
+  if must_check
+      and water_rule.shortage(:barge(day.barge), gate, day.canal, day.traffic.crews)
+        is some(stretch) {
     return :ask(Shortage { stretch, site: gate.site })
   }
 
@@ -214,16 +218,6 @@ fn Journey.open(self, day: Game, gate: Post) -> Step {
   :work
 }
 
-// It's the crews' rule, except that she won't ground the barge above the lock by filling it.
-fn shortage(day: Game, gate: Post) -> Stretch? {
-  claim if result is none {
-    day.canal.stretch(gate.site.outside(gate.end.other())).depth() >= day.barge.draught
-  }
-
-  draught = day.barge.draught
-  crew.shortage_for(draught, gate, day.canal, day.traffic.crews, keep_above: draught)
-}
-
 // Returns a boat that's in the chamber, unless the barge could go straight in beside it.
 fn boat_ahead(day: Game, gate: Post) -> Vessel? {
   inside = day.traffic.crews.filter(each => each.is_in(gate.site))
@@ -248,7 +242,7 @@ fn is_coming(day: Game, each: Crew, gate: Post) -> Bool {
     and each.boat.spot.distance(gate.site.chamber()) <= sharing_distance
     and not each.boat.is_aground(day.canal)
     and not each.is_loading()
-    and each.shortage_at(gate, day.canal, day.traffic.crews) is none
+    and water_rule.shortage(:crew(each.boat), gate, day.canal, day.traffic.crews) is none
 }
 
 // Takes a step toward `spot`, or deals with whatever stops the rope.

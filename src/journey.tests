@@ -45,12 +45,14 @@ test "going down, she won't ground the barge by filling the lock, though a crew 
   }
 
   expect not day.barge.is_aground(day.canal)
-  expect on_main(:goliath, 18, :millbrook).shortage_at(crag_top, day.canal, []) is none
+  expect water_rule.shortage(:crew(on_main(:goliath, 18, :millbrook).boat), crag_top, day.canal, [])
+    is none
   expect Journey.new(:millbrook).next_step(day) == :ask(Shortage { stretch: :summit, site: :crag })
 
   // Once the chamber is level, going down draws nothing more.
   walking.tie_up_and_open(edit day, :crag, :top)
-  expect day.barge.is_aground(day.canal) and shortage(day, crag_top) is none
+  expect day.barge.is_aground(day.canal)
+  expect water_rule.shortage(:barge(day.barge), crag_top, day.canal, day.traffic.crews) is none
 }
 
 // Runs a journey for so many minutes at most, with `y` to each question. A refusal fails the test.

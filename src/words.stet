@@ -7,6 +7,7 @@ import ./game { Event, Game, Refusal }
 import ./journey { Delay, Halt, Shortage, Step }
 import ./keeper
 import ./lock { End, Jam }
+import ./water_rule
 
 const dawn = 4 * 60
 
@@ -209,7 +210,8 @@ fn other_boat(day: Game, each: Crew) -> Text {
     _ if each.boat.is_aground(day.canal) => ", is aground"
     some(gate)
         if not each.is_in(gate.site)
-          and each.shortage_at(gate, day.canal, day.traffic.crews) is some(stretch) => {
+          and water_rule.shortage(:crew(each.boat), gate, day.canal, day.traffic.crews)
+            is some(stretch) => {
       ", waits for water in {stretch.title}"
     }
     some(gate) if day.canal.lock(gate.site).is_open(gate.end) => ""
