@@ -64,6 +64,10 @@ pub table Site | title: Str | line: Line | at: Int | downhill: Int | upper: Stre
   pit    | "Pit Lock"    | :colliery | 7  | -1 | :colliery | :nether
 }
 
+// About how long a lock takes, on top of walking past it at a step a minute. Fares go by this, and
+// so do the times in the list of wharves.
+pub const minutes_per_lock = 15
+
 pub table Wharf | title: Str  | line: Line | at: Int {
   millbrook     | "Millbrook" | :main      | 2
   quarry        | "Quarry"    | :main      | 22
@@ -188,6 +192,11 @@ pub fn Spot.distance(self, other: Spot) -> Int {
   (from, steps_out) = @via_main()
   (to, steps_in) = other.via_main()
   steps_out + (from - to).abs() + steps_in
+}
+
+// Returns how many locks are on the way to `goal`, counting a chamber that's at either end.
+pub fn Spot.locks_to(self, goal: Spot) -> Size {
+  Site.all.count(site => site.is_between(self, goal))
 }
 
 // Returns the next spot on the way to `goal`. The canal has no loops, so there's only one way.

@@ -64,6 +64,7 @@ test "a lock is between two spots just if its chamber is on their route" {
     for wharf in Wharf.all {
       route = from.route(wharf.spot())
       expect Site.all.all(site => site.is_between(from, wharf.spot()) == route.has(site.chamber()))
+      expect from.locks_to(wharf.spot()) == route.count(spot => spot.water() is :chamber(_))
     }
   }
 }

@@ -1,6 +1,6 @@
 // What there is to carry, and what it pays.
 import random { Rng }
-import ./atlas { Wharf }
+import ./atlas { Wharf, minutes_per_lock }
 
 // `draught` is the laden barge's, and `rate` is what it pays for a given journey.
 pub table Weight | draught: Size | rate: Size {
@@ -30,12 +30,9 @@ pub table goods(from: Wharf, weight: Weight) -> Str {
   :colliery  | :heavy    => "coal"
 }
 
-// A lock is worth as much as this many steps, which is about how long it takes.
-const steps_per_lock = 15
-
 pub fn fare(from: Wharf, to: Wharf, weight: Weight) -> Size {
-  route = from.spot().route(to.spot())
-  effort = route.size + steps_per_lock * route.count(spot => spot.water() is :chamber(_))
+  spots = from.spot().distance(to.spot()) + 1
+  effort = spots + minutes_per_lock * from.spot().locks_to(to.spot())
   effort * weight.rate / 20
 }
 

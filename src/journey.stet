@@ -2,7 +2,7 @@
 //
 // It only chooses commands. She has no plan, but goes by how things stand each minute, so she can
 // set out from wherever she, the barge and the gear were left.
-import ./atlas { Direction, Post, Site, Spot, Stretch, Water, Wharf }
+import ./atlas { Direction, Post, Site, Spot, Stretch, Water, Wharf, minutes_per_lock }
 import ./boat
 import ./crew { Crew, Vessel }
 import ./game { Command, Game }
@@ -14,9 +14,6 @@ pub const patience = 30
 
 // She keeps a gate open for a boat that's this many steps from the chamber, or fewer.
 const sharing_distance = 9
-
-// About how long a lock takes, on top of walking past it.
-const minutes_per_lock = 15
 
 // What she's waiting for. A boat that's `ahead` is in her next chamber, and one that's `behind` is
 // coming to share the barge's.
@@ -273,12 +270,8 @@ fn wait_unless_draining(day: Game, water: Water) -> Step {
   :wait(:water(water))
 }
 
-// Returns how many locks the barge has to pass, counting one that it's in.
-pub fn locks_to(day: Game, goal: Wharf) -> Int {
-  Site.all.count(site => site.is_between(day.barge.spot, goal.spot()))
-}
-
 // Returns roughly the minute at which she'd arrive, if she set out now.
 pub fn arrival(day: Game, goal: Wharf) -> Int {
-  day.minute + day.walker.distance(goal.spot()) + minutes_per_lock * locks_to(day, goal)
+  locks = day.barge.spot.locks_to(goal.spot())
+  day.minute + day.walker.distance(goal.spot()) + minutes_per_lock * locks
 }

@@ -55,7 +55,7 @@ pub fn destinations(day: Game) -> List<Text> {
   List.filled_by(wharves.size, i => {
     wharf = wharves[i]
     mark = if day.cargo?.to == wharf { "◆" } else { " " }
-    locks = journey.locks_to(day, wharf).with_noun("lock", "locks")
+    locks = day.barge.spot.locks_to(wharf.spot()).with_noun("lock", "locks")
     arrival = journey.arrival(day, wharf)
     time = if arrival > game.day_length { "after dusk" } else { clock(arrival) }
     "{mark} {i + 1} {wharf.title.pad_end(11)}{locks.pad_end(9)}{time}"
@@ -245,7 +245,7 @@ fn place(day: Game) -> List<Text> {
 
 fn offer(day: Game, job: Job) -> Text {
   route = job.from.spot().route(job.to.spot())
-  locks = route.count(spot => spot.water() is :chamber(_)).with_noun("lock", "locks")
+  locks = job.from.spot().locks_to(job.to.spot()).with_noun("lock", "locks")
   prompt = if day.can_reach_barge() { "Press" } else { "Job" }
   what = "{prompt} {Int(job.weight) + 1}: {goods(job)} to {job.to.title}".pad_end(33)
   terms = "{job.pay}s".pad_start(3) + "  draws {job.weight.draught}  {locks.pad_end(8)}"
