@@ -120,7 +120,7 @@ pub fn App.keep_traveling(edit self) {
 data Outlook { level_ends: List<End>, boats_at_lock: List<Vessel>, shallow: List<Stretch> }
 
 fn outlook(day: Game) -> Outlook {
-  shallow = Stretch.all.filter(stretch => day.canal.stretch(stretch).depth() < day.barge.draught)
+  shallow = Stretch.all.filter(stretch => day.canal.is_too_shallow(stretch, day.barge.draught))
   site = day.walker.site() else return Outlook { level_ends: [], boats_at_lock: [], shallow }
   here = day.canal.lock(site)
   Outlook {

@@ -55,6 +55,11 @@ pub fn Canal.is_level(self, site: Site, end: End) -> Bool {
   @lock(site).chamber.level() == @stretch(site.outside(end)).level()
 }
 
+// A boat floats in water that's exactly as deep as it draws.
+pub fn Canal.is_too_shallow(self, stretch: Stretch, draught: Size) -> Bool {
+  @stretch(stretch).depth() < draught
+}
+
 pub fn Canal.basin(self, water: Water) -> Basin {
   match water {
     :stretch(stretch) => @stretch(stretch)

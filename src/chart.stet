@@ -57,15 +57,12 @@ fn mark(edit frame: Frame, spot: Spot, glyph: Str, style: Style) {
   frame.put(column_of(spot), row_of(spot.line), glyph, style)
 }
 
-fn is_too_shallow(day: Game, stretch: Stretch) -> Bool {
-  day.canal.stretch(stretch).depth() < day.barge.draught
-}
-
 fn draw_spot(edit frame: Frame, day: Game, spot: Spot) {
   match spot.water() {
     :chamber(site) => mark(edit frame, spot, if site.downhill > 0 { ">" } else { "<" }, Style {})
     _ if spot.wharf() is not none => mark(edit frame, spot, "■", Style {})
-    :stretch(stretch) if is_too_shallow(day, stretch) => mark(edit frame, spot, "·", too_shallow)
+    :stretch(stretch) if day.canal.is_too_shallow(stretch, day.barge.draught) =>
+      mark(edit frame, spot, "·", too_shallow)
     _ if spot.aqueduct() is not none => mark(edit frame, spot, "═", deep_enough)
     else => mark(edit frame, spot, "─", deep_enough)
   }
@@ -88,7 +85,7 @@ fn draw_labels(edit frame: Frame, day: Game) {
     (column, row) = label_place(stretch)
     frame.put(column, row, stretch.title, Style {})
     depth = day.canal.stretch(stretch).depth()
-    if is_too_shallow(day, stretch) {
+    if day.canal.is_too_shallow(stretch, day.barge.draught) {
       frame.append("!{depth}", too_shallow)
     } else {
       frame.append(" {depth}", Style { ..deep_enough, bold: true })

@@ -261,7 +261,7 @@ fn offer(day: Game, job: Job) -> Text {
 // Returns the first stretch on a route that's too shallow at the moment.
 fn first_shoal(day: Game, route: [Spot], draught: Size) -> Stretch? {
   for spot in route {
-    if spot.water() is :stretch(stretch) and day.canal.stretch(stretch).depth() < draught {
+    if spot.water() is :stretch(stretch) and day.canal.is_too_shallow(stretch, draught) {
       return stretch
     }
   }
