@@ -10,7 +10,7 @@ import ./lock { End }
 import ./water_rule
 
 // She gives up after this many minutes of waiting in a row.
-pub const patience = 30
+pub const minutes_before_giving_up = 30
 
 // She keeps a gate open for a boat that's this many steps from the chamber, or fewer.
 const sharing_distance = 9
@@ -125,11 +125,14 @@ pub fn Journey.advance(edit self, day: Game) -> Command? {
   }
 }
 
-// Returns what she has waited for longest, and for how many minutes, if her patience has run out.
+// Returns what she has waited for longest, and for how many minutes, if it's time to give up.
 // A tie goes to the more recent.
 fn Journey.overlong_wait(self) -> (Delay, Size)? {
-  recent = @steps.last_items(patience)
-  if recent.size < patience or recent.any(step => step is not :wait(_)) { return none }
+  recent = @steps.last_items(minutes_before_giving_up)
+  if recent.size < minutes_before_giving_up or recent.any(step => step is not :wait(_)) {
+    return none
+  }
+
   delays = recent.reversed().filter_map(step => if step is :wait(delay) { delay } else { none })
   totals = delays.map(delay => (delay, delays.count(each => each == delay)))
   totals.max_by(((_, minutes)) => minutes)

@@ -5,7 +5,7 @@ import ./canal { Canal }
 import ./lock { End }
 
 // He lets water run straight through a lock for this many minutes.
-pub const patience = 10
+pub const minutes_before_dropping = 10
 
 pub type Keeper { counts: [Size; Site.all.size] = [0; Site.all.size] }
 
@@ -28,7 +28,7 @@ pub fn Keeper.pass_minute(edit self, edit canal: Canal, her: Boatwoman) -> List<
   // He drops a pair just if its time is up and the lock isn't hers, and touches nothing else.
   claim every site: Site {
     result.has(site)
-      == ((old self).minutes_up(site) >= patience
+      == ((old self).minutes_up(site) >= minutes_before_dropping
         and (old canal).lock(site).has_both_sluices_up()
         and not her.has_lock(site))
   }
@@ -75,7 +75,7 @@ pub fn Keeper.pass_minute(edit self, edit canal: Canal, her: Boatwoman) -> List<
 }
 
 fn Keeper.is_due(self, site: Site, canal: Canal, her: Boatwoman) -> Bool {
-  @minutes_up(site) >= patience
+  @minutes_up(site) >= minutes_before_dropping
     and canal.lock(site).has_both_sluices_up()
     and not her.has_lock(site)
 }

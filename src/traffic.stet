@@ -11,7 +11,9 @@ import ./crew { Crew, Vessel }
 // A crew who have just entered a chamber wait for her, if she's bringing the barge up this close
 // behind.
 const hailing_distance = 9
-const patience = 12
+
+// They wait for this long at most.
+const hold_minutes = 12
 
 pub type Encounter = holds_gate(Vessel, Site) | joins(Vessel) | thanks(Vessel)
 
@@ -214,7 +216,7 @@ fn meet(
     vessel == each.vessel
       and each.is_in(site)
       and each.is_holding
-      and each.pause == patience
+      and each.pause == hold_minutes
       and crew.boats_in(site, others) == 0
   } else {
     each.is_holding == old each.is_holding
@@ -265,7 +267,7 @@ fn meet(
       <= hailing_distance
   if not is_coming or others.any(other => other.is_in(site)) { return none }
 
-  each.pause = patience
+  each.pause = hold_minutes
   each.is_holding = true
   :holds_gate(each.vessel, site)
 }

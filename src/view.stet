@@ -13,8 +13,8 @@ const min_columns = 80
 const min_rows = 24
 const info_rows = 3
 
-// Slow enough to watch the water rise.
-pub const minute_of_waiting = 120ms
+// The pace of a wait or a journey, which is slow enough to watch the water rise.
+pub const time_per_minute = 120ms
 
 table command_for(key: Key) -> Command? {
   :left or :char('h')                      => :walk(:left)
@@ -51,8 +51,8 @@ fn play(edit app: App) {
     mods is :plain  // The others go on to term_ui, which handles Ctrl-C, Ctrl-L and Ctrl-Z.
   })
 
-  if app.mode is :waiting(_) and ui.every("wait", minute_of_waiting) { app.keep_waiting() }
-  if app.mode is :traveling(_) and ui.every("journey", minute_of_waiting) { app.keep_traveling() }
+  if app.mode is :waiting(_) and ui.every("wait", time_per_minute) { app.keep_waiting() }
+  if app.mode is :traveling(_) and ui.every("journey", time_per_minute) { app.keep_traveling() }
   if app.mode is :help { help() } else { towpath(app) }
 }
 

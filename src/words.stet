@@ -34,7 +34,7 @@ pub fn help() -> Text {
     Other crews leave a lock to you while you're at it. Wait and share a chamber,
     and one lockful does for two boats. They tip you {shillings(game.tip)} for it.
     If you run aground, wait for a spring, or tie up and raise both sluices of
-    the lock above, if any, to let water down. After {keeper.patience} minutes the lock-keeper
+    the lock above, if any, to let water down. After {keeper.minutes_before_dropping} minutes the lock-keeper
     drops them, but not while you're at that lock or the barge is in it.
 
     ← → or h l   walk                    1 2 3   load a job at a wharf ■
@@ -77,13 +77,13 @@ pub fn go_on(shortage: Shortage) -> Text {
 }
 
 pub fn halt(reason: Halt) -> Text {
-  patience = "{journey.patience} minutes"
+  whole_wait = "{journey.minutes_before_giving_up} minutes"
   match reason {
-    :waited(delay, minutes) if minutes < journey.patience =>
-      "The journey ends after {patience} of waiting, {minutes} of them for {awaited(delay)}."
+    :waited(delay, minutes) if minutes < journey.minutes_before_giving_up =>
+      "The journey ends after {whole_wait} of waiting, {minutes} of them for {awaited(delay)}."
     :waited(:water(water), _) =>
-      "After {patience}, the journey ends for want of water in {title(water)}."
-    :waited(delay, _) => "The journey ends, after {patience} of waiting for {awaited(delay)}."
+      "After {whole_wait}, the journey ends for want of water in {title(water)}."
+    :waited(delay, _) => "The journey ends, after {whole_wait} of waiting for {awaited(delay)}."
     :chamber_full => "The journey ends. {held_back(:chamber_full)}"
     :sluices_up(site) => "The journey ends. Both sluices are up at {site.title}."
   }

@@ -83,7 +83,7 @@ pub fn Window.send_key(edit self, key: Key, mods: Mods) {
 // Each tick of the timer is a minute of a wait or a journey.
 pub fn Window.tick(edit self, ticks: Size) {
   for _ in 0..ticks {
-    @session.advance(view.minute_of_waiting)
+    @session.advance(view.time_per_minute)
     @draw()
   }
 }
