@@ -3,17 +3,15 @@ import ./atlas { Site, Stretch }
 import ./canal { is_worked }
 import ./crew { Vessel }
 import ./game { Command, Game }
-import ./journey { Halt, Journey, Shortage }
+import ./journey { Journey, Shortage }
 import ./lock { End }
-import ./words
+import ./messages { Messages }
 
 // The longest that one press of the wait key lets pass, in minutes.
 pub const longest_wait = 30
 
-const notice_minutes = 8
-
 // `waiting` has how many more minutes may pass before the wait ends by itself. `choosing` is
-// the list of wharves, and `halted` is ordinary play that still shows why a journey ended.
+// the list of wharves.
 pub type Mode =
   | playing
   | waiting(Size)
@@ -21,37 +19,18 @@ pub type Mode =
   | confirming(Question)
   | choosing
   | traveling(Journey)
-  | halted(Halt)
 
 pub type Question = jettison | quit | go_on(Journey, Shortage)
 
-pub data App {
-  seed: u32,
-  game: Game,
-  mode: Mode = :help,
-  // What happened last, or why it couldn't.
-  notice: Text = "",
-  is_refusal: Bool = false,
-  notice_ends: Int = 0,
-}
+pub data App { seed: u32, game: Game, mode: Mode = :help, messages: Messages = Messages.new() }
 
 pub fn App.new(seed: u32) -> App { App { seed, game: Game.new(seed) } }
 
 pub fn App.start_next_day(edit self) { self = App { ..App.new(@seed +% 1), mode: :playing } }
 
 pub fn App.play(edit self, command: Command) {
-  @game.play(command) catch refusal {
-    (@notice, @is_refusal) = (words.refusal(refusal), true)
-    return
-  }
-
-  // News stays up for a few steps, since a key that's held down would hide it at once.
-  if not @game.news.is_empty() {
-    (@notice, @is_refusal) = (@game.news.map(event => words.event(event)).join(" "), false)
-    @notice_ends = @game.minute + notice_minutes
-  } else if @is_refusal or @game.minute >= @notice_ends {
-    (@notice, @is_refusal) = ("", false)
-  }
+  @game.play(command) catch refusal { return @messages.on_refusal(refusal) }
+  @messages.on_minute(@game)
 }
 
 // Lets one minute of a wait pass, and ends the wait if there's something for her to do.
@@ -71,7 +50,10 @@ pub fn App.travel(edit self, take journey: Journey) {
     :walk(_) | :work | :rope | :wait(_) => :traveling(journey)
     :ask(shortage) => :confirming(:go_on(journey, shortage))
     :finish => :playing
-    :halt(halt) => :halted(halt)
+    :halt(halt) => {
+      @messages.on_halt(halt)
+      :playing
+    }
   }
 }
 

@@ -6,6 +6,7 @@ import ./atlas { Wharf }
 import ./chart
 import ./game { Command, Game }
 import ./journey { Journey }
+import ./messages { Messages }
 import ./scene
 import ./words
 
@@ -66,6 +67,8 @@ pub fn press(edit app: App, key: Key, mods: Mods = :plain) {
       and shortage.site == site
   }
 
+  app.messages.on_key()
+
   // Any key ends a wait or a journey, and then does what it usually does. With Shift, Ctrl or the
   // like, that's nothing.
   mode = replace(edit app.mode, :playing)
@@ -78,7 +81,7 @@ pub fn press(edit app: App, key: Key, mods: Mods = :plain) {
       app.travel(journey.allowing(shortage.site))
     }
     :choosing => if chosen_wharf(app.game, key) is some(goal) { app.travel(Journey.new(goal)) }
-    :playing | :waiting(_) | :traveling(_) | :halted(_) => {
+    :playing | :waiting(_) | :traveling(_) => {
       if app.game.is_over() { press_at_dusk(edit app, key) } else { press_in_play(edit app, key) }
     }
   }
@@ -111,7 +114,7 @@ fn towpath(app: App) {
   if app.mode is :choosing { wharf_list(app.game) }
   ui.canvas((edit frame) => scene.draw(edit frame, app.game))
   ui.canvas(height: :fixed(chart.rows), (edit frame) => chart.draw(edit frame, app.game))
-  notice(app)
+  prompt_or_messages(app)
   ui.column(height: :fixed(info_rows), () => {
     for line in words.surroundings(app.game).first_items(info_rows) { ui.label(" {line}") }
   })
@@ -134,26 +137,25 @@ fn footer(app: App) {
   }
 }
 
-fn notice(app: App) {
+fn prompt_or_messages(app: App) {
   asking = Style { color: :yellow, bold: true }
   match app.mode {
     :confirming(:quit) => ui.label(" Quit, and lose the day's work? (y/n)", style: asking)
     :confirming(:jettison) => ui.label(" Tip the cargo overboard, unpaid? (y/n)", style: asking)
     :confirming(:go_on(_, shortage)) => {
       ui.label(" {words.go_on(shortage)}", style: asking)
-      news(app)
+      show_messages(app.messages)
     }
     :waiting(_) => ui.label(" You wait…")
-    :halted(halt) => {
-      paragraph(words.halt(halt), Style { color: :red })
-      news(app)
-    }
-    :playing | :help | :choosing | :traveling(_) => news(app)
+    :playing | :help | :choosing | :traveling(_) => show_messages(app.messages)
   }
 }
 
-fn news(app: App) {
-  paragraph(app.notice, Style { color: if app.is_refusal { :red } else { :green } })
+// The notice keeps its row even when there's none, so that the scenery doesn't jump.
+fn show_messages(told: Messages) {
+  if told.halt is some(halt) { paragraph(words.halt(halt), Style { color: :red }) }
+  text = told.notice.map(notice => words.notice(notice)) else ""
+  paragraph(text, Style { color: if told.notice is some(:refusal(_)) { :red } else { :green } })
 }
 
 fn paragraph(text: Str, style: Style) {

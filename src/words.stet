@@ -7,6 +7,7 @@ import ./game { Event, Game, Refusal }
 import ./journey { Delay, Halt, Shortage, Step }
 import ./keeper
 import ./lock { End, Jam }
+import ./messages { Notice }
 import ./water_rule
 
 const dawn = 4 * 60
@@ -124,7 +125,14 @@ pub fn reckoning(day: Game, seed: u32) -> List<Text> {
   ]
 }
 
-pub fn refusal(reason: Refusal) -> Text {
+pub fn notice(told: Notice) -> Text {
+  match told {
+    :news(events, _) => events.map(each => event(each)).join(" ")
+    :refusal(reason) => refusal(reason)
+  }
+}
+
+fn refusal(reason: Refusal) -> Text {
   match reason {
     :day_over => "It's too dark to go on."
     :no_path => "The towpath doesn't go that way."

@@ -119,6 +119,9 @@ pub fn shows(app: App, text: Str) -> Bool {
   screen.words().list().join(" ").contains(text) and not screen.contains("…")
 }
 
+// Returns the news or the refusal that's up, or "" if there's none.
+pub fn notice(app: App) -> Text { app.messages.notice.map(told => words.notice(told)) else "" }
+
 // **How the day stands.**
 
 pub fn has_arrived(app: App, wharf: Wharf, time: Str, purse: Int) -> Bool {
@@ -143,7 +146,7 @@ pub fn expect_same(a: App, b: App) {
   expect (x.minute, x.walker, x.barge, x.is_towing) == (y.minute, y.walker, y.barge, y.is_towing)
   expect (x.cargo, x.fares, x.locks_shared) == (y.cargo, y.fares, y.locks_shared)
   expect x.canal == y.canal and x.traffic.crews == y.traffic.crews
-  expect x.news == y.news and a.notice == b.notice
+  expect x.news == y.news and a.messages.notice == b.messages.notice
   for wharf in Wharf.all {
     expect Weight.all.all(each => x.market.offer(wharf, each) == y.market.offer(wharf, each))
   }

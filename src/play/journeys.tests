@@ -216,5 +216,8 @@ test "all that a journey says is shown whole" (
   reason: journey.Halt,
 ) {
   expect words.progress(goal, :wait(delay)).char_count() < 80
-  expect shows(App { ..App.new(1), mode: :halted(reason) }, words.halt(reason))
+
+  var app = dawn(1)
+  app.messages.on_halt(reason)
+  expect shows(app, words.halt(reason))
 }

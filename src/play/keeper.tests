@@ -2,7 +2,8 @@
 import ../atlas { Site }
 import ../words
 import ./driver {
-  day_just_typed, day_typed_and_run, ends, has_arrived, idle_until, just_type, run_until, shows,
+  day_just_typed, day_typed_and_run, ends, has_arrived, idle_until, just_type, notice, run_until,
+  shows,
 }
 
 // She ties up, and raises the top sluice of Crag Lock and then the bottom one, where she stays.
@@ -22,7 +23,7 @@ test "on day 31, the lock-keeper drops both sluices after ten minutes, which end
 
 test "on day 31, he leaves a sluice that's up alone" {
   app = day_typed_and_run(31, "rhhhh lw")
-  expect shows(app, "04:37") and app.notice == "" and ends(app, :crag) == (:sluice_up, :shut)
+  expect shows(app, "04:37") and notice(app) == "" and ends(app, :crag) == (:sluice_up, :shut)
 }
 
 test "on day 31, his count starts afresh when she drops a sluice" {
@@ -72,12 +73,12 @@ test "on day 13, he never comes, since the Kestrel's crew drop a sluice first" {
   expect ends(app, :crag) == (:sluice_up, :shut)
 
   waited = day_typed_and_run(13, keys + "hw")
-  expect shows(waited, "04:43") and waited.notice == "The Kestrel is holding Crag Lock for you."
+  expect shows(waited, "04:43") and notice(waited) == "The Kestrel is holding Crag Lock for you."
 }
 
 test "on day 31, he waits while she's at the lock, and acts in the minute that she steps away" {
   var app = day_just_typed(31, raise_both_at_crag + ".".repeat(10) + "llll")
-  expect shows(app, "04:25") and app.notice == "" and ends(app, :crag) == (:sluice_up, :sluice_up)
+  expect shows(app, "04:25") and notice(app) == "" and ends(app, :crag) == (:sluice_up, :sluice_up)
 
   just_type(edit app, "l")
   expect shows(app, "04:26") and shows(app, keeper_at_crag) and ends(app, :crag) == (:shut, :shut)

@@ -2,6 +2,7 @@
 import ../app { App }
 import ../atlas { Spot, Wharf }
 import ../game { Game }
+import ../messages { Messages }
 import ../walking
 import ../words
 import ./driver {
@@ -36,8 +37,8 @@ test "a delivery doesn't cut off the news that a crew are holding a lock" {
 }
 
 test "all of a minute's news is shown" (news: News) {
-  notice = news.map(event => words.event(event)).join(" ")
-  expect shows(App { ..App.new(1), mode: :playing, notice }, notice)
+  app = App { ..App.new(1), mode: :playing, messages: messages.with_news(news) }
+  expect shows(app, news.map(event => words.event(event)).join(" "))
 }
 
 test "on day 31, a refusal replaces the last message, and goes as soon as a minute passes" {
@@ -58,7 +59,7 @@ test "on day 31, a refusal replaces the last message, and goes as soon as a minu
   expect shows(app, "04:03") and shows(app, "The barge is laden already.")
 
   just_type(edit app, ".")
-  expect app.notice == "" and not shows(app, "laden") and not shows(app, "You load")
+  expect app.messages == Messages.new() and not shows(app, "laden") and not shows(app, "You load")
 }
 
 test "on day 348, a refusal takes the place of why the journey ended" {
