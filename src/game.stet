@@ -259,86 +259,105 @@ pub fn Game.play(edit self, command: Command) {
   }
 
   if @is_over() { fail Refusal.day_over }
-  var news = List<Event>()
   was_aground = @barge.is_aground(@canal)
+  @news = @obey(command)
+  @deliver()
+  @give_crews_their_turn()
+  @give_keeper_his_turn()
+  @minute += 1
+  @canal.pass_minute(@minute)
+  @report_grounding(was_aground)
+}
+
+// Makes her move, and returns any news of it.
+fn Game.obey(edit self, command: Command) -> List<Event> {
+  claim if succeeds { result is [] | [:loaded(_)] | [:jettisoned(_)] }
+  claim @canal.has_same_water(old @canal) and @canal.has_opened_level(old @canal)
+  claim if succeeds and command is :work {
+    @walker == old @walker and @walker.post() is some(post) and @has_worked_only(post, old @canal)
+  } else {
+    @canal == old @canal
+  }
+
+  claim every site: Site {
+    if is_worked(site, old @canal, @canal) { @walker.site() == site }
+  }
+
+  // A cargo that has only just been loaded is bound for somewhere else.
+  claim if succeeds and command is :load(weight) {
+    old @cargo is none and any wharf: Wharf {
+      @is_moored_at(wharf) and @cargo == @market.offer(wharf, weight) and @cargo?.to != wharf
+    }
+  } else if succeeds and command is :jettison {
+    @cargo is none
+  } else {
+    @cargo == old @cargo
+  }
+
   match command {
     :walk(direction) => @walk(direction)
     :work => @work_gear()
     :rope => @handle_rope()
-    :load(weight) => news.push(:loaded(@load(weight)))
-    :jettison => news.push(:jettisoned(@jettison()))
+    :load(weight) => return [:loaded(@load(weight))]
+    :jettison => return [:jettisoned(@jettison())]
     :wait => {}
   }
 
-  prove if command is not (:load(_) | :jettison) { @cargo == old @cargo }
-  prove @fares == old @fares
+  []
+}
 
-  // A cargo that has only just been loaded is bound for somewhere else.
-  if command is not :load(_) and @cargo is some(job) and @mooring() == job.to {
-    news.push(:delivered(job))
-    @fares += job.pay
-    @market.renew(job.from, job.weight)
-    @stow(none)
-  }
-
-  // These steps part her own move from what follows it, which keeps the proofs above quick.
-  prove if old @cargo is some(job) and command is not :jettison and @is_moored_at(job.to) {
-    @fares == old @fares + job.pay and @cargo is none
+// Unloads the cargo and pays for it, if she has brought it to its wharf.
+fn Game.deliver(edit self) {
+  claim if old @cargo is some(job) and @is_moored_at(job.to) {
+    @cargo is none
+      and @fares == old @fares + job.pay
+      and @market.has_same_offers_but(job.from, job.weight, old @market)
+      and @news == old @news + [:delivered(job)]
   } else {
-    @fares == old @fares
+    identical(self, old self)
   }
 
-  spec set_by_her = @canal
-  prove if command is :work { @walker == old @walker } else { @canal == old @canal }
-  prove @canal.has_same_water(old @canal) by { cases command is :work }
-  prove @canal.has_opened_level(old @canal) by { cases command is :work }
-  prove if command is :work {
-    @walker.post() is some(post) and @has_worked_only(post, old @canal)
+  job = @cargo else return
+  if @mooring() != job.to { return }
+  @news.push(:delivered(job))
+  @fares += job.pay
+  @market.renew(job.from, job.weight)
+  @stow(none)
+}
+
+fn Game.give_crews_their_turn(edit self) {
+  claim @locks_shared - @news.count(event => event is :met(:thanks(_)))
+    == old @locks_shared - (old @news).count(event => event is :met(:thanks(_)))
+  claim every site: Site {
+    @news.has(:sluices_dropped(site)) == (old @news).has(:sluices_dropped(site))
   }
 
-  prove every site: Site {
-    if is_worked(site, old @canal, @canal) { @walker.site() == site }
-  } by {
-    cases command is :work
+  claim every site: Site {
+    if is_worked(site, old @canal, @canal) { (old @traffic).has_right_to(site, old @canal) }
   }
 
-  for encounter in @traffic.pass_minute(edit @canal, @boatwoman()) {
-    invariant @locks_shared == old @locks_shared + news.count(event => event is :met(:thanks(_)))
-    invariant every event in news { event is not :sluices_dropped(_) }
+  encounters = @traffic.pass_minute(edit @canal, @boatwoman())
+  @locks_shared += encounters.count(encounter => encounter is :thanks(_))
+  @news += encounters.map(encounter => Event.met(encounter))
+}
 
-    if encounter is :thanks(_) { @locks_shared += 1 }
-    news.push(:met(encounter))
+fn Game.give_keeper_his_turn(edit self) {
+  claim every site: Site {
+    @news.has(:sluices_dropped(site))
+      == ((old @news).has(:sluices_dropped(site)) or is_worked(site, old @canal, @canal))
   }
 
-  prove every site: Site {
-    if is_worked(site, set_by_her, @canal) { (old @traffic).has_right_to(site, old @canal) }
-  }
+  claim @news.count(event => event is :met(:thanks(_)))
+    == (old @news).count(event => event is :met(:thanks(_)))
 
   dropped = @keeper.pass_minute(edit @canal, @boatwoman())
-  for told, site in dropped {
-    invariant @locks_shared == old @locks_shared + news.count(event => event is :met(:thanks(_)))
-    invariant every each: Site {
-      news.has(:sluices_dropped(each)) == dropped[..told].has(each)
-    }
+  @news += dropped.map(site => Event.sluices_dropped(site))
+}
 
-    news.push(:sluices_dropped(site))
-  }
-
-  @minute += 1
-  @canal.pass_minute(@minute)
-  prove every site: Site {
-    if @boatwoman().has_lock(site) { not is_worked(site, set_by_her, @canal) }
-  }
-
-  prove if command is :work {
-    @walker.post() is some(post) and @has_worked(post.site, post.end, old @canal)
-  }
-
+fn Game.report_grounding(edit self, was_aground: Bool) {
   if @barge.is_aground(@canal) != was_aground {
-    news.push(if was_aground { :refloated } else { :grounded })
+    @news.push(if was_aground { :refloated } else { :grounded })
   }
-
-  @news = news
 }
 
 // Whether walking this way would draw the barge into this chamber, if nothing stopped it.
