@@ -1,4 +1,6 @@
 // One day on the canal: the boatwoman, her barge, and what she can do with each minute.
+part game_claims
+
 import random
 import ./atlas { Direction, Post, Site, Spot, Wharf }
 import ./boat { Boat, Obstacle }
@@ -144,119 +146,30 @@ pub fn Game.obstacle(self, direction: Direction) -> Obstacle? {
   none
 }
 
-// Carries out a command, and lets a minute pass.
+// Carries out a command, and lets a minute pass. game_claims.stet says what each claim means.
 pub fn Game.play(edit self, command: Command) {
   claim if fails { self == old self } else { @minute == old @minute + 1 }
+  claim if succeeds { @moved_as_told(old self, command) }
+  claim @entered_only_in_tow(old self, command)
 
-  // She walks, ties up and casts off just when she's told to.
-  claim if succeeds {
-    (@walker != old @walker) == (command is :walk(_))
-      and (@is_towing != old @is_towing) == (command is :rope)
-  }
-
-  // The barge enters a chamber only as she tows it on from beside that chamber.
-  claim every site: Site {
-    if @barge.spot == site.chamber() and old @barge.spot != site.chamber() {
-      command is :walk(direction) and (old self).draws_in(direction, site)
-    }
-  }
-
-  // **The water's minute.** Whatever she, the crews and the lock-keeper do, they only set gates and
-  // sluices. The water then has exactly one minute, in which it runs only downhill.
-  claim if succeeds {
-    any set: Canal {
-      set.has_same_water(old @canal) and @canal.is_minute_after(set, @minute)
-    }
-  }
-
-  // **On foot.** At a lock that she or her barge is at, only the gear that she stands at moves.
-  claim every site: Site {
-    every end: End {
-      if (@walker.site() == site or @barge.spot == site.chamber())
-          and @canal.lock(site).setting(end) != (old @canal).lock(site).setting(end) {
-        command is :work and @has_worked(site, end, old @canal)
-      }
-    }
-  }
-
-  // And if she's allowed to work it, it does move.
-  claim if succeeds and command is :work {
-    @walker == old @walker and any site: Site {
-      any end: End { @has_worked(site, end, old @canal) }
-    }
-  }
-
-  // **Equal levels.** A gate that's open now, and wasn't, had equal levels on its two sides.
+  // The water and the gear
+  claim if succeeds { @water_ran_one_minute(old self) }
   claim @canal.has_opened_level(old @canal)
+  claim @her_lock_worked_on_foot(old self, command)
+  claim if succeeds and command is :work { @worked_where_she_stood(old self) }
+  claim @other_locks_worked_by_right(old self)
 
-  // A lock that she isn't at is worked only for a boat that's in it, or has enough water beyond it,
-  // unless she's told that the lock-keeper has dropped its sluices.
-  claim every site: Site {
-    if is_worked(site, old @canal, @canal) and @walker.site() != site {
-      (old @traffic).has_right_to(site, old @canal) or @news.has(:sluices_dropped(site))
-    }
-  }
+  // The lock-keeper
+  claim if succeeds { @keeper_kept_count(old self) }
+  claim if succeeds { @keeper_dropped_only_when_due(old self) }
+  claim if succeeds { @has_no_forgotten_sluices() }
 
-  // **The lock-keeper** counts the minutes in a row that end with both of a lock's sluices up.
-  claim every site: Site {
-    is_up = @canal.lock(site).has_both_sluices_up()
-    if succeeds {
-      @keeper.minutes_up(site) == if is_up { (old @keeper).minutes_up(site) + 1 } else { 0 }
-    }
-  }
-
-  // He drops only a pair that has been up for ten, and no water passes it in that minute.
-  claim every site: Site {
-    if succeeds and @news.has(:sluices_dropped(site)) {
-      (old @keeper).minutes_up(site) >= 10
-        and @canal.lock(site).top is :shut
-        and @canal.lock(site).bottom is :shut
-        and @canal.lock(site).water() == (old @canal).lock(site).water()
-    }
-  }
-
-  // **No forgotten sluices.** A pair stays up for longer only where she or her barge is.
-  claim every site: Site {
-    if succeeds and @keeper.minutes_up(site) > 10 {
-      @walker.site() == site or @barge.spot == site.chamber()
-    }
-  }
-
-  // **Paid once.** A fare is paid in full as a cargo is unloaded at its own wharf, and at no other
-  // time.
-  claim if succeeds {
-    if old @cargo is some(job) and command is not :jettison and @is_moored_at(job.to) {
-      @fares == old @fares + job.pay and @cargo is none
-    } else {
-      @fares == old @fares
-    }
-  }
-
-  // She's tipped once for each crew that thanks her.
-  claim if succeeds {
-    @locks_shared == old @locks_shared + @news.count(event => event is :met(:thanks(_)))
-  }
-
-  // A cargo leaves the barge only when it's delivered or thrown overboard.
-  claim if old @cargo is some(job) and @cargo != job {
-    command is :jettison or @is_moored_at(job.to)
-  }
-
-  // A cargo comes aboard only when she loads an empty barge, with what her wharf was offering.
-  claim if succeeds and command is :load(weight) {
-    old @cargo is none and any wharf: Wharf {
-      @is_moored_at(wharf) and @cargo == (old @market).offer(wharf, weight)
-    }
-  } else {
-    @cargo == old @cargo or @cargo is none
-  }
-
-  // **The offers.** Only a delivery changes what a wharf offers, and it changes only that job.
-  claim if succeeds and old @cargo is some(job) and @cargo is none and command is not :jettison {
-    @market.has_same_offers_but(job.from, job.weight, old @market)
-  } else {
-    @market == old @market
-  }
+  // The cargo and the pay
+  claim if succeeds { @paid_once(old self, command) }
+  claim if succeeds { @tipped_once(old self) }
+  claim @lost_no_cargo(old self, command)
+  claim if succeeds { @loaded_only_an_offer(old self, command) }
+  claim if succeeds { @renewed_only_a_delivery(old self, command) }
 
   if @is_over() { fail Refusal.day_over }
   was_aground = @barge.is_aground(@canal)
@@ -271,6 +184,8 @@ pub fn Game.play(edit self, command: Command) {
 
 // Makes her move, and returns any news of it.
 fn Game.obey(edit self, command: Command) -> List<Event> {
+  claim if succeeds { @moved_as_told(old self, command) }
+  claim @entered_only_in_tow(old self, command)
   claim if succeeds { result is [] | [:loaded(_)] | [:jettisoned(_)] }
   claim @canal.has_same_water(old @canal) and @canal.has_opened_level(old @canal)
   claim if succeeds and command is :work {
@@ -326,14 +241,16 @@ fn Game.deliver(edit self) {
 }
 
 fn Game.give_crews_their_turn(edit self) {
-  claim @locks_shared - @news.count(event => event is :met(:thanks(_)))
-    == old @locks_shared - (old @news).count(event => event is :met(:thanks(_)))
+  claim @canal.has_same_water(old @canal) and @canal.has_opened_level(old @canal)
   claim every site: Site {
-    @news.has(:sluices_dropped(site)) == (old @news).has(:sluices_dropped(site))
+    if is_worked(site, old @canal, @canal) {
+      not @boatwoman().has_lock(site) and (old @traffic).has_right_to(site, old @canal)
+    }
   }
 
+  claim @locks_shared - @thanks() == old @locks_shared - (old self).thanks()
   claim every site: Site {
-    if is_worked(site, old @canal, @canal) { (old @traffic).has_right_to(site, old @canal) }
+    @news.has(:sluices_dropped(site)) == (old @news).has(:sluices_dropped(site))
   }
 
   encounters = @traffic.pass_minute(edit @canal, @boatwoman())
@@ -342,51 +259,42 @@ fn Game.give_crews_their_turn(edit self) {
 }
 
 fn Game.give_keeper_his_turn(edit self) {
+  claim @canal.has_same_water(old @canal)
+  claim every site: Site {
+    every end: End {
+      @canal.lock(site).is_open(end) == (old @canal).lock(site).is_open(end)
+    }
+  }
+
+  claim every site: Site {
+    if is_worked(site, old @canal, @canal) {
+      not @boatwoman().has_lock(site)
+        and (old @keeper).minutes_up(site) >= 10
+        and @canal.lock(site).top is :shut
+        and @canal.lock(site).bottom is :shut
+    }
+  }
+
+  claim @keeper_kept_count(old self) and @has_no_forgotten_sluices()
+  claim @thanks() == (old self).thanks()
   claim every site: Site {
     @news.has(:sluices_dropped(site))
       == ((old @news).has(:sluices_dropped(site)) or is_worked(site, old @canal, @canal))
   }
-
-  claim @news.count(event => event is :met(:thanks(_)))
-    == (old @news).count(event => event is :met(:thanks(_)))
 
   dropped = @keeper.pass_minute(edit @canal, @boatwoman())
   @news += dropped.map(site => Event.sluices_dropped(site))
 }
 
 fn Game.report_grounding(edit self, was_aground: Bool) {
+  claim @thanks() == (old self).thanks()
+  claim every site: Site {
+    @news.has(:sluices_dropped(site)) == (old @news).has(:sluices_dropped(site))
+  }
+
   if @barge.is_aground(@canal) != was_aground {
     @news.push(if was_aground { :refloated } else { :grounded })
   }
-}
-
-// Whether walking this way would draw the barge into this chamber, if nothing stopped it.
-pub spec fn Game.draws_in(self, direction: Direction, site: Site) -> Bool {
-  @is_towing and @walker == site.chamber() and any end: End {
-    @barge.spot == site.spot(end, :sluice)
-      and @walker.step(direction) == site.spot(end.other(), :gate)
-  }
-}
-
-// Whether this end of a lock has changed since `earlier`, by the very gear that she's standing at.
-spec fn Game.has_worked(self, site: Site, end: End, earlier: Canal) -> Bool {
-  any gear: Gear {
-    @walker == site.spot(end, gear)
-      and lock.is_moved_by(gear, earlier.lock(site).setting(end), @canal.lock(site).setting(end))
-  }
-}
-
-spec fn Game.has_worked_only(self, post: Post, earlier: Canal) -> Bool {
-  @walker.site() == post.site and @has_worked(post.site, post.end, earlier) and every site: Site {
-    every end: End {
-      (site == post.site and end == post.end)
-        or @canal.lock(site).setting(end) == earlier.lock(site).setting(end)
-    }
-  }
-}
-
-spec fn Game.is_moored_at(self, wharf: Wharf) -> Bool {
-  @walker == wharf.spot() and @barge.spot.distance(wharf.spot()) <= rope_length
 }
 
 // A taut rope draws the barge after her, or holds her back if the barge can't follow.
