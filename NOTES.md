@@ -28,15 +28,14 @@
 ## Other rules
 
 ### The day
-- Time passes only when she acts or waits.
 - Play goes on until dusk even once the debt is covered. Nothing is saved.
 - With journeys, and `y` to each question, minding the water has to win about half of all days, and
   no fixed choice of cargo may win over 35%. Not every day need be winnable.
 
 ### Water and locks
 - A level is a whole number of marks on a gauge, and two levels are equal when they read the same.
-- A full stretch is 5 marks deep. Its spillway sends any more to the stretch below its lock, which
-  for the Summit is Short, or to the river if there's none.
+- A stretch's spillway runs to the stretch below its lock, which for the Summit is Short, or to the
+  river if there's none.
 - A sluice drops by itself when its gate opens. A gate opens only while the other end is shut, and
   a sluice can't be raised while either gate is open.
 - Each end of a lock can hold one unit in its culvert. The account includes it.
@@ -44,10 +43,8 @@
   is what the lock will have taken when it comes level.
 
 ### The barge and its cargo
-- The barge draws 1 mark empty, and 2, 3 or 4 laden. It floats in water exactly that deep.
-- The rope is two steps long. If the barge can't follow, she can't go on until she ties up.
-- Every wharf offers one job of each weight, and the barge carries one job. It may be loaded even if
-  it grounds the barge. Cargo that's dumped, or still aboard at dusk, pays nothing.
+- A boat floats in water that's exactly as deep as it draws.
+- A job may be loaded even if it grounds the barge.
 - Dumping is advised only if the water is at least 1 deep, and still will be after the minute that
   dumping takes. She may dump without that advice.
 

@@ -1,7 +1,7 @@
 // Types into the built program, PROGRAM, on a terminal of its own, and checks what it draws.
 //
 // It makes one journey, and sits out the rest of the day. The screens are tested with a ui.Session,
-// in src/view.tests.
+// in src/view.tests and src/play/.
 import exec
 import net
 import settings

@@ -12,6 +12,32 @@ import ./openings { aground_in_alder, draining_the_summit }
 
 // **The way there.**
 
+test "the first delivery in README.md runs as shown" {
+  var window = Window.new(App.new(31))
+  window.send(" ")
+  for text in ["04:00", "Press 3: granite to Woolpack", "Summit 5"] {
+    expect window.screen.contains(text)
+  }
+
+  window.send("3")
+  expect window.screen.contains("You load granite for Woolpack.")
+
+  window.send("gg")
+  expect window.screen.contains("You make for Woolpack. Any key stops you.")
+
+  window.tick(40)
+  for text in [
+    "04:33",
+    "You deliver the granite, and earn 10 shillings.",
+    "Purse 10/170s",
+    "Summit 4",
+  ] {
+    expect window.screen.contains(text)
+  }
+
+  expect window.screen.count("Press ") == 3
+}
+
 test "on day 31, a journey to Woolpack leaves the day just as her own keys would" {
   var app = day_just_typed(31, "3gg")
   expect shows(app, "04:01") and shows(app, "You make for Woolpack.")
