@@ -54,10 +54,13 @@ pub fn Picture.write(edit self, x: Int, y: Int, text: Str, color: Color) {
 }
 
 pub fn Picture.show(self, edit frame: Frame) {
+  var glyph = ""  // One Text does for every cell, which saves allocating each.
   for at, cell in @cells {
     (char, color, background) = cell.look()
+    glyph.clear()
+    glyph.push_char(char)
     row = @rows - 1 - at / @columns
-    frame.put(at % @columns, row, "{char}", Style { color, background })
+    frame.put(at % @columns, row, glyph, Style { color, background })
   }
 }
 
